@@ -1,0 +1,139 @@
+// The tree of a run's suites and tests, with what has become of each, and the totals. It knows
+// nothing of names, output or formats.
+//
+// A node is a test or a suite, and is known by its position in the list. It's *complete* once it
+// has a status, and its totals are added to its parent's at that moment, which happens only once.
+import ./totals { Status, Totals }
+
+// The suite that stands for the whole run. It has no parent, and is never complete.
+pub const root = 0
+
+pub type Kind = test | suite
+
+pub data Node {
+  kind: Kind,
+  parent: Size?,
+  status: Status? = none,
+  totals: Totals = Totals {},
+
+  // Whether the caller has ended it. A suite that has ended may still be waiting for its members.
+  has_ended: Bool = false,
+  incomplete_members: Size = 0,
+}
+
+pub type Ledger { pub readonly nodes: List<Node> = [Node { kind: :suite, parent: none }] }
+  // The nodes form a tree, in which each comes after the suite that it's in.
+  claim @nodes.size > 0 and @nodes[root].kind is :suite
+  claim @nodes[root].parent is none and @nodes[root].status is none
+  claim every at in 1..@nodes.size {
+    @nodes[at].parent is some(parent) and parent < at and @nodes[parent].kind is :suite
+  }
+  // A suite isn't complete until all of its members are.
+  claim every at, node in @nodes { node.incomplete_members == incomplete_in(@nodes, at) }
+  claim every node in @nodes {
+    if node.status is not none { node.has_ended and node.incomplete_members == 0 }
+  }
+  // A test counts once, under its own status, and not at all while it runs.
+  claim every node in @nodes {
+    if node.kind is :test {
+      every status: Status { node.totals.count(status) == Int(node.status == status) }
+    }
+  }
+  // A suite's totals are the sum of its complete members' totals.
+  claim every at, node in @nodes {
+    if node.kind is :suite {
+      every status: Status {
+        node.totals.count(status) == sum_of_members(@nodes, at, status)
+      }
+    }
+  }
+  // Between them, the suites that aren't complete count each test that has ended exactly once.
+  claim every status: Status {
+    sum_of_incomplete(@nodes, status) == tests_with(@nodes, status)
+  }
+  // Nothing passes that has a failed or unfinished test in it.
+  claim every node in @nodes {
+    if node.status == :passed { node.totals.failed == 0 and node.totals.unfinished == 0 }
+  }
+
+// Adds a test or a suite to a suite that hasn't ended, and returns its position.
+pub fn Ledger.start(edit self, kind: Kind, parent: Size) -> Size {
+  require parent < @nodes.size and @nodes[parent].kind is :suite and not @nodes[parent].has_ended
+  claim result == old @nodes.size and @nodes.size == result + 1
+  claim @nodes[result] == Node { kind, parent }
+
+  @nodes[parent].incomplete_members += 1
+  @nodes.push(Node { kind, parent })
+  @nodes.size - 1
+}
+
+// Ends a running test. Returns the nodes that this completes: the test, and then each suite around
+// it that was waiting for nothing else.
+pub fn Ledger.end_test(edit self, test: Size, status: Status) -> List<Size> {
+  require test < @nodes.size and @nodes[test].kind is :test and @nodes[test].status is none
+
+  parent = @complete(test, status)
+  [test] + @complete_suites_from(parent)
+}
+
+// Records that nothing more will start in a suite. Returns the nodes that this completes.
+pub fn Ledger.end_suite(edit self, suite: Size) -> List<Size> {
+  require root < suite < @nodes.size and @nodes[suite].kind is :suite
+
+  @nodes[suite].has_ended = true
+  @complete_suites_from(suite)
+}
+
+fn Ledger.complete_suites_from(edit self, innermost: Size) -> List<Size> {
+  require innermost < @nodes.size and @nodes[innermost].kind is :suite
+
+  var completed = List<Size>(), suite = innermost
+  while suite != root and @nodes[suite].is_due() {
+    decreases suite
+
+    completed.push(suite)
+    suite = @complete(suite, if @nodes[suite].totals.is_ok() { :passed } else { :failed })
+  }
+
+  completed
+}
+
+fn Node.is_due(self) -> Bool { @has_ended and @incomplete_members == 0 and @status is none }
+
+// Gives a node its status and adds its totals to its parent's. Returns that parent.
+fn Ledger.complete(edit self, at: Size, status: Status) -> Size {
+  require root < at < @nodes.size and @nodes[at].status is none
+  require @nodes[at].incomplete_members == 0
+  require status is not :passed or @nodes[at].totals.is_ok()
+
+  node = @nodes[at]
+  parent = node.parent else panic("only the root has no parent")
+  counted = if node.kind is :test { totals.of_test(status) } else { node.totals }
+  @nodes[at] = Node { ..node, status, totals: counted, has_ended: true }
+  @nodes[parent] = Node {
+    ..@nodes[parent],
+    totals: @nodes[parent].totals.plus(counted),
+    incomplete_members: @nodes[parent].incomplete_members - 1,
+  }
+
+  parent
+}
+
+spec fn incomplete_in(nodes: [Node], suite: Int) -> Int {
+  nodes.count(node => node.parent is some(parent) and parent == suite and node.status is none)
+}
+
+spec fn sum_of_members(nodes: [Node], suite: Int, status: Status) -> Int {
+  nodes.sum(node => {
+    is_counted = node.parent is some(parent) and parent == suite and node.status is not none
+    if is_counted { node.totals.count(status) } else { 0 }
+  })
+}
+
+spec fn sum_of_incomplete(nodes: [Node], status: Status) -> Int {
+  nodes.sum(node => if node.status is none { node.totals.count(status) } else { 0 })
+}
+
+pub spec fn tests_with(nodes: [Node], status: Status) -> Int {
+  nodes.count(node => node.kind is :test and node.status == status)
+}
