@@ -21,7 +21,7 @@ pub data Node {
   incomplete_members: Size = 0,
 }
 
-pub type Ledger { pub readonly nodes: List<Node> = [Node { kind: :suite, parent: none }] }
+pub type Ledger { pub readonly nodes: List<Node> }
   // The nodes form a tree, in which each comes after the suite that it's in.
   claim @nodes.size > 0 and @nodes[root].kind is :suite
   claim @nodes[root].parent is none and @nodes[root].status is none
@@ -55,6 +55,14 @@ pub type Ledger { pub readonly nodes: List<Node> = [Node { kind: :suite, parent:
   claim every node in @nodes {
     if node.status == :passed { node.totals.failed == 0 and node.totals.unfinished == 0 }
   }
+
+pub fn Ledger.new() -> Ledger { Ledger { nodes: [Node { kind: :suite, parent: none }] } }
+
+pub fn Ledger.parent_of(self, node: Size) -> Size {
+  claim @nodes[node].parent == result and result < node
+
+  @nodes[node].parent else panic("the root has no parent")
+}
 
 // Adds a test or a suite to a suite that hasn't ended, and returns its position.
 pub fn Ledger.start(edit self, kind: Kind, parent: Size) -> Size {
@@ -107,7 +115,7 @@ fn Ledger.complete(edit self, at: Size, status: Status) -> Size {
   require status is not :passed or @nodes[at].totals.is_ok()
 
   node = @nodes[at]
-  parent = node.parent else panic("only the root has no parent")
+  parent = @parent_of(at)
   counted = if node.kind is :test { totals.of_test(status) } else { node.totals }
   @nodes[at] = Node { ..node, status, totals: counted, has_ended: true }
   @nodes[parent] = Node {

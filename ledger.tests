@@ -1,5 +1,5 @@
 test "a suite's totals reach its parent when it's complete" {
-  var ledger = Ledger {}
+  var ledger = Ledger()
   suite = ledger.start(:suite, root)
   first = ledger.start(:test, suite)
   second = ledger.start(:test, suite)
@@ -12,7 +12,7 @@ test "a suite's totals reach its parent when it's complete" {
 }
 
 test "suites that end early are completed by their last test" {
-  var ledger = Ledger {}
+  var ledger = Ledger()
   outer = ledger.start(:suite, root)
   inner = ledger.start(:suite, outer)
   last = ledger.start(:test, inner)
