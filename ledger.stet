@@ -21,6 +21,8 @@ pub data Node {
   incomplete_members: Size = 0,
 }
 
+pub fn Node.final_status(self) -> Status { @status else panic("only complete nodes are reported") }
+
 pub type Ledger { pub readonly nodes: List<Node> }
   // The nodes form a tree, in which each comes after the suite that it's in.
   claim @nodes.size > 0 and @nodes[root].kind is :suite

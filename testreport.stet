@@ -1,8 +1,123 @@
 // Turns interleaved events from parallel tests into a nested report.
+//
+// Tell a Report when each suite and test starts and ends, in whatever order that happens, and print
+// what `take_lines` returns. You choose the ids, which have to be unique within the run.
 
 pub module
 
+import ./details { Details }
+import ./ledger { Kind, Ledger, root }
+import ./order { Order }
+import ./tap
 import ./totals
 
 pub type Status = totals.Status
 pub type Totals = totals.Totals
+
+// How a test ended, and why. Use `unfinished` for one whose worker died or was given up on.
+pub type Outcome = passed | failed(Text) | skipped(Text) | unfinished(Text)
+
+// An event that doesn't fit the earlier ones, and so would have made the counts wrong. It has
+// changed nothing, and the report can carry on.
+pub data Refused { id: Text, reason: Refusal }
+
+pub table Refusal | explanation: Str {
+  duplicate_id    | "has already been started"
+  unknown_id      | "was never started"
+  not_a_test      | "is a suite, and not a test"
+  not_a_suite     | "is a test, and not a suite"
+  already_ended   | "has already ended"
+}
+
+Refused is Shown {
+  fn text(self) -> Text { "\"{@id}\" {@reason.explanation}" }
+}
+
+// The report of one run. It's unique, since a copy would write the same results again.
+pub unique type Report {
+  run: Ledger,
+  order: Order,
+  nodes_by_id: Map<Text, Size>,
+
+  // This has an item for each of the ledger's nodes.
+  details: List<Details>,
+  ready_lines: Text,
+}
+
+pub fn Report.new(name: Str = "tests") -> Report {
+  Report {
+    run: Ledger(),
+    order: Order(),
+    nodes_by_id: Map(),
+    details: [Details { name }],
+    ready_lines: tap.header,
+  }
+}
+
+// Starts a suite inside another, or at the top. The reports show its name, or else its id.
+pub fn Report.start_suite(edit self, id: Str, parent: Str? = none, name: Str? = none)
+    fails Refused {
+  @start(:suite, id, parent, name else id)
+}
+
+// Starts a test inside a suite, or at the top. The reports show its name, or else its id.
+pub fn Report.start_test(edit self, id: Str, parent: Str? = none, name: Str? = none) fails Refused {
+  @start(:test, id, parent, name else id)
+}
+
+// Gives a test its final outcome.
+pub fn Report.end_test(edit self, id: Str, outcome: Outcome) fails Refused {
+  test = @find_running(id, :test)
+  @details[test].reason = outcome.reason()
+  @write(@run.end_test(test, outcome.status()))
+}
+
+// Says that nothing more will start in a suite. It closes once all of its members have ended too.
+pub fn Report.end_suite(edit self, id: Str) fails Refused {
+  suite = @find_running(id, :suite)
+  @write(@run.end_suite(suite))
+}
+
+// Returns the whole lines that have become ready since the last call, which may be none.
+pub fn Report.take_lines(edit self) -> Text { replace(edit @ready_lines, "") }
+
+fn Report.start(edit self, kind: Kind, id: Str, parent: Str?, name: Str) {
+  if @nodes_by_id.has(id) { fail Refused { id, reason: :duplicate_id } }
+  suite = if parent is some(parent_id) { @find_running(parent_id, :suite) } else { root }
+  @nodes_by_id[id] = @run.start(kind, suite)
+  @details.push(Details { name })
+}
+
+// Returns the node for an id that has started and hasn't ended.
+fn Report.find_running(self, id: Str, kind: Kind) -> Size {
+  at = @nodes_by_id.get(id) else fail Refused { id, reason: :unknown_id }
+  node = @run.nodes[at]
+  if node.kind != kind {
+    fail Refused { id, reason: if kind is :test { :not_a_test } else { :not_a_suite } }
+  }
+
+  if node.has_ended { fail Refused { id, reason: :already_ended } }
+  at
+}
+
+// Queues the nodes that an event completed, and writes all that the nesting now allows.
+fn Report.write(edit self, completed: [Size]) {
+  for node in completed { @order.add(@run, node) }
+  while @order.next(@run) is some(part) {
+    tap.write_part(edit @ready_lines, part, @run.nodes[part.node], @details[part.node])
+  }
+}
+
+table Outcome.status(self) -> Status {
+  :passed        => :passed
+  :failed(_)     => :failed
+  :skipped(_)    => :skipped
+  :unfinished(_) => :unfinished
+}
+
+fn Outcome.reason(self) -> Str {
+  match self {
+    :passed => ""
+    :failed(reason) | :skipped(reason) | :unfinished(reason) => reason
+  }
+}

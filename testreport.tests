@@ -1,0 +1,61 @@
+test "interleaved suites come out nested, each line as soon as it can" {
+  var report = Report()
+  report.start_suite("math")
+  report.start_suite("text")
+  report.start_test("math/add", "math", "adds")
+  report.start_test("math/div", "math", "divides")
+  report.start_test("text/trim", "text", "trims")
+  expect report.take_lines() == "TAP version 13\n"
+
+  report.end_test("math/div", :failed("expected 2\ngot 3"))
+  expect report.take_lines() == """
+    # Subtest: math
+        not ok 1 - divides
+        # failed: expected 2
+        # failed: got 3
+
+    """
+
+  report.end_test("text/trim", :skipped("needs a locale"))
+  report.end_suite("math")
+  expect report.take_lines() == ""
+
+  report.end_test("math/add", :passed)
+  expect report.take_lines() == """
+        ok 2 - adds
+        1..2
+    not ok 1 - math
+    # totals: 2 tests: 1 passed, 1 failed, 0 skipped, 0 unfinished
+    # Subtest: text
+        ok 1 - trims # SKIP needs a locale
+
+    """
+}
+
+test "a name can't add a directive or a line" {
+  var report = Report()
+  report.start_test("a", name: "x \\# TODO\nok 2")
+  report.end_test("a", :failed(""))
+  expect report.take_lines() == tap.header + `not ok 1 - x \\\# TODO\\x0aok 2` + "\n"
+}
+
+test "an event that doesn't fit is refused" {
+  var report = Report()
+  report.start_suite("suite")
+  report.start_test("test", "suite")
+  expect report.start_test("suite") fails Refused { id: "suite", reason: :duplicate_id }
+  expect report.start_test("new", "nope") fails Refused { id: "nope", reason: :unknown_id }
+  expect report.start_test("new", "test") fails Refused { id: "test", reason: :not_a_suite }
+  expect report.end_suite("test") fails Refused { id: "test", reason: :not_a_suite }
+  expect report.end_test("suite", :passed) fails Refused { id: "suite", reason: :not_a_test }
+
+  report.end_suite("suite")
+  expect report.start_test("new", "suite") fails Refused { id: "suite", reason: :already_ended }
+  expect report.end_suite("suite") fails Refused { id: "suite", reason: :already_ended }
+
+  report.end_test("test", :failed(""))
+  expect report.end_test("test", :passed) fails Refused { id: "test", reason: :already_ended }
+  expect report.start_test("test") fails Refused { id: "test", reason: :duplicate_id }
+}
+
+expect "{Refused { id: "a/b", reason: :unknown_id }}" == `"a/b" was never started`
