@@ -94,6 +94,21 @@ pub fn Ledger.end_suite(edit self, suite: Size) -> List<Size> {
   @complete_suites_from(suite)
 }
 
+// Marks every test and suite that isn't complete as unfinished. Returns them in starting order.
+pub fn Ledger.abandon_incomplete(edit self) -> List<Size> {
+  var abandoned = List<Size>()
+
+  // Going backward completes each suite's members before the suite.
+  for at in reverse 1..@nodes.size {
+    if @nodes[at].status is none {
+      _ = @complete(at, :unfinished)
+      abandoned.push(at)
+    }
+  }
+
+  abandoned.reversed()
+}
+
 fn Ledger.complete_suites_from(edit self, innermost: Size) -> List<Size> {
   require innermost < @nodes.size and @nodes[innermost].kind is :suite
 

@@ -63,6 +63,9 @@ pub fn Order.next(edit self, run: Ledger) -> Part? {
   none
 }
 
+// How many results have been written outside any suite.
+pub fn Order.top_level_count(self) -> Size { @backlog(root).written_count }
+
 fn Order.open(edit self, suite: Size) -> Part {
   depth = @open_suites.size
   @backlogs.get_or_insert(suite, Backlog {}).is_open = true

@@ -24,6 +24,12 @@ pub fn write_part(edit out: Text, part: Part, node: Node, about: Details) {
   }
 }
 
+// Ends the report. Without the last line, a run that stopped between two suites would look whole.
+pub fn write_ending(edit out: Text, member_count: Size, status: Status, counts: Totals, why: Str) {
+  write(edit out, 0, [plan(member_count)] + comments("totals", "{counts}"))
+  if status is :unfinished { write(edit out, 0, [bail_out(why)]) }
+}
+
 fn write(edit out: Text, depth: Size, lines: [Line]) {
   for line in lines {
     for _ in 0..depth { out.add("    ") }
@@ -36,6 +42,10 @@ fn suite_header(name: Str) -> Line { Line { text: "# Subtest: {description(name)
 
 // The plan says how many results came before it at its own depth.
 fn plan(member_count: Size) -> Line { Line { text: "1..{member_count}" } }
+
+fn bail_out(reason: Str) -> Line {
+  Line { text: if reason.is_empty() { "Bail out!" } else { "Bail out! {description(reason)}" } }
+}
 
 fn test_lines(number: Size, status: Status, test: Details) -> List<Line> {
   claim is_one_result(result, status)

@@ -1,7 +1,8 @@
 // Turns interleaved events from parallel tests into a nested report.
 //
 // Tell a Report when each suite and test starts and ends, in whatever order that happens, and print
-// what `take_lines` returns. You choose the ids, which have to be unique within the run.
+// what `take_lines` returns. Then call `finish`, or `cut_short` if the run was interrupted. You
+// choose the ids, which have to be unique within the run.
 
 pub module
 
@@ -27,10 +28,21 @@ pub table Refusal | explanation: Str {
   not_a_test      | "is a suite, and not a test"
   not_a_suite     | "is a test, and not a suite"
   already_ended   | "has already ended"
+  run_is_over     | "was reported after the run was over"
 }
 
 Refused is Shown {
   fn text(self) -> Text { "\"{@id}\" {@reason.explanation}" }
+}
+
+// What's left to do once a run is over.
+pub data Summary {
+  // The end of the line report, including any lines that hadn't been taken.
+  lines: Text,
+  totals: Totals,
+
+  // This is `unfinished` if the run was cut short, and otherwise `passed` or `failed`.
+  status: Status,
 }
 
 // The report of one run. It's unique, since a copy would write the same results again.
@@ -42,6 +54,9 @@ pub unique type Report {
   // This has an item for each of the ledger's nodes.
   details: List<Details>,
   ready_lines: Text,
+
+  // This is none until the run is over.
+  run_status: Status? = none,
 }
 
 pub fn Report.new(name: Str = "tests") -> Report {
@@ -81,7 +96,33 @@ pub fn Report.end_suite(edit self, id: Str) fails Refused {
 // Returns the whole lines that have become ready since the last call, which may be none.
 pub fn Report.take_lines(edit self) -> Text { replace(edit @ready_lines, "") }
 
+// Ends the run. If any test or suite hasn't ended, the run counts as cut short.
+pub fn Report.finish(edit self) -> Summary {
+  if @run.nodes[root].incomplete_members > 0 { return @cut_short("the run ended early") }
+
+  @end_run(if @run.nodes[root].totals.is_ok() { :passed } else { :failed }, "")
+}
+
+// Ends a run that was interrupted. It closes every open suite, and marks those suites and the tests
+// that haven't ended as unfinished.
+pub fn Report.cut_short(edit self, reason: Str) -> Summary { @end_run(:unfinished, reason) }
+
+// Only the first ending counts, since an interruption can race with the run's own end.
+fn Report.end_run(edit self, status: Status, reason: Str) -> Summary {
+  if @run_status is none {
+    abandoned = @run.abandon_incomplete()
+    for node in abandoned { @details[node].reason = reason }
+    @write(abandoned)
+    counts = @run.nodes[root].totals
+    tap.write_ending(edit @ready_lines, @order.top_level_count(), status, counts, reason)
+    @run_status = status
+  }
+
+  Summary { lines: @take_lines(), totals: @run.nodes[root].totals, status: @run_status else status }
+}
+
 fn Report.start(edit self, kind: Kind, id: Str, parent: Str?, name: Str) {
+  if @run_status is not none { fail Refused { id, reason: :run_is_over } }
   if @nodes_by_id.has(id) { fail Refused { id, reason: :duplicate_id } }
   suite = if parent is some(parent_id) { @find_running(parent_id, :suite) } else { root }
   @nodes_by_id[id] = @run.start(kind, suite)
@@ -90,6 +131,7 @@ fn Report.start(edit self, kind: Kind, id: Str, parent: Str?, name: Str) {
 
 // Returns the node for an id that has started and hasn't ended.
 fn Report.find_running(self, id: Str, kind: Kind) -> Size {
+  if @run_status is not none { fail Refused { id, reason: :run_is_over } }
   at = @nodes_by_id.get(id) else fail Refused { id, reason: :unknown_id }
   node = @run.nodes[at]
   if node.kind != kind {
