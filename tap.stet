@@ -50,13 +50,23 @@ fn bail_out(reason: Str) -> Line {
 fn test_lines(number: Size, status: Status, test: Details) -> List<Line> {
   claim is_one_result(result, status)
 
-  [result_line(number, status, test)] + reason_comments(status, test.reason)
+  var lines: List<Line> = [result_line(number, status, test)]
+  for at, attempt in test.earlier_attempts {
+    lines += comments("output", attempt.output)
+    reason: Str = if attempt.reason.is_empty() { "no reason given" } else { attempt.reason }
+    lines += comments("attempt {at + 1} failed", reason)
+  }
+
+  lines += comments("output", test.output)
+  if not status.is_ok { lines += comments(status.name, test.reason) }
+  lines
 }
 
 fn suite_lines(number: Size, status: Status, counts: Totals, suite: Details) -> List<Line> {
   claim is_one_result(result, status)
 
-  [result_line(number, status, suite)] + comments("totals", "{counts}")
+  output = comments("output", suite.output)
+  [result_line(number, status, suite)] + output + comments("totals", "{counts}")
 }
 
 fn result_line(number: Size, status: Status, about: Details) -> Line {
@@ -73,12 +83,6 @@ fn result_line(number: Size, status: Status, about: Details) -> Line {
   }
 
   Line { text: "{verdict} {number} - {description(about.name)}{directive}" }
-}
-
-fn reason_comments(status: Status, reason: Str) -> List<Line> {
-  claim every line in result { is_comment(line) }
-
-  if status.is_ok { [] } else { comments(status.name, reason) }
 }
 
 // Each line gets the label, so the text can't pose as a suite's header or another kind of comment.

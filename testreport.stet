@@ -80,6 +80,20 @@ pub fn Report.start_test(edit self, id: Str, parent: Str? = none, name: Str? = n
   @start(:test, id, parent, name else id)
 }
 
+// Adds to what a test or a suite has printed. It can be any bytes, cut anywhere.
+pub fn Report.add_output(edit self, id: Str, output: [u8]) fails Refused {
+  node = @find(id)
+  if @run.nodes[node].status is not none { fail Refused { id, reason: :already_ended } }
+  @details[node].output.extend(output)
+}
+
+// Records that an attempt at a test failed, and that it will be run again. Call this in place of
+// `end_test` for every attempt but the last.
+pub fn Report.retry(edit self, id: Str, reason: Str) fails Refused {
+  test = @find_running(id, :test)
+  @details[test].begin_next_attempt(reason)
+}
+
 // Gives a test its final outcome.
 pub fn Report.end_test(edit self, id: Str, outcome: Outcome) fails Refused {
   test = @find_running(id, :test)
@@ -129,10 +143,14 @@ fn Report.start(edit self, kind: Kind, id: Str, parent: Str?, name: Str) {
   @details.push(Details { name })
 }
 
+fn Report.find(self, id: Str) -> Size {
+  if @run_status is not none { fail Refused { id, reason: :run_is_over } }
+  @nodes_by_id.get(id) else fail Refused { id, reason: :unknown_id }
+}
+
 // Returns the node for an id that has started and hasn't ended.
 fn Report.find_running(self, id: Str, kind: Kind) -> Size {
-  if @run_status is not none { fail Refused { id, reason: :run_is_over } }
-  at = @nodes_by_id.get(id) else fail Refused { id, reason: :unknown_id }
+  at = @find(id)
   node = @run.nodes[at]
   if node.kind != kind {
     fail Refused { id, reason: if kind is :test { :not_a_test } else { :not_a_suite } }
@@ -146,7 +164,13 @@ fn Report.find_running(self, id: Str, kind: Kind) -> Size {
 fn Report.write(edit self, completed: [Size]) {
   for node in completed { @order.add(@run, node) }
   while @order.next(@run) is some(part) {
-    tap.write_part(edit @ready_lines, part, @run.nodes[part.node], @details[part.node])
+    node = @run.nodes[part.node]
+    tap.write_part(edit @ready_lines, part, node, @details[part.node])
+
+    // The summary has no use for this output, which would otherwise pile up in a long run.
+    if part.step is not :open_suite and node.final_status().is_ok {
+      @details[part.node].drop_output()
+    }
   }
 }
 

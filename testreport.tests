@@ -131,3 +131,65 @@ test "the first ending stands, and later events are refused" {
   expect report.start_test("a") fails Refused { id: "a", reason: :run_is_over }
   expect report.end_test("a", :passed) fails Refused { id: "a", reason: :run_is_over }
 }
+
+test "a retried test has one result, followed by what happened in each attempt" {
+  var report = Report()
+  report.start_test("a")
+  report.add_output("a", "connecting")
+  report.retry("a", "refused")
+  report.retry("a", "")
+  report.add_output("a", "connected\n")
+  report.end_test("a", :passed)
+  expect report.retry("a", "late") fails Refused { id: "a", reason: :already_ended }
+  expect report.add_output("a", "late") fails Refused { id: "a", reason: :already_ended }
+  expect report.finish().lines == """
+    TAP version 13
+    ok 1 - a
+    # output: connecting
+    # attempt 1 failed: refused
+    # attempt 2 failed: no reason given
+    # output: connected
+    1..1
+    # totals: 1 test: 1 passed, 0 failed, 0 skipped, 0 unfinished
+
+    """
+}
+
+test "output that looks like a report stays in comments" {
+  var report = Report()
+  report.start_test("a")
+  report.add_output("a", "ok 2\n1..2\rBail out!\r\nSubtest: x\u{2028}ok 3")
+  report.end_test("a", :failed(""))
+  expect report.take_lines().lines()[1..] == [
+    "not ok 1 - a",
+    "# output: ok 2",
+    "# output: 1..2",
+    "# output: Bail out!",
+    "# output: Subtest: x" + `\xe2\x80\xa8ok 3`,
+  ]
+}
+
+test "interleaved chunks are joined, wherever they were cut" {
+  whole = "né\r\n日本".bytes
+  cut = each(0..=whole.size)
+  var report = Report()
+  for id in ["a", "b"] { report.start_test(id) }
+  report.add_output("a", whole[..cut])
+  report.add_output("b", "other")
+  report.add_output("a", whole[cut..])
+  report.end_test("a", :passed)
+  expect report.take_lines() == "TAP version 13\nok 1 - a\n# output: né\n# output: 日本\n"
+}
+
+test "a suite takes output until it closes" {
+  var report = Report()
+  report.start_suite("suite")
+  report.start_test("a", "suite")
+  report.add_output("suite", "set up\n")
+  report.end_suite("suite")
+  report.add_output("suite", "torn down\n")
+  report.end_test("a", :passed)
+  expect report.take_lines().contains("\nok 1 - suite\n# output: set up\n# output: torn down\n")
+  expect report.add_output("suite", "late") fails Refused { id: "suite", reason: :already_ended }
+  expect report.details.all(each => each.output.is_empty())
+}
