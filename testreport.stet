@@ -1,4 +1,4 @@
-// Turns interleaved events from parallel tests into a nested report.
+// Turns interleaved events from parallel tests into a nested TAP report and a JUnit XML summary.
 //
 // Tell a Report when each suite and test starts and ends, in whatever order that happens, and print
 // what `take_lines` returns. Then call `finish`, or `cut_short` if the run was interrupted. You
@@ -7,6 +7,7 @@
 pub module
 
 import ./details { Details }
+import ./junit
 import ./ledger { Kind, Ledger, root }
 import ./order { Order }
 import ./tap
@@ -39,6 +40,9 @@ Refused is Shown {
 pub data Summary {
   // The end of the line report, including any lines that hadn't been taken.
   lines: Text,
+
+  // The whole run, as JUnit XML.
+  xml: Text,
   totals: Totals,
 
   // This is `unfinished` if the run was cut short, and otherwise `passed` or `failed`.
@@ -59,6 +63,7 @@ pub unique type Report {
   run_status: Status? = none,
 }
 
+// The name is that of the outermost suite in the XML.
 pub fn Report.new(name: Str = "tests") -> Report {
   Report {
     run: Ledger(),
@@ -125,6 +130,7 @@ pub fn Report.cut_short(edit self, reason: Str) -> Summary { @end_run(:unfinishe
 fn Report.end_run(edit self, status: Status, reason: Str) -> Summary {
   if @run_status is none {
     abandoned = @run.abandon_incomplete()
+    @details[root].reason = reason
     for node in abandoned { @details[node].reason = reason }
     @write(abandoned)
     counts = @run.nodes[root].totals
@@ -132,7 +138,13 @@ fn Report.end_run(edit self, status: Status, reason: Str) -> Summary {
     @run_status = status
   }
 
-  Summary { lines: @take_lines(), totals: @run.nodes[root].totals, status: @run_status else status }
+  first_status = @run_status else status
+  Summary {
+    lines: @take_lines(),
+    xml: junit.summary(@run, @details, first_status),
+    totals: @run.nodes[root].totals,
+    status: first_status,
+  }
 }
 
 fn Report.start(edit self, kind: Kind, id: Str, parent: Str?, name: Str) {
