@@ -81,6 +81,10 @@ pub fn Ledger.start(edit self, kind: Kind, parent: Size) -> Size {
 // it that was waiting for nothing else.
 pub fn Ledger.end_test(edit self, test: Size, status: Status) -> List<Size> {
   require test < @nodes.size and @nodes[test].kind is :test and @nodes[test].status is none
+  claim @nodes[test].status == status and has_same_tests(old @nodes, @nodes, test)
+  claim every each: Status {
+    tests_with(@nodes, each) == tests_with(old @nodes, each) + Int(each == status)
+  }
 
   parent = @complete(test, status)
   [test] + @complete_suites_from(parent)
@@ -89,6 +93,7 @@ pub fn Ledger.end_test(edit self, test: Size, status: Status) -> List<Size> {
 // Records that nothing more will start in a suite. Returns the nodes that this completes.
 pub fn Ledger.end_suite(edit self, suite: Size) -> List<Size> {
   require root < suite < @nodes.size and @nodes[suite].kind is :suite
+  claim has_same_tests(old @nodes, @nodes, none)
 
   @nodes[suite].has_ended = true
   @complete_suites_from(suite)
@@ -96,10 +101,16 @@ pub fn Ledger.end_suite(edit self, suite: Size) -> List<Size> {
 
 // Marks every test and suite that isn't complete as unfinished. Returns them in starting order.
 pub fn Ledger.abandon_incomplete(edit self) -> List<Size> {
+  claim is_abandoned_from(1, old @nodes, @nodes)
+  claim if (old self).is_all_complete() { self == old self }
+
   var abandoned = List<Size>()
 
   // Going backward completes each suite's members before the suite.
   for at in reverse 1..@nodes.size {
+    invariant is_abandoned_from(at, old @nodes, @nodes)
+    invariant if (old self).is_all_complete() { self == old self }
+
     if @nodes[at].status is none {
       _ = @complete(at, :unfinished)
       abandoned.push(at)
@@ -111,9 +122,12 @@ pub fn Ledger.abandon_incomplete(edit self) -> List<Size> {
 
 fn Ledger.complete_suites_from(edit self, innermost: Size) -> List<Size> {
   require innermost < @nodes.size and @nodes[innermost].kind is :suite
+  claim has_same_tests(old @nodes, @nodes, none)
 
   var completed = List<Size>(), suite = innermost
   while suite != root and @nodes[suite].is_due() {
+    invariant suite < @nodes.size and @nodes[suite].kind is :suite
+    invariant has_same_tests(old @nodes, @nodes, none)
     decreases suite
 
     completed.push(suite)
@@ -144,6 +158,38 @@ fn Ledger.complete(edit self, at: Size, status: Status) -> Size {
   parent
 }
 
+// The nodes are of the same kinds, and no test's status differs, apart from `changed`.
+pub spec fn has_same_tests(before: [Node], after: [Node], changed: Size?) -> Bool {
+  after.size == before.size and every at, node in before {
+    after[at].kind == node.kind
+      and (node.kind is :suite or changed == at or after[at].status == node.status)
+  }
+}
+
+// From `first` on, whatever had no status is now unfinished. All other statuses are as they were.
+spec fn is_abandoned_from(first: Int, before: [Node], after: [Node]) -> Bool {
+  after.size == before.size and every at, node in before {
+    after[at].kind == node.kind
+      and if at >= first and node.status is none {
+        after[at].status == :unfinished
+      } else {
+        after[at].status == node.status
+      }
+  }
+}
+
+pub spec fn Ledger.is_all_complete(self) -> Bool {
+  every at in 1..@nodes.size { @nodes[at].status is not none }
+}
+
+// The totals have every test that was started, once, and under its own status.
+pub spec fn Ledger.is_counted_in(self, counts: Totals) -> Bool {
+  counts.passed + counts.failed + counts.skipped + counts.unfinished == test_count(@nodes)
+    and every status: Status { counts.count(status) == tests_with(@nodes, status) }
+}
+
+pub spec fn test_count(nodes: [Node]) -> Int { nodes.count(node => node.kind is :test) }
+
 spec fn incomplete_in(nodes: [Node], suite: Int) -> Int {
   nodes.count(node => node.parent is some(parent) and parent == suite and node.status is none)
 }
@@ -161,4 +207,28 @@ spec fn sum_of_incomplete(nodes: [Node], status: Status) -> Int {
 
 pub spec fn tests_with(nodes: [Node], status: Status) -> Int {
   nodes.count(node => node.kind is :test and node.status == status)
+}
+
+// Once everything is complete, the root's totals are those of the whole run.
+pub proof fn root_counts_every_test(run: Ledger) {
+  require run.is_all_complete()
+  claim run.is_counted_in(run.nodes[root].totals)
+
+  prove every status: Status { sum_of_incomplete(run.nodes[1..], status) == 0 }
+  prove every status: Status {
+    sum_of_incomplete(run.nodes, status) == run.nodes[root].totals.count(status)
+  }
+
+  statuses_add_up(run.nodes)
+}
+
+proof fn statuses_add_up(nodes: [Node]) {
+  require every node in nodes { node.kind is :suite or node.status is not none }
+  claim test_count(nodes)
+    == tests_with(nodes, :passed)
+      + tests_with(nodes, :failed)
+      + tests_with(nodes, :skipped)
+      + tests_with(nodes, :unfinished)
+
+  if nodes.size > 0 { statuses_add_up(nodes[..nodes.size - 1]) }
 }

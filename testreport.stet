@@ -62,9 +62,22 @@ pub unique type Report {
   // This is none until the run is over.
   run_status: Status? = none,
 }
+  claim @details.size == @run.nodes.size
+  claim every _, node in @nodes_by_id { root < node < @run.nodes.size }
+  claim if @run_status is not none { @run.is_all_complete() }
+  claim if @run_status == :passed { @run.nodes[root].totals.is_ok() }
+  // Only `start_test` adds a test, and only `end_test` can make one pass, fail or be skipped.
+  claim every pub method except [start_test] { @tests_started() == (old self).tests_started() }
+  claim every pub method except [end_test] {
+    every status: Status {
+      status is :unfinished or @tests_with(status) == (old self).tests_with(status)
+    }
+  }
 
 // The name is that of the outermost suite in the XML.
 pub fn Report.new(name: Str = "tests") -> Report {
+  claim result.tests_started() == 0
+
   Report {
     run: Ledger(),
     order: Order(),
@@ -77,16 +90,28 @@ pub fn Report.new(name: Str = "tests") -> Report {
 // Starts a suite inside another, or at the top. The reports show its name, or else its id.
 pub fn Report.start_suite(edit self, id: Str, parent: Str? = none, name: Str? = none)
     fails Refused {
+  claim succeeds == (old self).can_start(id, parent)
+  claim if fails { identical(self, old self) }
+
   @start(:suite, id, parent, name else id)
 }
 
 // Starts a test inside a suite, or at the top. The reports show its name, or else its id.
 pub fn Report.start_test(edit self, id: Str, parent: Str? = none, name: Str? = none) fails Refused {
+  claim succeeds == (old self).can_start(id, parent)
+  claim if fails { identical(self, old self) }
+  claim if succeeds {
+    @is_running(id, :test) and @tests_started() == (old self).tests_started() + 1
+  }
+
   @start(:test, id, parent, name else id)
 }
 
 // Adds to what a test or a suite has printed. It can be any bytes, cut anywhere.
 pub fn Report.add_output(edit self, id: Str, output: [u8]) fails Refused {
+  claim if (old self).is_running(id, :test) or (old self).is_running(id, :suite) { succeeds }
+  claim if fails { identical(self, old self) }
+
   node = @find(id)
   if @run.nodes[node].status is not none { fail Refused { id, reason: :already_ended } }
   @details[node].output.extend(output)
@@ -95,12 +120,23 @@ pub fn Report.add_output(edit self, id: Str, output: [u8]) fails Refused {
 // Records that an attempt at a test failed, and that it will be run again. Call this in place of
 // `end_test` for every attempt but the last.
 pub fn Report.retry(edit self, id: Str, reason: Str) fails Refused {
+  claim succeeds == (old self).is_running(id, :test)
+  claim if fails { identical(self, old self) } else { @is_running(id, :test) }
+
   test = @find_running(id, :test)
   @details[test].begin_next_attempt(reason)
 }
 
 // Gives a test its final outcome.
 pub fn Report.end_test(edit self, id: Str, outcome: Outcome) fails Refused {
+  claim succeeds == (old self).is_running(id, :test)
+  claim if fails { identical(self, old self) } else { not @is_running(id, :test) }
+  claim if succeeds {
+    every status: Status {
+      @tests_with(status) == (old self).tests_with(status) + Int(outcome.is_counted_as(status))
+    }
+  }
+
   test = @find_running(id, :test)
   @details[test].reason = outcome.reason()
   @write(@run.end_test(test, outcome.status()))
@@ -108,6 +144,9 @@ pub fn Report.end_test(edit self, id: Str, outcome: Outcome) fails Refused {
 
 // Says that nothing more will start in a suite. It closes once all of its members have ended too.
 pub fn Report.end_suite(edit self, id: Str) fails Refused {
+  claim succeeds == (old self).is_running(id, :suite)
+  claim if fails { identical(self, old self) }
+
   suite = @find_running(id, :suite)
   @write(@run.end_suite(suite))
 }
@@ -117,6 +156,12 @@ pub fn Report.take_lines(edit self) -> Text { replace(edit @ready_lines, "") }
 
 // Ends the run. If any test or suite hasn't ended, the run counts as cut short.
 pub fn Report.finish(edit self) -> Summary {
+  claim @run.is_counted_in(result.totals)
+  claim if result.status is :passed { (old @run).is_all_complete() and result.totals.is_ok() }
+  claim if old @run_status is none and (old @run).is_all_complete() and result.totals.is_ok() {
+    result.status is :passed
+  }
+
   if @run.nodes[root].incomplete_members > 0 { return @cut_short("the run ended early") }
 
   @end_run(if @run.nodes[root].totals.is_ok() { :passed } else { :failed }, "")
@@ -124,10 +169,18 @@ pub fn Report.finish(edit self) -> Summary {
 
 // Ends a run that was interrupted. It closes every open suite, and marks those suites and the tests
 // that haven't ended as unfinished.
-pub fn Report.cut_short(edit self, reason: Str) -> Summary { @end_run(:unfinished, reason) }
+pub fn Report.cut_short(edit self, reason: Str) -> Summary {
+  claim @run.is_counted_in(result.totals)
+  claim result.status == (old @run_status else :unfinished)
+
+  @end_run(:unfinished, reason)
+}
 
 // Only the first ending counts, since an interruption can race with the run's own end.
 fn Report.end_run(edit self, status: Status, reason: Str) -> Summary {
+  proved require status is not :passed
+    or (@run.is_all_complete() and @run.nodes[root].totals.is_ok())
+
   if @run_status is none {
     abandoned = @run.abandon_incomplete()
     @details[root].reason = reason
@@ -138,6 +191,7 @@ fn Report.end_run(edit self, status: Status, reason: Str) -> Summary {
     @run_status = status
   }
 
+  proof ledger.root_counts_every_test(@run)
   first_status = @run_status else status
   Summary {
     lines: @take_lines(),
@@ -197,5 +251,34 @@ fn Outcome.reason(self) -> Str {
   match self {
     :passed => ""
     :failed(reason) | :skipped(reason) | :unfinished(reason) => reason
+  }
+}
+
+// The claims above are written in terms of these definitions.
+
+pub spec fn Report.tests_started(self) -> Int { ledger.test_count(@run.nodes) }
+
+pub spec fn Report.tests_with(self, status: Status) -> Int { ledger.tests_with(@run.nodes, status) }
+
+spec fn Report.is_running(self, id: Str, kind: Kind) -> Bool {
+  @run_status is none
+    and @nodes_by_id.get(id) is some(at)
+    and @run.nodes.get(at) is some(node)
+    and node.kind == kind
+    and not node.has_ended
+}
+
+spec fn Report.can_start(self, id: Str, parent: Str?) -> Bool {
+  @run_status is none
+    and not @nodes_by_id.has(id)
+    and if parent is some(suite) { @is_running(suite, :suite) } else { true }
+}
+
+spec fn Outcome.is_counted_as(self, status: Status) -> Bool {
+  match status {
+    :passed => self is :passed
+    :failed => self is :failed(_)
+    :skipped => self is :skipped(_)
+    :unfinished => self is :unfinished(_)
   }
 }
