@@ -61,9 +61,10 @@ pub type Ledger { pub readonly nodes: List<Node> }
 pub fn Ledger.new() -> Ledger { Ledger { nodes: [Node { kind: :suite, parent: none }] } }
 
 pub fn Ledger.parent_of(self, node: Size) -> Size {
+  require root < node < @nodes.size
   claim @nodes[node].parent == result and result < node
 
-  @nodes[node].parent else panic("the root has no parent")
+  @nodes[node].parent else panic("only the root has no parent")
 }
 
 // Adds a test or a suite to a suite that hasn't ended, and returns its position.

@@ -1,0 +1,294 @@
+// Runs generated events through a Report and through a plain model, and reads the reports back.
+import random
+import testreport { Outcome, Refusal, Report, Status, Totals }
+
+// A number picks an id (see `Model.pick`).
+type Event =
+  | start_suite(u8)
+  | start_test(u8)
+  | restart(u8)
+  | print(u8)
+  | retry(u8)
+  | end_test(u8, Status)
+  | end_suite(u8)
+
+// A test or a suite. Its comments are those that should follow its result line.
+data Item {
+  id: Text,
+  parent: Text?,
+  is_suite: Bool,
+  has_ended: Bool = false,
+  outcome: Status? = none,
+  retries: Int = 0,
+  comments: List<Text> = [],
+}
+
+data Model { items: List<Item> = [], is_over: Bool = false }
+
+fn Model.item(self, id: Str) -> edit Item? { @items.first_where(item => item.id == id) }
+
+fn Model.members(self, parent: Text?) -> List<Item> { @items.filter(item => item.parent == parent) }
+
+fn Model.is_complete(self, item: Item) -> Bool {
+  item.has_ended and @members(item.id).all(member => @is_complete(member))
+}
+
+fn Model.all_inside(self, parent: Text?) -> List<Item> {
+  @members(parent).flat_map(member => [member] + @all_inside(member.id))
+}
+
+fn Model.totals(self, parent: Text?) -> Totals {
+  outcomes = @all_inside(parent).filter(item => not item.is_suite).map(item => @status(item))
+  Totals {
+    passed: outcomes.count(status => status is :passed),
+    failed: outcomes.count(status => status is :failed),
+    skipped: outcomes.count(status => status is :skipped),
+    unfinished: outcomes.count(status => status is :unfinished),
+  }
+}
+
+fn Model.status(self, item: Item) -> Status {
+  if not @is_complete(item) { return :unfinished }
+  if item.outcome is some(outcome) { return outcome }
+  if @members(item.id).all(member => @status(member) is :passed | :skipped) {
+    :passed
+  } else {
+    :failed
+  }
+}
+
+// Most numbers pick an id that suits the event, and the rest pick any id, or an unknown one.
+fn Model.pick(self, number: u8, is_suite: Bool) -> Text {
+  suitable = @items.filter(item => item.is_suite == is_suite and not item.has_ended)
+  if number < 200 and not suitable.is_empty() { return suitable[number % suitable.size].id }
+  "n{number % (@items.size + 1)}"
+}
+
+fn Model.refusal(self, id: Str, is_suite: Bool) -> Refusal? {
+  item = @item(id) else return :unknown_id
+  if item.is_suite != is_suite {
+    return if is_suite { :not_a_suite } else { :not_a_test }
+  }
+
+  if item.has_ended { :already_ended } else { none }
+}
+
+fn Model.edit_item(self, id: Str) -> edit Item { @item(id) else panic("the id was checked") }
+
+// Expects the call to be refused for the given reason or else to succeed, and says if it succeeded.
+fn is_accepted(expected: Refusal?, call: fn() fails testreport.Refused) -> Bool {
+  call() catch refused {
+    expect refused.reason == expected
+    return false
+  }
+
+  expect expected is none
+  true
+}
+
+fn Model.start(edit self, edit report: Report, number: u8, is_suite: Bool) {
+  id = "n{@items.size}"
+  parent: Text? = if number % 4 == 0 { none } else { @pick(number, true) }
+  refusal = if parent is some(suite) { @refusal(suite, true) } else { none }
+  is_started = is_accepted(refusal, () => {
+    if is_suite { report.start_suite(id, parent) } else { report.start_test(id, parent) }
+  })
+
+  if is_started { @items.push(Item { id, parent, is_suite }) }
+}
+
+table outcome_for(status: Status) -> Outcome {
+  :passed     => :passed
+  :failed     => :failed("")
+  :skipped    => :skipped("")
+  :unfinished => :unfinished("")
+}
+
+fn Model.apply(edit self, edit report: Report, event: Event) {
+  match event {
+    :start_suite(number) => @start(edit report, number, true)
+    :start_test(number) => @start(edit report, number, false)
+    :restart(number) => if @item(@pick(number, false)) is some(item) {
+      _ = is_accepted(:duplicate_id, () => report.start_test(item.id))
+    }
+    :print(number) => {
+      id = @pick(number, number % 3 == 0)
+      refusal: Refusal? = match @item(id) {
+        none => :unknown_id
+        some(item) => if @is_complete(item) { :already_ended } else { none }
+      }
+
+      if is_accepted(refusal, () => report.add_output(id, "ok {number} - {id}\n")) {
+        @edit_item(id).comments.push("# output: ok {number} - {id}")
+      }
+    }
+    :retry(number) => {
+      id = @pick(number, false)
+      if is_accepted(@refusal(id, false), () => report.retry(id, "again")) {
+        edit item = @edit_item(id)
+        item.retries += 1
+        item.comments.push("# attempt {item.retries} failed: again")
+      }
+    }
+    :end_test(number, status) => {
+      id = @pick(number, false)
+      if is_accepted(@refusal(id, false), () => report.end_test(id, outcome_for(status))) {
+        @edit_item(id).has_ended = true
+        @edit_item(id).outcome = status
+      }
+    }
+    :end_suite(number) => {
+      id = @pick(number, true)
+      if is_accepted(@refusal(id, true), () => report.end_suite(id)) {
+        @edit_item(id).has_ended = true
+      }
+    }
+  }
+}
+
+// The lines that report an item, without their indentation.
+fn Model.result_lines(self, item: Item, number: Int) -> List<Text> {
+  result_line = match @status(item) {
+    :passed => "ok {number} - {item.id}"
+    :failed => "not ok {number} - {item.id}"
+    :skipped => "ok {number} - {item.id} # SKIP"
+    :unfinished => "not ok {number} - {item.id} # unfinished"
+  }
+
+  var lines = [result_line] + item.comments
+  if item.is_suite { lines.push("# totals: {@totals(item.id)}") }
+  if not item.is_suite and not item.has_ended { lines.push("# unfinished: the run ended early") }
+  lines
+}
+
+// Follows the line report. It doesn't say which of several ready results has to come first.
+data Reader { open: List<Text> = [], reported: Set<Text> = Set() }
+
+fn Reader.result_count(self, model: Model) -> Int {
+  model.members(@open.last()).count(member => @reported.has(member.id))
+}
+
+fn Reader.indent(self) -> Text { "    ".repeat(@open.size) }
+
+fn Reader.read(edit self, model: Model, lines: [Str]) {
+  var at = 0
+  while at < lines.size {
+    line = lines[at].strip_prefix(@indent()) else panic("not indented: {lines[at]}")
+    if line.strip_prefix("# Subtest: ") is some(id) {
+      expect model.item(id) is some(suite) and suite.is_suite and suite.parent == @open.last()
+      @open.push(id)
+      at += 1
+      continue
+    }
+
+    is_closing = line.starts_with("1..")
+    var id: Text = line.cut_text(" - ").1?.cut(' ').0 else ""
+    if is_closing {
+      expect line == "1..{model.members(@open.last()).size}" and line == "1..{@result_count(model)}"
+      id = @open.pop() else panic("no suite is open")
+      at += 1
+    }
+
+    item = model.item(id) else panic("not a result: {line}")
+    expect item.is_suite == is_closing and item.parent == @open.last() and not @reported.has(id)
+    expect model.is_over or model.is_complete(item)
+    for expected in model.result_lines(item, @result_count(model) + 1) {
+      expect lines[at] == @indent() + expected
+      at += 1
+    }
+
+    @reported.add(id)
+  }
+}
+
+// Nothing that could be written is being held, and no suite was opened with nothing to show.
+fn Reader.expect_up_to_date(self, model: Model) {
+  inside = model.all_inside(@open.last())
+  expect inside.all(item => @reported.has(item.id) == model.is_complete(item))
+  if @open.last() is some(id) {
+    expect not model.is_complete(model.edit_item(id)) and @result_count(model) > 0
+  }
+}
+
+// The lines of the XML that give its structure, counts and outcomes.
+fn Model.xml_outline(self, name: Str, parent: Text?, path: Str) -> List<Text> {
+  counts = @totals(parent)
+  problems = "failures=\"{counts.failed}\" errors=\"{counts.unfinished}\""
+  tests = @all_inside(parent).count(item => not item.is_suite)
+  var lines: List<Text> = [
+    "<testsuite name=\"{name}\" tests=\"{tests}\" {problems} skipped=\"{counts.skipped}\"",
+  ]
+
+  for member in @members(parent) {
+    if member.is_suite {
+      lines += @xml_outline(member.id, member.id, "{path}.{member.id}")
+      continue
+    }
+
+    lines.push("<testcase name=\"{member.id}\" classname=\"{path}\"")
+    match @status(member) {
+      :passed => {}
+      :failed => lines.push("<failure ")
+      :skipped => lines.push("<skipped ")
+      :unfinished => lines.push("<error ")
+    }
+  }
+
+  lines + ["</testsuite>"]
+}
+
+fn expect_xml(model: Model, xml: Str) {
+  tags = ["<testsuite ", "</testsuite>", "<testcase ", "<failure ", "<skipped ", "<error "]
+  found =
+    xml.lines().map(line => line.trim()).filter(line => tags.any(tag => line.starts_with(tag)))
+  expected = model.xml_outline("tests", none, "tests")
+  expect found.size == expected.size
+  for at, line in found { expect line.starts_with(expected[at]) }
+}
+
+fn check_run(events: [Event]) {
+  var report = Report(), model = Model {}, reader = Reader {}
+  expect report.take_lines() == "TAP version 13\n"
+  for event in events {
+    model.apply(edit report, event)
+    reader.read(model, report.take_lines().lines())
+    reader.expect_up_to_date(model)
+  }
+
+  is_whole = model.items.all(item => item.has_ended)
+  is_ok = model.items.all(item => model.status(item) is :passed | :skipped)
+  summary = report.finish()
+  model.is_over = true
+  expect summary.totals == model.totals(none)
+  expect summary.status
+    == if not is_whole { :unfinished } else if is_ok { :passed } else { :failed }
+
+  var ending = "1..{model.members(none).size}\n# totals: {model.totals(none)}\n"
+  if not is_whole { ending += "Bail out! the run ended early\n" }
+  rest = summary.lines.strip_suffix(ending) else panic("a wrong ending: {summary.lines}")
+  reader.read(model, rest.lines())
+  expect reader.open.is_empty() and reader.reported.size == model.items.size
+  expect_xml(model, summary.xml)
+}
+
+test "any events give the reports that the model expects" (events: List<Event>) {
+  check_run(events)
+}
+
+// Generated lists are mostly short, so these runs build a larger tree, and then mostly end things.
+test "a busy run can stop after any event" {
+  var rng = random.new(each(0..6))
+  var events = List<Event>()
+  for at in 0..90 {
+    number = u8(rng.below(210))
+    events.push(match rng.below(6) + if at < 35 { 0 } else { 4 } {
+      0 | 1 => :start_suite(number)
+      2 | 3 => :start_test(number)
+      4 => if number % 2 == 0 { :print(number / 2) } else { :retry(number) }
+      5 | 6 | 7 => :end_test(number, Status.all[max(0, rng.below(8) - 4)])
+      else => :end_suite(number)
+    })
+  }
+
+  for count in 0..=events.size { check_run(events[..count]) }
+}
