@@ -1,0 +1,31 @@
+import system { FakeLog, FakeStdout }
+import testreport { Totals }
+
+test "the demo reports its hung test as unfinished, and fails" {
+  var stdout = FakeStdout.new()
+  code = with Console = edit stdout, Log = FakeLog.new() { main() }
+  printed = stdout.out.utf8_lossy()
+  expect code == 1
+  expect printed.contains("\n    not ok 2 - downloads # unfinished\n")
+  expect printed.contains("\nBail out! the deadline passed\n<?xml ")
+}
+
+test "workers that wake at the same moment still give a nested report" {
+  flaky =
+    ["a", "b"].map(name => PretendTest { name, takes: 1ms, attempts: [:failed("x"), :passed] })
+  racing = ["one", "two", "three"].map(name => PretendSuite { name, tests: flaky })
+  var stdout = FakeStdout.new()
+  with Console = edit stdout, Reporter = Report() {
+    simulate(only: [], () => { _ = tasks.map(racing, suite => run_suite(suite)) })
+    summary = Reporter.finish()
+    expect summary.status == :passed and summary.totals == Totals { passed: 6 }
+    print_lines(summary.lines)
+  }
+
+  // Which suite or test comes first may vary, so this leaves out the names.
+  printed = stdout.out.utf8_lossy()
+  results = printed.lines().filter(line => not line.trim().starts_with("#"))
+  suite_outlines = [1, 2, 3].map(number => "    ok 1\n    ok 2\n    1..2\nok {number}\n")
+  expect results.map(line => line.cut_text(" - ").0).join("\n")
+    == "TAP version 13\n{suite_outlines.join("")}1..3"
+}
