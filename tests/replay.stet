@@ -1,0 +1,40 @@
+// Feeds a Report from standard input, for test/readers.py. It prints the line report and then the
+// XML. Each line of input is an event, whose words are separated by spaces, with text in hex.
+import codec
+import io
+import testreport { Report }
+
+fn decoded(hex: Str) -> List<u8> { codec.from_hex(hex) else panic("the script sends hex") }
+
+fn text(hex: Str) -> Text {
+  decoded(hex).into_text() else panic("the script sends UTF-8")
+}
+
+fn optional(parent: Str) -> Str? {
+  if parent == "-" { none } else { parent }
+}
+
+fn main() {
+  var report = Report()
+  io.each_stdin_line(line => {
+    match (line.utf8() else panic("the script sends ASCII")).split(' ').list() {
+      ["suite", id, parent, name] => report.start_suite(id, optional(parent), text(name))
+      ["test", id, parent, name] => report.start_test(id, optional(parent), text(name))
+      ["output", id, output] => report.add_output(id, decoded(output))
+      ["retry", id, reason] => report.retry(id, text(reason))
+      ["passed", id, _] => report.end_test(id, :passed)
+      ["failed", id, reason] => report.end_test(id, :failed(text(reason)))
+      ["skipped", id, reason] => report.end_test(id, :skipped(text(reason)))
+      ["unfinished", id, reason] => report.end_test(id, :unfinished(text(reason)))
+      ["end", id] => report.end_suite(id)
+      else => panic("the script sends known events")
+    }
+
+    ready = report.take_lines()
+    if not ready.is_empty() { io.write_stdout(ready) }
+  })
+
+  summary = report.finish()
+  io.write_stdout(summary.lines)
+  io.write_stdout(summary.xml)
+}
