@@ -41,21 +41,21 @@ fn hex_digit(value: u8) -> Ascii {
 
 // Splits the bytes into lines, which end at LF, CR LF or CR, and passes each through `one_line`.
 // A terminal would print what follows a lone CR over the start of its line.
-pub fn lines(raw: [u8]) -> List<Text> {
-  claim every line in result { has_no_controls(line) }
+pub fn lines(raw: [u8]) -> Lines { Lines { rest: raw } }
 
-  var found = List<Text>(), at = 0
-  while at < raw.size {
-    invariant every line in found { has_no_controls(line) }
-    decreases raw.size - at
+pub type Lines { rest: [u8] }
 
-    rest = raw[at..]
-    size = rest.find_in(line_breaks) else rest.size
-    found.push(one_line(rest[..size]))
-    at += size + if rest[size..].starts_with("\r\n") { 2 } else { 1 }
+pub Lines is Iterator {
+  fn next(edit self) -> Text? {
+    claim if result is some(line) { has_no_controls(line) }
+
+    if @rest.is_empty() { return none }
+    size = @rest.find_in(line_breaks) else @rest.size
+    line = one_line(@rest[..size])
+    @rest = @rest[size..]
+    @rest = @rest.strip_prefix("\r\n") else @rest[min(1, @rest.size)..]
+    line
   }
-
-  found
 }
 
 const line_breaks = ascii_set("\r\n")

@@ -8,7 +8,9 @@ test one_line {
 
 expect one_line([0xff, 'a', 0xe6, 0x97]) == `\xffa\xe6\x97`
 
-test lines {
+fn line_list(raw: [u8]) -> List<Text> { lines(raw).list() }
+
+test line_list {
   ""               => []
   "\n"             => [""]
   "a\n"            => ["a"]
@@ -37,5 +39,5 @@ test "any bytes become lines that are safe to print" (raw: List<u8>) {
     for char in line.chars { expect char == '\t' or not char.is_unsafe_to_print() }
   }
 
-  expect lines(raw).is_empty() == raw.is_empty()
+  expect line_list(raw).is_empty() == raw.is_empty()
 }

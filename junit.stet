@@ -112,7 +112,15 @@ fn attribute(name: Str, value: Str) -> Text {
   "{name}=\"{without_markup(escape.one_line(value)).replace("\t", "&#9;")}\""
 }
 
-fn content(raw: [u8]) -> Text { without_markup(escape.lines(raw).join("\n")) }
+fn content(raw: [u8]) -> Text {
+  var joined = ""
+  for line in escape.lines(raw) {
+    joined.add(line)
+    joined.push('\n')
+  }
+
+  without_markup(joined.trim_suffix("\n"))
+}
 
 fn without_markup(text: Str) -> Text {
   claim every byte in result.bytes { byte is not '<' | '>' | '"' }
