@@ -1,10 +1,11 @@
 # Notes
 
 ## Open questions about the spec
-- **Which formats?** The spec names neither. The line report is TAP 14 with subtests, and the XML summary is JUnit's format, since test tools already read those.
+- **Which formats?** The spec names neither. The line report is TAP with subtests, and the XML summary is JUnit's format, since test tools already read those. The first line says version 13, since Perl's `prove` rejects 14.
 - **Can a retry follow an outcome?** It can't here: an outcome may be printed at once, so it's final. A runner calls `retry` for a failed attempt that it will repeat, and `end_test` for the last one.
 - **What if a suite's end arrives before its tests' outcomes?** It's taken to mean that nothing more will start in the suite, which closes when its last member does. The tests aren't marked unfinished.
 - **Is a running test's output a complete part?** It's taken not to be. It's kept until the test ends, so that the output of parallel tests is never mixed.
+- **How should the XML show a run that was cut short with no test running?** It has a property named `unfinished`, so a reader that only looks at tests sees no failure. A made-up failing test would be noticed, but would spoil the counts.
 
 ## Rules that must always hold
 1. Each test is counted exactly once, however often it was retried.
@@ -14,3 +15,16 @@
 5. Both reports are well nested, wherever the run stops: every suite that's opened is closed, and holds just its own members.
 6. A result is held back only while printing it would break the nesting.
 7. An event that's refused changes nothing.
+
+## Other rules
+- Totals count tests, and never suites or attempts. A test that passes on a retry counts as passed.
+- A suite is `not ok` if a test in it failed or didn't finish, or if the run stopped before the suite closed. An empty suite or run passes.
+- A test that the caller ends as `:unfinished` fails its suite and the run, but doesn't cut the run short.
+- The line report has results in the order that they could be written. When a suite closes, complete results go before another unfinished suite is entered. The XML has them in the order that they started.
+- A run that was cut short ends with `Bail out!`, after its plan and totals.
+- The first call of `finish` or `cut_short` decides how the run ended. Later ones return the same summary with no lines, and any other event is refused.
+- Output for a test is refused once the test has ended, and for a suite once it has closed.
+- In output and failure messages, LF, CR LF and a lone CR each end a line. Other control characters (color codes too, but not tabs), Unicode line separators and direction marks, and invalid UTF-8 are shown byte by byte, as in `\x1b`. So are line breaks in anything that goes on a result line or in `Bail out!`, where `\` and `#` also get a backslash.
+- In the XML, an unfinished test is an `<error type="unfinished">`. An earlier attempt is a `<flakyFailure>` if the test then passed or was skipped, and otherwise a `<rerunFailure>`. Only tests and suites that failed or didn't finish have their output there.
+- The XML wraps the run in one `<testsuite>` with the report's name. A test's `classname` is that name and its suites' names, joined by dots.
+- Neither report has times.
