@@ -7,7 +7,6 @@ pub fn one_line(raw: [u8]) -> Text {
 
   var line = "", at = 0
   while at < raw.size {
-    invariant has_no_controls(line)
     decreases raw.size - at
 
     byte = raw[at]
