@@ -20,7 +20,7 @@
 - Totals count tests, and never suites or attempts. A test that passes on a retry counts as passed.
 - A suite is `not ok` if a test in it failed or didn't finish, or if the run stopped before the suite closed. An empty suite or run passes.
 - A test that the caller ends as `:unfinished` fails its suite and the run, but doesn't cut the run short.
-- The line report has results in the order that they could be written. When a suite closes, complete results go before another unfinished suite is entered. The XML has them in the order that they started.
+- The line report has results in the order that they could be written. When a suite closes, the complete results that were held go first, and only then is another running suite entered. The XML has them in the order that they started.
 - A run that was cut short ends with `Bail out!`, after its plan and totals.
 - The first call of `finish` or `cut_short` decides how the run ended. Later ones return the same summary with no lines, and any other event is refused.
 - Output for a test is refused once the test has ended, and for a suite once it has closed.

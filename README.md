@@ -69,7 +69,7 @@ An event that doesn't fit, such as a second outcome or an unknown id, fails with
 - Only `end_test` with `:passed` adds to the tests that passed. The summary's status is `:passed` only if every test and suite ended, no test failed or was unfinished, and the run wasn't cut short.
 - When a test is written, it gets one result line, which begins with `not ok` if it failed or didn't finish. Its output, retries and failure message are written as comment lines.
 - No name, message or output can put a line feed, a carriage return or any other ASCII control character but a tab inside a TAP line.
-- An event that fits is accepted, and one that's refused changes nothing.
+- An event that's refused changes nothing. A start, a retry, an outcome or a suite's end is refused only if it doesn't fit the earlier events.
 
 ## What's only tested
 - That each result is written once, inside its own suite, with the right number, status and totals, and as early as the nesting allows. The same goes for the XML's structure and counts. Generated runs are compared with a plain model (tests/model.tests).

@@ -66,6 +66,8 @@ pub unique type Report {
   claim every _, node in @nodes_by_id { root < node < @run.nodes.size }
   claim if @run_status is not none { @run.is_all_complete() }
   claim if @run_status == :passed { @run.nodes[root].totals.is_ok() }
+  // Once the run is over, nothing changes how it ended.
+  claim every pub method { old @run_status is none or @run_status == old @run_status }
   // Only `start_test` adds a test, and only `end_test` can make one pass, fail or be skipped.
   claim every pub method except [start_test] { @tests_started() == (old self).tests_started() }
   claim every pub method except [end_test] {
@@ -156,7 +158,7 @@ pub fn Report.take_lines(edit self) -> Text { replace(edit @ready_lines, "") }
 
 // Ends the run. If any test or suite hasn't ended, the run counts as cut short.
 pub fn Report.finish(edit self) -> Summary {
-  claim @run.is_counted_in(result.totals)
+  claim @run.is_counted_in(result.totals) and @run_status == result.status
   claim if result.status is :passed { (old @run).is_all_complete() and result.totals.is_ok() }
   claim if old @run_status is none and (old @run).is_all_complete() and result.totals.is_ok() {
     result.status is :passed
@@ -170,7 +172,7 @@ pub fn Report.finish(edit self) -> Summary {
 // Ends a run that was interrupted. It closes every open suite, and marks those suites and the tests
 // that haven't ended as unfinished.
 pub fn Report.cut_short(edit self, reason: Str) -> Summary {
-  claim @run.is_counted_in(result.totals)
+  claim @run.is_counted_in(result.totals) and @run_status == result.status
   claim result.status == (old @run_status else :unfinished)
 
   @end_run(:unfinished, reason)
