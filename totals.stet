@@ -28,7 +28,11 @@ pub fn Totals.count(self, status: Status) -> Size {
 }
 
 // Whether no test failed or was left unfinished.
-pub fn Totals.is_ok(self) -> Bool { @failed == 0 and @unfinished == 0 }
+pub fn Totals.is_ok(self) -> Bool {
+  claim result == (@passed + @skipped == @tests())
+
+  @failed == 0 and @unfinished == 0
+}
 
 // Returns the totals of a single test.
 pub fn of_test(status: Status) -> Totals {
