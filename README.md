@@ -25,6 +25,12 @@ fn main() -> u8 {
 }
 ```
 
+The example saves a file, so its own project has to allow that. In package.stet, add this line under `limits src/main.stet`, or run `stet needs --fix`:
+
+```limits
+  may edit report.xml
+```
+
 It prints:
 
 ```text

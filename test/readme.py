@@ -1,0 +1,24 @@
+#!/usr/bin/env python3
+"""Follows README.md in a new project, and checks that its example prints what the README shows."""
+import re
+import subprocess
+import tempfile
+from pathlib import Path
+
+PACKAGE = Path.cwd()
+BLOCKS = dict(re.findall(r"^```(\w+)\n(.*?)^```", Path("README.md").read_text(), re.M | re.S))
+LIMITS = "limits src/main.stet\n"
+
+with tempfile.TemporaryDirectory() as folder:
+    project = Path(folder) / "runner"
+    subprocess.run(["stet", "new", project, "tool", "empty"], check=True)
+    subprocess.run(["stet", "add", PACKAGE, "acme/testreport"], cwd=project, check=True)
+    (project / "src/main.stet").write_text(BLOCKS["stet"])
+    manifest = project / "package.stet"
+    manifest.write_text(manifest.read_text().replace(LIMITS, LIMITS + BLOCKS["limits"]))
+    subprocess.run(["stet", "build", "-o", "tmp/runner"], cwd=project, check=True)
+
+    run = subprocess.run([project / "tmp/runner"], cwd=project, stdout=subprocess.PIPE, text=True)
+    assert run.stdout == BLOCKS["text"], run.stdout
+    assert run.returncode == 1
+    assert (project / "report.xml").read_text().endswith("</testsuites>\n")
