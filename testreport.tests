@@ -214,3 +214,21 @@ test "the XML has each test once, with output only for what went wrong" {
 }
 
 const golden_xml: Str = embed "golden/cut_short.xml"
+
+// A reader takes a <flakyFailure> to mean that the test didn't fail in the end.
+test "an earlier attempt is only called flaky if the test then passed or was skipped" {
+  for (outcome, tag) in [
+    (some(Outcome.passed), "flakyFailure"),
+    (some(:skipped("")), "flakyFailure"),
+    (some(:failed("")), "rerunFailure"),
+    (some(:unfinished("")), "rerunFailure"),
+    (none, "rerunFailure"),
+  ] {
+    var report = Report()
+    report.start_test("a")
+    report.retry("a", "reset")
+    if outcome is some(last) { report.end_test("a", last) }
+    xml = report.finish().xml
+    expect xml.count("<{tag} ") == 1 and xml.count("Failure ") == 1
+  }
+}

@@ -1,6 +1,6 @@
 // Runs generated events through a Report and through a plain model, and reads the reports back.
 import random
-import testreport { Outcome, Refusal, Report, Status, Totals }
+import testreport { Outcome, Refusal, Report, Status, Summary, Totals }
 
 // A number picks an id (see `Model.pick`).
 type Event =
@@ -12,6 +12,8 @@ type Event =
   | end_test(u8, Status)
   | end_suite(u8)
 
+type Ending = finish | cut_short
+
 // A test or a suite. Its comments are those that should follow its result line.
 data Item {
   id: Text,
@@ -19,11 +21,15 @@ data Item {
   is_suite: Bool,
   has_ended: Bool = false,
   outcome: Status? = none,
-  retries: Int = 0,
   comments: List<Text> = [],
+
+  // The lines that each earlier attempt printed, and those of the latest.
+  earlier_outputs: List<List<Text>> = [],
+  output: List<Text> = [],
 }
 
-data Model { items: List<Item> = [], is_over: Bool = false }
+// The reason is none unless the run was cut short.
+data Model { items: List<Item> = [], is_over: Bool = false, reason: Text? = none }
 
 fn Model.item(self, id: Str) -> edit Item? { @items.first_where(item => item.id == id) }
 
@@ -120,14 +126,15 @@ fn Model.apply(edit self, edit report: Report, event: Event) {
 
       if is_accepted(refusal, () => report.add_output(id, "ok {number} - {id}\n")) {
         @edit_item(id).comments.push("# output: ok {number} - {id}")
+        @edit_item(id).output.push("ok {number} - {id}")
       }
     }
     :retry(number) => {
       id = @pick(number, false)
       if is_accepted(@refusal(id, false), () => report.retry(id, "again")) {
         edit item = @edit_item(id)
-        item.retries += 1
-        item.comments.push("# attempt {item.retries} failed: again")
+        item.earlier_outputs.push(replace(edit item.output, []))
+        item.comments.push("# attempt {item.earlier_outputs.size} failed: again")
       }
     }
     :end_test(number, status) => {
@@ -157,7 +164,7 @@ fn Model.result_lines(self, item: Item, number: Int) -> List<Text> {
 
   var lines = [result_line] + item.comments
   if item.is_suite { lines.push("# totals: {@totals(item.id)}") }
-  if not item.is_suite and not item.has_ended { lines.push("# unfinished: the run ended early") }
+  if not item.is_suite and not item.has_ended { lines.push("# unfinished: {@reason else ""}") }
   lines
 }
 
@@ -210,43 +217,68 @@ fn Reader.expect_up_to_date(self, model: Model) {
   }
 }
 
-// The lines of the XML that give its structure, counts and outcomes.
-fn Model.xml_outline(self, name: Str, parent: Text?, path: Str) -> List<Text> {
+fn Model.xml_counts(self, parent: Text?) -> Text {
   counts = @totals(parent)
-  problems = "failures=\"{counts.failed}\" errors=\"{counts.unfinished}\""
   tests = @all_inside(parent).count(item => not item.is_suite)
-  var lines: List<Text> = [
-    "<testsuite name=\"{name}\" tests=\"{tests}\" {problems} skipped=\"{counts.skipped}\"",
-  ]
+  problems = "failures=\"{counts.failed}\" errors=\"{counts.unfinished}\""
+  "tests=\"{tests}\" {problems} skipped=\"{counts.skipped}\""
+}
 
-  for member in @members(parent) {
-    if member.is_suite {
-      lines += @xml_outline(member.id, member.id, "{path}.{member.id}")
-      continue
-    }
+// Output is only shown for what went wrong.
+fn xml_output(status: Status, lines: [Text]) -> Text {
+  if status is :passed | :skipped or lines.is_empty() { return "" }
+  "<system-out>{lines.join("")}</system-out>"
+}
 
-    lines.push("<testcase name=\"{member.id}\" classname=\"{path}\"")
-    match @status(member) {
-      :passed => {}
-      :failed => lines.push("<failure ")
-      :skipped => lines.push("<skipped ")
-      :unfinished => lines.push("<error ")
+fn Model.xml_test(self, test: Item, path: Str) -> Text {
+  status = @status(test)
+  reason: Text = if test.has_ended { "" } else { @reason else "" }
+  var inner: Text = match status {
+    :passed => ""
+    :failed => `<failure message=""></failure>`
+    :skipped => `<skipped message=""></skipped>`
+    :unfinished => "<error type=\"unfinished\" message=\"{reason}\">{reason}</error>"
+  }
+
+  retry = if status is :passed | :skipped { "flakyFailure" } else { "rerunFailure" }
+  for output in test.earlier_outputs {
+    inner += "<{retry} message=\"again\"><stackTrace>again</stackTrace>"
+    inner += "{xml_output(status, output)}</{retry}>"
+  }
+
+  inner += xml_output(status, test.output)
+  tag = "testcase name=\"{test.id}\" classname=\"{path}\""
+  if inner.is_empty() { "<{tag}/>" } else { "<{tag}>{inner}</testcase>" }
+}
+
+// The suite is none for the one that wraps the run.
+fn Model.xml_suite(self, suite: Item?, path: Str) -> Text {
+  var xml = "<testsuite name=\"{suite?.id else "tests"}\" {@xml_counts(suite?.id)}>"
+  is_complete = if suite is some(item) { @is_complete(item) } else { @reason is none }
+  if not is_complete {
+    xml += "<properties><property name=\"unfinished\" value=\"{@reason else ""}\"/></properties>"
+  }
+
+  for member in @members(suite?.id) {
+    xml += if member.is_suite {
+      @xml_suite(member, "{path}.{member.id}")
+    } else {
+      @xml_test(member, path)
     }
   }
 
-  lines + ["</testsuite>"]
+  if suite is some(item) { xml += xml_output(@status(item), item.output) }
+  xml + "</testsuite>"
 }
 
+// This compares all but the line breaks and the indentation.
 fn expect_xml(model: Model, xml: Str) {
-  tags = ["<testsuite ", "</testsuite>", "<testcase ", "<failure ", "<skipped ", "<error "]
-  found =
-    xml.lines().map(line => line.trim()).filter(line => tags.any(tag => line.starts_with(tag)))
-  expected = model.xml_outline("tests", none, "tests")
-  expect found.size == expected.size
-  for at, line in found { expect line.starts_with(expected[at]) }
+  run = "<testsuites name=\"tests\" {model.xml_counts(none)}>{model.xml_suite(none, "tests")}"
+  expect xml.lines().map(line => line.trim()).join("")
+    == `<?xml version="1.0" encoding="UTF-8"?>` + run + "</testsuites>"
 }
 
-fn check_run(events: [Event]) {
+fn check_run(events: [Event], ending: Ending) {
   var report = Report(), model = Model {}, reader = Reader {}
   expect report.take_lines() == "TAP version 13\n"
   for event in events {
@@ -255,29 +287,35 @@ fn check_run(events: [Event]) {
     reader.expect_up_to_date(model)
   }
 
-  is_whole = model.items.all(item => item.has_ended)
+  if not model.items.all(item => item.has_ended) { model.reason = "the run ended early" }
+  if ending is :cut_short { model.reason = "killed" }
   is_ok = model.items.all(item => model.status(item) is :passed | :skipped)
-  summary = report.finish()
+  summary = if ending is :finish { report.finish() } else { report.cut_short("killed") }
   model.is_over = true
   expect summary.totals == model.totals(none)
   expect summary.status
-    == if not is_whole { :unfinished } else if is_ok { :passed } else { :failed }
+    == if model.reason is not none { :unfinished } else if is_ok { :passed } else { :failed }
 
-  var ending = "1..{model.members(none).size}\n# totals: {model.totals(none)}\n"
-  if not is_whole { ending += "Bail out! the run ended early\n" }
-  rest = summary.lines.strip_suffix(ending) else panic("a wrong ending: {summary.lines}")
+  var last_lines = "1..{model.members(none).size}\n# totals: {model.totals(none)}\n"
+  if model.reason is some(reason) { last_lines += "Bail out! {reason}\n" }
+  rest = summary.lines.strip_suffix(last_lines) else panic("a wrong ending: {summary.lines}")
   reader.read(model, rest.lines())
   expect reader.open.is_empty() and reader.reported.size == model.items.size
   expect_xml(model, summary.xml)
+
+  // Ending it again, either way, changes nothing and prints nothing.
+  expect report.cut_short("too late") == Summary { ..summary, lines: "" }
+  expect report.finish() == Summary { ..summary, lines: "" }
 }
 
-test "any events give the reports that the model expects" (events: List<Event>) {
-  check_run(events)
+test "any events give the reports that the model expects" (events: List<Event>, ending: Ending) {
+  check_run(events, ending)
 }
 
 // Generated lists are mostly short, so these runs build a larger tree, and then mostly end things.
 test "a busy run can stop after any event" {
   var rng = random.new(each(0..6))
+  ending = each(Ending.all)
   var events = List<Event>()
   for at in 0..90 {
     number = u8(rng.below(210))
@@ -290,5 +328,5 @@ test "a busy run can stop after any event" {
     })
   }
 
-  for count in 0..=events.size { check_run(events[..count]) }
+  for count in 0..=events.size { check_run(events[..count], ending) }
 }
