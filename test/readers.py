@@ -6,6 +6,7 @@ import shutil
 import subprocess
 import xml.etree.ElementTree as ElementTree
 from collections import Counter
+from dataclasses import dataclass, field
 
 REPLAY = "tmp/replay"
 STATUSES = ["passed", "failed", "skipped", "unfinished"]
@@ -14,7 +15,19 @@ HOSTILE = [
     "ok 1", "not ok 2", "1..3", "Bail out!", "# Subtest: x", " # TODO", " # SKIP", "pragma +strict",
     "  ---", "\\", "#", " ", "\n", "\r", "\r\n", "\t", "\0", "\v", "\f", "\x1b[1A", "\x1c", "\x85",
     "\u2028", "\ufffe", "\uffff", "]]>", "</testcase>", "<!--", "&", "&#0;", '"', "'", "日本",
+    "&amp;", "\u202e", '"/><testcase name="',
 ]
+INVALID_UTF8 = [b"\xff", b"\x80", b"\xc0\x8a", b"\xe6\x97", b"\xed\xa0\x80"]
+
+# What NOTES.md says is shown byte by byte. The last range stands for bytes that aren't UTF-8.
+SPELLED_OUT = re.compile(
+    "[\0-\x08\n-\x1f\x7f-\x9f\u061c\u200e\u200f\u2028-\u202e\u2066-\u2069\ufffe\uffff"
+    "\udc80-\udcff]"
+)
+
+# TAP 14's rule: a backslash escapes the next character, and a bare # starts the directive.
+ESCAPED = r"((?:\\[\\#]|[^\\#])*)"
+RESULT_LINE = re.compile(rf"(ok|not ok) \d+ - {ESCAPED}(?: # (SKIP|unfinished)(?: {ESCAPED})?)?")
 
 # This prints how many results Perl's parser saw pass, fail and be skipped, then its other findings.
 PERL_READER = r"""
@@ -25,9 +38,22 @@ print join " ", map { scalar $parser->$_ } qw(passed failed skipped todo parse_e
 """
 
 
-def replay(events):
+@dataclass
+class Item:
+    """A test or a suite, with the bytes that were sent for it. Only a suite has members."""
+
+    name: bytes
+    members: list = None
+    status: str = None
+    reason: bytes = b""
+    output: bytes = b""
+    attempts: list = field(default_factory=list)
+
+
+def replay(events, name=b"tests", reason=None):
     sent = "".join(f"{event}\n" for event in events).encode()
-    printed = subprocess.run([REPLAY], input=sent, stdout=subprocess.PIPE, check=True).stdout
+    command = [REPLAY, name.hex()] + ([] if reason is None else [reason.hex()])
+    printed = subprocess.run(command, input=sent, stdout=subprocess.PIPE, check=True).stdout
     tap, start, xml = printed.decode().partition("<?xml ")
     return tap, ElementTree.fromstring((start + xml).encode())
 
@@ -53,43 +79,166 @@ def check_counts(tap, xml, expected):
     assert len(results) == sum(expected.values()) + suite_count
 
 
+def shown(raw):
+    def spell(match):
+        return "".join(f"\\x{byte:02x}" for byte in match[0].encode(errors="surrogateescape"))
+
+    return SPELLED_OUT.sub(spell, raw.decode(errors="surrogateescape"))
+
+
+def shown_lines(raw):
+    return [shown(line) for line in raw.splitlines()]
+
+
+def is_ok(item):
+    return item.status in ("passed", "skipped")
+
+
+def all_inside(suite):
+    return [each for member in suite.members or [] for each in [member, *all_inside(member)]]
+
+
+def check_xml_texts(element, item, path):
+    """The parser has to give back each name, reason and output, and find no other element."""
+
+    def lines(raw):
+        return "\n".join(shown_lines(raw))
+
+    def message(reason):
+        return {"message": lines(reason).split("\n")[0]}
+
+    def output(raw):
+        return [("system-out", {}, lines(raw))] if raw and not is_ok(item) else []
+
+    expected = []
+    if item.members is not None:
+        if item.status == "unfinished":
+            mark = {"name": "unfinished", "value": shown(item.reason)}
+            expected += [("properties", {}, ""), ("property", mark, "")]
+    elif item.status == "unfinished":
+        expected += [("error", {"type": "unfinished", **message(item.reason)}, lines(item.reason))]
+    elif item.status != "passed":
+        tag = "failure" if item.status == "failed" else "skipped"
+        expected += [(tag, message(item.reason), lines(item.reason))]
+
+    for printed, reason in item.attempts:
+        expected += [("flakyFailure" if is_ok(item) else "rerunFailure", message(reason), "")]
+        expected += [("stackTrace", {}, lines(reason)), *output(printed)]
+
+    members = [child for child in element if child.tag in ("testsuite", "testcase")]
+    others = [each for child in element if child not in members for each in child.iter()]
+    found = [(each.tag, each.attrib, each.text or "") for each in others]
+    assert found == expected + output(item.output), (found, expected)
+    assert element.get("name") == shown(item.name)
+    assert element.get("classname") == (".".join(path) if item.members is None else None)
+    for child, member in zip(members, item.members or [], strict=True):
+        check_xml_texts(child, member, path + [shown(item.name)])
+
+
+def check_tap_texts(tap, run):
+    """Each line has to be of a known kind, and give back the text that it was made from."""
+
+    def unescaped(text):
+        assert re.fullmatch(ESCAPED, text), text
+        return re.sub(r"\\(.)", r"\1", text)
+
+    found, expected = Counter(), Counter()
+    for line in (line.lstrip(" ") for line in tap.splitlines()[1:]):
+        if result := RESULT_LINE.fullmatch(line):
+            verdict, name, directive, reason = result.groups("")
+            found[verdict, unescaped(name), directive, unescaped(reason)] += 1
+        elif heading := re.fullmatch(r"(# Subtest:|Bail out!)(?: (.*))?", line):
+            found[heading[1], unescaped(heading[2] or "")] += 1
+        elif not re.fullmatch(r"1\.\.\d+|# totals: [\w ,:]+", line):
+            found[line] += 1
+
+    for item in all_inside(run):
+        directive = {"skipped": "SKIP", "unfinished": "unfinished"}.get(item.status, "")
+        reason = shown(item.reason) if item.status == "skipped" else ""
+        expected["ok" if is_ok(item) else "not ok", shown(item.name), directive, reason] += 1
+        comments = [("output", item.output)]
+        for number, (printed, why) in enumerate(item.attempts, 1):
+            comments += [("output", printed)]
+            comments += [(f"attempt {number} failed", why or b"no reason given")]
+        if item.members is not None:
+            expected["# Subtest:", shown(item.name)] += 1
+        elif not is_ok(item):
+            comments += [(item.status, item.reason)]
+        for label, raw in comments:
+            expected.update(f"# {label}: {line}" for line in shown_lines(raw))
+
+    if run.status == "unfinished":
+        expected["Bail out!", shown(run.reason)] += 1
+    assert found == expected, (found - expected, expected - found)
+
+
+def hostile_text(rng):
+    return "".join(rng.choices(HOSTILE, k=rng.randrange(6))).encode()
+
+
 def hostile_run(rng, is_nested):
-    """Returns some events, which may stop anywhere, and how many tests should have each status."""
-
-    def text():
-        return "".join(rng.choices(HOSTILE, k=rng.randrange(6))).encode().hex()
-
-    events, suites, running, expected = [], [], [], Counter()
+    """Returns some events, which may stop anywhere, and the tree that they describe."""
+    run = Item(hostile_text(rng), members=[], status="ended")
+    items, events, suites, running = {"-": run}, [], [], []
     for number in range(rng.randrange(300)):
-        action = rng.randrange(10)
-        parent = rng.choice(suites + ["-"])
-        if action < 2 and is_nested:
-            events.append(f"suite {number} {parent} {text()}")
-            suites.append(number)
-        elif action == 2 and suites:
-            events.append(f"end {suites.pop(rng.randrange(len(suites)))}")
+        action, parent, text = rng.randrange(10), rng.choice(suites + ["-"]), hostile_text(rng)
+        if action == 2 and suites:
+            suite = suites.pop(rng.randrange(len(suites)))
+            events.append(f"end {suite}")
+            items[suite].status = "ended"
         elif action < 5 or not running:
-            events.append(f"test {number} {parent} {text()}")
-            running.append(number)
+            is_suite = action < 2 and is_nested
+            events.append(f"{'suite' if is_suite else 'test'} {number} {parent} {text.hex()}")
+            (suites if is_suite else running).append(number)
+            items[number] = Item(text, members=[] if is_suite else None)
+            items[parent].members.append(items[number])
         elif action < 7:
-            events.append(f"output {rng.choice(running)} {text()}{rng.randbytes(2).hex()}{text()}")
+            printer = rng.choice(running + suites)
+            text += rng.choice(INVALID_UTF8 + [rng.randbytes(2)]) + hostile_text(rng)
+            events.append(f"output {printer} {text.hex()}")
+            items[printer].output += text
         elif action == 7:
-            events.append(f"retry {rng.choice(running)} {text()}")
+            test = rng.choice(running)
+            events.append(f"retry {test} {text.hex()}")
+            items[test].attempts.append((items[test].output, text))
+            items[test].output = b""
         else:
-            status = rng.choice(STATUSES)
-            events.append(f"{status} {running.pop(rng.randrange(len(running)))} {text()}")
-            expected[status] += 1
+            test, status = running.pop(rng.randrange(len(running))), rng.choice(STATUSES)
+            events.append(f"{status} {test} {text.hex()}")
+            items[test].status, items[test].reason = status, text
 
-    return events, expected + Counter(unfinished=len(running))
+    return events, run
+
+
+def settle(item, reason):
+    """Gives the item and all that's in it a final status, and says if they had all ended."""
+    if not all([item.status, *(settle(member, reason) for member in item.members or [])]):
+        item.status, item.reason = "unfinished", reason
+        return False
+
+    if item.members is not None:
+        item.status = "passed" if all(map(is_ok, item.members)) else "failed"
+    return True
 
 
 def check_hostile_runs():
-    for seed in range(200):
+    for seed in range(300):
         # Perl's parser skips subtests, so it's given runs that have no suites.
         is_nested = seed % 4 > 0
-        events, expected = hostile_run(random.Random(seed), is_nested)
-        tap, xml = replay(events)
+        rng = random.Random(seed)
+        events, run = hostile_run(rng, is_nested)
+        reason = hostile_text(rng) if seed % 3 > 0 else None
+        tap, xml = replay(events, run.name, reason)
+
+        if reason is not None:
+            run.status = None
+        settle(run, b"the run ended early" if reason is None else reason)
+        expected = Counter(item.status for item in all_inside(run) if item.members is None)
         check_counts(tap, xml, expected)
+        check_tap_texts(tap, run)
+        [outermost] = xml
+        assert xml.get("name") == shown(run.name)
+        check_xml_texts(outermost, run, [])
         if not is_nested and shutil.which("perl"):
             read = subprocess.check_output(["perl", "-e", PERL_READER], input=tap.encode()).decode()
             ok = expected["passed"] + expected["skipped"]

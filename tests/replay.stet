@@ -1,5 +1,6 @@
 // Feeds a Report from standard input, for test/readers.py. It prints the line report and then the
 // XML. Each line of input is an event, whose words are separated by spaces, with text in hex.
+// The one argument is the run's name, and a second is a reason to cut the run short at the end.
 import codec
 import io
 import testreport { Report }
@@ -15,7 +16,8 @@ fn optional(parent: Str) -> Str? {
 }
 
 fn main() {
-  var report = Report()
+  args = Env.args().map(arg => text("{arg}"))
+  var report = Report(args[0])
   io.each_stdin_line(line => {
     match (line.utf8() else panic("the script sends ASCII")).split(' ').list() {
       ["suite", id, parent, name] => report.start_suite(id, optional(parent), text(name))
@@ -34,7 +36,7 @@ fn main() {
     if not ready.is_empty() { io.write_stdout(ready) }
   })
 
-  summary = report.finish()
+  summary = if args.get(1) is some(reason) { report.cut_short(reason) } else { report.finish() }
   io.write_stdout(summary.lines)
   io.write_stdout(summary.xml)
 }
