@@ -2,79 +2,175 @@
 import ./details { Details }
 import ./escape { has_no_controls }
 import ./ledger { Node }
-import ./order { Part }
+import ./order { Closing, Part }
 import ./totals { Status, Totals }
 
 // Subtests and escapes follow TAP 14, but Perl's `prove` rejects a report that names that version.
 pub const header = "TAP version 13\n"
 
-// One line of the report, without its indentation.
-type Line { text: Text }
+pub type Line { depth: Size, text: Text }
   claim has_no_controls(@text)
 
-pub fn write_part(edit out: Text, part: Part, node: Node, about: Details) {
+// The text that's ready to be taken. For proofs, it also keeps every line and all that was taken.
+pub type Writer {
+  ready: Text,
+  lines: ProofOnly<List<Line>> = proof_only([]),
+  pub readonly taken: ProofOnly<List<u8>> = proof_only([]),
+}
+  // The text has each line once and in order, however often it's taken.
+  claim @taken + @ready == @whole_text()
+  claim every method except [take_ready] { @taken == old @taken }
+
+pub fn Writer.new() -> Writer {
+  claim result.frame().is_empty() and result.taken.is_empty()
+
+  Writer { ready: header }
+}
+
+pub fn Writer.take_ready(edit self) -> Text {
+  claim @taken == old @taken + result and @taken == @whole_text()
+  claim @frame() == (old self).frame()
+
+  @taken = proof_only(@taken + @ready)
+  replace(edit @ready, "")
+}
+
+pub fn Writer.write_part(edit self, part: Part, nodes: [Node], all_details: [Details]) {
+  // A part shows its own node's name, status and totals.
+  spec shown = nodes[part.node]
+  spec named = all_details[part.node]
+  spec before = (old self).frame()
+  claim match part.step {
+    :open_suite => @frame() == before + [suite_header(part.depth, named.name)]
+    :test(number) => shown.status is some(status)
+      and @frame() == before + [result_line(part.depth, number, status, named)]
+    :close_suite(closing) => shown.status is some(status)
+      and @frame()
+        == before + [
+          plan(part.depth + 1, closing.member_count),
+          result_line(part.depth, closing.number, status, named),
+          totals_line(part.depth, shown.totals),
+        ]
+  }
+
+  node = nodes[part.node]
+  about = all_details[part.node]
   match part.step {
-    :open_suite => write_line(edit out, part.depth, suite_header(about.name))
-    :test(number) => write_test(edit out, part.depth, number, node.final_status(), about)
-    :close_suite(closing) => {
-      write_line(edit out, part.depth + 1, plan(closing.member_count))
-      write_line(edit out, part.depth, result_line(closing.number, node.final_status(), about))
-      write_comments(edit out, part.depth, "output", about.output)
-      write_comments(edit out, part.depth, "totals", "{node.totals}")
-    }
+    :open_suite => @write_line(suite_header(part.depth, about.name))
+    :test(number) => @write_test(part.depth, number, node.final_status(), about)
+    :close_suite(closing) =>
+      @write_closing(part.depth, closing, node.final_status(), node.totals, about)
   }
 }
 
 // Ends the report. Without the last line, a run that stopped between two suites would look whole.
-pub fn write_ending(edit out: Text, member_count: Size, status: Status, counts: Totals, why: Str) {
-  write_line(edit out, 0, plan(member_count))
-  write_comments(edit out, 0, "totals", "{counts}")
-  if status is :unfinished { write_line(edit out, 0, bail_out(why)) }
+pub fn Writer.write_ending(
+  edit self,
+  member_count: Size,
+  status: Status,
+  counts: Totals,
+  why: Str,
+) {
+  spec counted = (old self).frame() + [plan(0, member_count), totals_line(0, counts)]
+  claim @frame() == if status is :unfinished { counted + [bail_out(why)] } else { counted }
+
+  @write_line(plan(0, member_count))
+  @write_line(totals_line(0, counts))
+  if status is :unfinished { @write_line(bail_out(why)) }
 }
 
-fn write_test(edit out: Text, depth: Size, number: Size, status: Status, test: Details) {
+fn Writer.write_test(edit self, depth: Size, number: Size, status: Status, test: Details) {
   // A test has one result line, which agrees with its status. All of its other lines are comments.
-  claim result_line.calls.size == 1
-  claim before write_line(_, _, line) { is_comment(line) or says(line, status) }
+  claim @frame() == (old self).frame() + [result_line(depth, number, status, test)]
 
-  write_line(edit out, depth, result_line(number, status, test))
+  @write_line(result_line(depth, number, status, test))
   for at, attempt in test.earlier_attempts {
-    write_comments(edit out, depth, "output", attempt.output)
+    @write_comments(depth, "output", attempt.output)
     reason: Str = if attempt.reason.is_empty() { "no reason given" } else { attempt.reason }
-    write_comments(edit out, depth, "attempt {at + 1} failed", reason)
+    @write_comments(depth, "attempt {at + 1} failed", reason)
   }
 
-  write_comments(edit out, depth, "output", test.output)
-  if not status.is_ok { write_comments(edit out, depth, status.name, test.reason) }
+  @write_comments(depth, "output", test.output)
+  if not status.is_ok { @write_comments(depth, status.name, test.reason) }
+}
+
+fn Writer.write_closing(
+  edit self,
+  depth: Size,
+  closing: Closing,
+  status: Status,
+  counts: Totals,
+  suite: Details,
+) {
+  claim @frame()
+    == (old self).frame() + [
+      plan(depth + 1, closing.member_count),
+      result_line(depth, closing.number, status, suite),
+      totals_line(depth, counts),
+    ]
+
+  @write_line(plan(depth + 1, closing.member_count))
+  @write_line(result_line(depth, closing.number, status, suite))
+  @write_comments(depth, "output", suite.output)
+  @write_line(totals_line(depth, counts))
 }
 
 // Each line gets the label, so the text can't pose as a suite's header or another kind of comment.
-fn write_comments(edit out: Text, depth: Size, label: Str, raw: [u8]) {
-  proved require has_no_controls(label)
-  claim before write_line(_, _, line) { is_comment(line) }
+fn Writer.write_comments(edit self, depth: Size, label: Str, raw: [u8]) {
+  proved require has_no_controls(label) and is_remark("# " + label + ": ")
+  claim @frame() == (old self).frame()
 
-  for text in escape.lines(raw) {
-    write_line(edit out, depth, Line { text: "# {label}: {text}" })
-  }
+  for text in escape.lines(raw) { @write_line(Line { depth, text: "# {label}: {text}" }) }
 }
 
-fn write_line(edit out: Text, depth: Size, line: Line) {
-  for _ in 0..depth { out.add("    ") }
+fn Writer.write_line(edit self, line: Line) {
+  claim @frame() == (old self).frame() + if is_remark(line.text) { [] } else { [line] }
+
+  print(edit @ready, line)
+  @lines = proof_only(@lines + [line])
+}
+
+fn print(edit out: Text, line: Line) {
+  claim out == old out + printed(line)
+
+  for level in 0..line.depth {
+    invariant out == old out + repeated_byte(' ', 4 * level)
+
+    out.add("    ")
+  }
+
   out.add(line.text)
   out.push('\n')
 }
 
-fn suite_header(name: Str) -> Line { Line { text: "# Subtest: {description(name)}" } }
+fn suite_header(depth: Size, name: Str) -> Line {
+  claim result.depth == depth and result.text.starts_with("# Subtest: ")
 
-// The plan says how many results came before it at its own depth.
-fn plan(member_count: Size) -> Line { Line { text: "1..{member_count}" } }
-
-fn bail_out(reason: Str) -> Line {
-  Line { text: if reason.is_empty() { "Bail out!" } else { "Bail out! {description(reason)}" } }
+  Line { depth, text: "# Subtest: {description(name)}" }
 }
 
-fn result_line(number: Size, status: Status, about: Details) -> Line {
-  claim says(result, status)
+// The plan says how many results came before it at its own depth.
+fn plan(depth: Size, member_count: Size) -> Line {
+  claim result.depth == depth and result.text == "1.." + signed_decimal(member_count)
+
+  Line { depth, text: "1..{member_count}" }
+}
+
+fn totals_line(depth: Size, counts: Totals) -> Line {
+  claim result.depth == depth and result.text == "# totals: " + counts.spelled()
+
+  Line { depth, text: "# totals: {counts}" }
+}
+
+fn bail_out(reason: Str) -> Line {
+  claim result.depth == 0 and result.text.starts_with("Bail out!")
+
+  text: Text = if reason.is_empty() { "Bail out!" } else { "Bail out! {description(reason)}" }
+  Line { depth: 0, text }
+}
+
+fn result_line(depth: Size, number: Size, status: Status, about: Details) -> Line {
+  claim result.depth == depth and says(result, status, number)
 
   verdict = if status.is_ok { "ok" } else { "not ok" }
 
@@ -86,7 +182,7 @@ fn result_line(number: Size, status: Status, about: Details) -> Line {
     :unfinished => " # unfinished"
   }
 
-  Line { text: "{verdict} {number} - {description(about.name)}{directive}" }
+  Line { depth, text: "{verdict} {number} - {description(about.name)}{directive}" }
 }
 
 // A bare `#` on a result line would start a directive, such as SKIP.
@@ -96,8 +192,27 @@ fn description(name: Str) -> Text {
   escape.one_line(name).replace(`\`, `\\`).replace("#", `\#`)
 }
 
-spec fn is_comment(line: Line) -> Bool { line.text.starts_with("# ") }
+// The claims above are written in terms of these definitions.
 
-spec fn says(line: Line, status: Status) -> Bool {
-  line.text.starts_with(if status is :passed | :skipped { "ok " } else { "not ok " })
+// The report so far, whether or not it has been taken.
+pub spec fn Writer.whole_text(self) -> [u8] {
+  header.bytes + @lines.flat_map(line => printed(line))
+}
+
+spec fn printed(line: Line) -> [u8] { repeated_byte(' ', 4 * line.depth) + line.text + "\n" }
+
+// The lines that give the report its structure, results and totals.
+pub spec fn Writer.frame(self) -> [Line] { @lines.filter(line => not is_remark(line.text)) }
+
+// A comment that shows output or a reason, and that no reader would take for anything else.
+spec fn is_remark(text: [u8]) -> Bool {
+  text.starts_with("# output: ")
+    or text.starts_with("# attempt ")
+    or text.starts_with("# failed: ")
+    or text.starts_with("# unfinished: ")
+}
+
+spec fn says(line: Line, status: Status, number: Int) -> Bool {
+  verdict = if status is :passed | :skipped { "ok " } else { "not ok " }
+  line.text.starts_with(verdict + signed_decimal(number) + " - ")
 }

@@ -57,7 +57,7 @@ pub unique type Report {
 
   // This has an item for each of the ledger's nodes.
   details: List<Details>,
-  ready_lines: Text,
+  line_report: tap.Writer,
 
   // This is none until the run is over.
   run_status: Status? = none,
@@ -68,6 +68,10 @@ pub unique type Report {
   claim if @run_status == :passed { @run.nodes[root].totals.is_ok() }
   // Once the run is over, nothing changes how it ended.
   claim every pub method { old @run_status is none or @run_status == old @run_status }
+  // Lines only leave by being returned.
+  claim every pub method except [take_lines, finish, cut_short] {
+    @line_report.taken == old @line_report.taken
+  }
   // Only `start_test` adds a test, and only `end_test` can make one pass, fail or be skipped.
   claim every pub method except [start_test] { @tests_started() == (old self).tests_started() }
   claim every pub method except [end_test] {
@@ -85,7 +89,7 @@ pub fn Report.new(name: Str = "tests") -> Report {
     order: Order(),
     nodes_by_id: Map(),
     details: [Details { name }],
-    ready_lines: tap.header,
+    line_report: tap.Writer(),
   }
 }
 
@@ -154,11 +158,16 @@ pub fn Report.end_suite(edit self, id: Str) fails Refused {
 }
 
 // Returns the whole lines that have become ready since the last call, which may be none.
-pub fn Report.take_lines(edit self) -> Text { replace(edit @ready_lines, "") }
+pub fn Report.take_lines(edit self) -> Text {
+  claim @has_returned_all(old @line_report.taken + result)
+
+  @line_report.take_ready()
+}
 
 // Ends the run. If any test or suite hasn't ended, the run counts as cut short.
 pub fn Report.finish(edit self) -> Summary {
   claim @run.is_counted_in(result.totals) and @run_status == result.status
+  claim @has_returned_all(old @line_report.taken + result.lines)
   claim if result.status is :passed { (old @run).is_all_complete() and result.totals.is_ok() }
   claim if old @run_status is none and (old @run).is_all_complete() and result.totals.is_ok() {
     result.status is :passed
@@ -173,6 +182,7 @@ pub fn Report.finish(edit self) -> Summary {
 // that haven't ended as unfinished.
 pub fn Report.cut_short(edit self, reason: Str) -> Summary {
   claim @run.is_counted_in(result.totals) and @run_status == result.status
+  claim @has_returned_all(old @line_report.taken + result.lines)
   claim result.status == (old @run_status else :unfinished)
 
   @end_run(:unfinished, reason)
@@ -189,7 +199,7 @@ fn Report.end_run(edit self, status: Status, reason: Str) -> Summary {
     for node in abandoned { @details[node].reason = reason }
     @write(abandoned)
     counts = @run.nodes[root].totals
-    tap.write_ending(edit @ready_lines, @order.top_level_count(), status, counts, reason)
+    @line_report.write_ending(@order.top_level_count(), status, counts, reason)
     @run_status = status
   }
 
@@ -232,11 +242,10 @@ fn Report.find_running(self, id: Str, kind: Kind) -> Size {
 fn Report.write(edit self, completed: [Size]) {
   for node in completed { @order.add(@run, node) }
   while @order.next(@run) is some(part) {
-    node = @run.nodes[part.node]
-    tap.write_part(edit @ready_lines, part, node, @details[part.node])
+    @line_report.write_part(part, @run.nodes, @details)
 
     // The summary has no use for this output, which would otherwise pile up in a long run.
-    if part.step is not :open_suite and node.final_status().is_ok {
+    if part.step is not :open_suite and @run.nodes[part.node].final_status().is_ok {
       @details[part.node].drop_output()
     }
   }
@@ -261,6 +270,11 @@ fn Outcome.reason(self) -> Str {
 pub spec fn Report.tests_started(self) -> Int { ledger.test_count(@run.nodes) }
 
 pub spec fn Report.tests_with(self, status: Status) -> Int { ledger.tests_with(@run.nodes, status) }
+
+// The text is all that has been taken, and is the whole line report so far.
+spec fn Report.has_returned_all(self, text: [u8]) -> Bool {
+  text == @line_report.taken and text == @line_report.whole_text()
+}
 
 spec fn Report.is_running(self, id: Str, kind: Kind) -> Bool {
   @run_status is none

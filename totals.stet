@@ -11,6 +11,8 @@ pub data Totals { passed: Size = 0, failed: Size = 0, skipped: Size = 0, unfinis
 
 Totals is Shown {
   fn text(self) -> Text {
+    claim result == @spelled()
+
     counts = "{@passed} passed, {@failed} failed, {@skipped} skipped, {@unfinished} unfinished"
     "{@tests().with_noun("test", "tests")}: {counts}"
   }
@@ -55,4 +57,12 @@ pub fn Totals.plus(self, other: Totals) -> Totals {
     skipped: @skipped + other.skipped,
     unfinished: @unfinished + other.unfinished,
   }
+}
+
+// Each number stands before its own word, and the first is the sum of the others.
+pub spec fn Totals.spelled(self) -> [u8] {
+  all = @passed + @failed + @skipped + @unfinished
+  decimal_with_commas(all)
+    + (if all == 1 { " test: " } else { " tests: " })
+    + "{@passed} passed, {@failed} failed, {@skipped} skipped, {@unfinished} unfinished"
 }
