@@ -1,4 +1,6 @@
 // Writes the line report, in the Test Anything Protocol (TAP) with subtests.
+part proofs/tap
+
 import ./details { Details }
 import ./escape { has_no_controls }
 import ./ledger { Node }
@@ -172,6 +174,9 @@ fn bail_out(reason: Str) -> Line {
 fn result_line(depth: Size, number: Size, status: Status, about: Details) -> Line {
   claim result.depth == depth and says(result, status, number)
 
+  // No name or reason can add a directive, or hide the line's own.
+  claim has_right_directive(result.text, status)
+
   verdict = if status.is_ok { "ok" } else { "not ok" }
 
   // An unfinished test's reason stays off this line, where a "# TODO" in it would excuse the test.
@@ -182,13 +187,20 @@ fn result_line(depth: Size, number: Size, status: Status, about: Details) -> Lin
     :unfinished => " # unfinished"
   }
 
-  Line { depth, text: "{verdict} {number} - {description(about.name)}{directive}" }
+  name = description(about.name)
+  proof directive_follows_name(
+    verdict.bytes + " " + signed_decimal(number) + " - ",
+    name,
+    directive,
+  )
+  Line { depth, text: "{verdict} {number} - {name}{directive}" }
 }
 
 // A bare `#` on a result line would start a directive, such as SKIP.
 fn description(name: Str) -> Text {
-  claim has_no_controls(result)
+  claim has_no_controls(result) and is_escaped(result)
 
+  proof replacing_escapes(escape.one_line(name))
   escape.one_line(name).replace(`\`, `\\`).replace("#", `\#`)
 }
 
@@ -215,4 +227,30 @@ spec fn is_remark(text: [u8]) -> Bool {
 spec fn says(line: Line, status: Status, number: Int) -> Bool {
   verdict = if status is :passed | :skipped { "ok " } else { "not ok " }
   line.text.starts_with(verdict + signed_decimal(number) + " - ")
+}
+
+spec fn has_right_directive(text: [u8], status: Status) -> Bool {
+  match status {
+    :passed | :failed => directive_in(text) is none
+    :skipped =>
+      directive_in(text) is some(found) and found.starts_with(" SKIP") and is_escaped(found)
+    :unfinished => directive_in(text) is some(found) and found == " unfinished"
+  }
+}
+
+// What follows the first `#`, to a reader that takes a backslash to escape the next byte.
+spec fn directive_in(text: [u8]) -> [u8]? {
+  first = try text.first()
+  if first == '#' { return text[1..] }
+  directive_in(text[if first == '\\' and text.size > 1 { 2 } else { 1 }..])
+}
+
+// The text has no bare `#`, and no backslash left over to escape what comes after it.
+spec fn is_escaped(text: [u8]) -> Bool {
+  first = text.first() else return true
+  if first == '\\' {
+    text.size > 1 and is_escaped(text[2..])
+  } else {
+    first != '#' and is_escaped(text[1..])
+  }
 }

@@ -39,6 +39,15 @@ test "a name can't add a directive or a line" {
   expect report.take_lines() == tap.header + `not ok 1 - x \\\# TODO\\x0aok 2` + "\n"
 }
 
+test "a reason to skip a test or stop the run can't add a directive or a line" {
+  var report = Report()
+  report.start_test("a")
+  report.end_test("a", :skipped("x \\# TODO\nok 2"))
+  lines = report.cut_short("# y\r1..2").lines
+  expect lines.lines()[1] == `ok 1 - a # SKIP x \\\# TODO\\x0aok 2`
+  expect lines.lines().last() == `Bail out! \# y\\x0d1..2`
+}
+
 test "an event that doesn't fit is refused" {
   var report = Report()
   report.start_suite("suite")
