@@ -57,6 +57,8 @@ pub type Ledger { pub readonly nodes: List<Node> }
   claim every node in @nodes {
     if node.status == :passed { node.totals.failed == 0 and node.totals.unfinished == 0 }
   }
+  // A result is final, so it can be printed at once.
+  claim every method { is_continued_by(old @nodes, @nodes) }
 
 pub fn Ledger.new() -> Ledger { Ledger { nodes: [Node { kind: :suite, parent: none }] } }
 
@@ -82,6 +84,7 @@ pub fn Ledger.start(edit self, kind: Kind, parent: Size) -> Size {
 // it that was waiting for nothing else.
 pub fn Ledger.end_test(edit self, test: Size, status: Status) -> List<Size> {
   require test < @nodes.size and @nodes[test].kind is :test and @nodes[test].status is none
+  claim lists_completed(result, old @nodes, @nodes)
   claim @nodes[test].status == status and has_same_tests(old @nodes, @nodes, test)
   claim every each: Status {
     tests_with(@nodes, each) == tests_with(old @nodes, each) + Int(each == status)
@@ -95,6 +98,7 @@ pub fn Ledger.end_test(edit self, test: Size, status: Status) -> List<Size> {
 pub fn Ledger.end_suite(edit self, suite: Size) -> List<Size> {
   require root < suite < @nodes.size and @nodes[suite].kind is :suite
   claim has_same_tests(old @nodes, @nodes, none)
+  claim lists_completed(result, old @nodes, @nodes)
 
   @nodes[suite].has_ended = true
   @complete_suites_from(suite)
@@ -104,12 +108,14 @@ pub fn Ledger.end_suite(edit self, suite: Size) -> List<Size> {
 pub fn Ledger.abandon_incomplete(edit self) -> List<Size> {
   claim is_abandoned_from(1, old @nodes, @nodes)
   claim if (old self).is_all_complete() { self == old self }
+  claim lists_completed(result, old @nodes, @nodes)
 
   var abandoned = List<Size>()
 
   // Going backward completes each suite's members before the suite.
   for at in reverse 1..@nodes.size {
     invariant is_abandoned_from(at, old @nodes, @nodes)
+    invariant is_continued_by(old @nodes, @nodes) and lists_completed(abandoned, old @nodes, @nodes)
 
     if @nodes[at].status is none {
       _ = @complete(at, :unfinished)
@@ -123,10 +129,12 @@ pub fn Ledger.abandon_incomplete(edit self) -> List<Size> {
 fn Ledger.complete_suites_from(edit self, innermost: Size) -> List<Size> {
   require innermost < @nodes.size and @nodes[innermost].kind is :suite
   claim has_same_tests(old @nodes, @nodes, none)
+  claim lists_completed(result, old @nodes, @nodes)
 
   var completed = List<Size>(), suite = innermost
   while suite != root and @nodes[suite].is_due() {
     invariant suite < @nodes.size and @nodes[suite].kind is :suite
+    invariant is_continued_by(old @nodes, @nodes) and lists_completed(completed, old @nodes, @nodes)
     decreases suite
 
     completed.push(suite)
@@ -155,6 +163,30 @@ fn Ledger.complete(edit self, at: Size, status: Status) -> Size {
   }
 
   parent
+}
+
+// No node has moved or changed its kind, and a complete one hasn't changed or gained a member.
+pub spec fn is_continued_by(before: [Node], after: [Node]) -> Bool {
+  before.size <= after.size and every at, node in after {
+    if at >= before.size {
+      node.parent is some(suite) and (suite >= before.size or before[suite].status is none)
+    } else if before[at].status is none {
+      node.kind == before[at].kind and node.parent == before[at].parent
+    } else {
+      node == before[at]
+    }
+  }
+}
+
+// The list has each node that became complete, once, and no others.
+pub spec fn lists_completed(listed: [Size], before: [Node], after: [Node]) -> Bool {
+  every at: Size {
+    listed.count_of(at) == Int(is_complete(after, at) and not is_complete(before, at))
+  }
+}
+
+pub spec fn is_complete(nodes: [Node], at: Size) -> Bool {
+  at < nodes.size and nodes[at].status is not none
 }
 
 // The nodes are of the same kinds, and no test's status differs, apart from `changed`.

@@ -1,8 +1,9 @@
 // Queues the nodes, and describes each part that's then ready, such as "open 1" or "test 2".
 fn Order.ready_after(edit self, run: Ledger, completed: [Size]) -> Text {
-  for node in completed { @add(run, node) }
+  seen: ProofOnly<Outline> = proof_only(Outline {})  // Only proofs read this.
+  @add(run, completed, seen)
   var parts = List<Text>()
-  while @next(run) is some(part) {
+  while @next(run, seen) is some(part) {
     parts.push(match part.step {
       :open_suite => "open {part.node}"
       :test(number) => "test {part.node} as {number}"

@@ -3,8 +3,9 @@ part proofs/tap
 
 import ./details { Details }
 import ./escape { has_no_controls }
-import ./ledger { Node }
+import ./ledger { Node, root }
 import ./order { Closing, Part }
+import ./outline { Outline }
 import ./totals { Status, Totals }
 
 // Subtests and escapes follow TAP 14, but Perl's `prove` rejects a report that names that version.
@@ -13,15 +14,20 @@ pub const header = "TAP version 13\n"
 pub type Line { depth: Size, text: Text }
   claim has_no_controls(@text)
 
-// The text that's ready to be taken. For proofs, it also keeps every line and all that was taken.
+// The text that's ready to be taken. For proofs, it also keeps every line, all that was taken, the
+// nesting that the lines show, and the status that they ended with.
 pub type Writer {
   ready: Text,
   lines: ProofOnly<List<Line>> = proof_only([]),
   pub readonly taken: ProofOnly<List<u8>> = proof_only([]),
+  pub readonly seen: ProofOnly<Outline> = proof_only(Outline {}),
+  pub readonly ending: ProofOnly<Status?> = proof_only(none),
 }
   // The text has each line once and in order, however often it's taken.
   claim @taken + @ready == @whole_text()
   claim every method except [take_ready] { @taken == old @taken }
+  claim every method except [write_part] { @seen == old @seen }
+  claim every method except [write_ending] { @ending == old @ending }
 
 pub fn Writer.new() -> Writer {
   claim result.frame().is_empty() and result.taken.is_empty()
@@ -38,6 +44,9 @@ pub fn Writer.take_ready(edit self) -> Text {
 }
 
 pub fn Writer.write_part(edit self, part: Part, nodes: [Node], all_details: [Details]) {
+  proved require @ending is none and part.fits(nodes, @seen)
+  claim @seen == part.added_to(old @seen)
+
   // A part shows its own node's name, status and totals.
   spec shown = nodes[part.node]
   spec named = all_details[part.node]
@@ -63,22 +72,23 @@ pub fn Writer.write_part(edit self, part: Part, nodes: [Node], all_details: [Det
     :close_suite(closing) =>
       @write_closing(part.depth, closing, node.final_status(), node.totals, about)
   }
+
+  @seen = proof_only(part.added_to(@seen))
 }
 
 // Ends the report. Without the last line, a run that stopped between two suites would look whole.
-pub fn Writer.write_ending(
-  edit self,
-  member_count: Size,
-  status: Status,
-  counts: Totals,
-  why: Str,
-) {
-  spec counted = (old self).frame() + [plan(0, member_count), totals_line(0, counts)]
+pub fn Writer.write_ending(edit self, nodes: [Node], member_count: Size, status: Status, why: Str) {
+  proved require @ending is none
+    and @seen.is_whole(nodes)
+    and member_count == @seen.results_in(root)
+  spec counted = (old self).frame() + [plan(0, member_count), totals_line(0, nodes[root].totals)]
   claim @frame() == if status is :unfinished { counted + [bail_out(why)] } else { counted }
+  claim @ending == status
 
   @write_line(plan(0, member_count))
-  @write_line(totals_line(0, counts))
+  @write_line(totals_line(0, nodes[root].totals))
   if status is :unfinished { @write_line(bail_out(why)) }
+  @ending = proof_only(status)
 }
 
 fn Writer.write_test(edit self, depth: Size, number: Size, status: Status, test: Details) {

@@ -10,6 +10,7 @@ import ./details { Details }
 import ./junit
 import ./ledger { Kind, Ledger, root }
 import ./order { Order }
+import ./outline
 import ./tap
 import ./totals
 
@@ -66,6 +67,12 @@ pub unique type Report {
   claim every _, node in @nodes_by_id { root < node < @run.nodes.size }
   claim if @run_status is not none { @run.is_all_complete() }
   claim if @run_status == :passed { @run.nodes[root].totals.is_ok() }
+  // The line report is well nested, and holds back nothing that it could write.
+  claim @order.is_tracking(@run.nodes, @line_report.seen, [])
+  claim @line_report.seen.is_up_to_date(@run.nodes)
+  // It ends when the run does, with each result once, inside its own suite, and every suite closed.
+  claim @line_report.ending == @run_status
+  claim if @run_status is not none { @line_report.seen.is_whole(@run.nodes) }
   // Once the run is over, nothing changes how it ended.
   claim every pub method { old @run_status is none or @run_status == old @run_status }
   // Lines only leave by being returned.
@@ -145,7 +152,9 @@ pub fn Report.end_test(edit self, id: Str, outcome: Outcome) fails Refused {
 
   test = @find_running(id, :test)
   @details[test].reason = outcome.reason()
-  @write(@run.end_test(test, outcome.status()))
+  completed = @run.end_test(test, outcome.status())
+  proof order.growth_keeps_tracking(@order, @line_report.seen, old @run, @run, completed)
+  write(completed, @run, edit @order, edit @line_report, edit @details)
 }
 
 // Says that nothing more will start in a suite. It closes once all of its members have ended too.
@@ -154,7 +163,9 @@ pub fn Report.end_suite(edit self, id: Str) fails Refused {
   claim if fails { identical(self, old self) }
 
   suite = @find_running(id, :suite)
-  @write(@run.end_suite(suite))
+  completed = @run.end_suite(suite)
+  proof order.growth_keeps_tracking(@order, @line_report.seen, old @run, @run, completed)
+  write(completed, @run, edit @order, edit @line_report, edit @details)
 }
 
 // Returns the whole lines that have become ready since the last call, which may be none.
@@ -197,9 +208,10 @@ fn Report.end_run(edit self, status: Status, reason: Str) -> Summary {
     abandoned = @run.abandon_incomplete()
     @details[root].reason = reason
     for node in abandoned { @details[node].reason = reason }
-    @write(abandoned)
-    counts = @run.nodes[root].totals
-    @line_report.write_ending(@order.top_level_count(), status, counts, reason)
+    proof order.growth_keeps_tracking(@order, @line_report.seen, old @run, @run, abandoned)
+    write(abandoned, @run, edit @order, edit @line_report, edit @details)
+    proof outline.nothing_is_left(@line_report.seen, @run)
+    @line_report.write_ending(@run.nodes, @order.top_level_count(), status, reason)
     @run_status = status
   }
 
@@ -219,6 +231,8 @@ fn Report.start(edit self, kind: Kind, id: Str, parent: Str?, name: Str) {
   suite = if parent is some(parent_id) { @find_running(parent_id, :suite) } else { root }
   @nodes_by_id[id] = @run.start(kind, suite)
   @details.push(Details { name })
+  proof order.growth_keeps_tracking(@order, @line_report.seen, old @run, @run, [])
+  proof outline.starting_holds_nothing(@line_report.seen, old @run, @run)
 }
 
 fn Report.find(self, id: Str) -> Size {
@@ -239,14 +253,31 @@ fn Report.find_running(self, id: Str, kind: Kind) -> Size {
 }
 
 // Queues the nodes that an event completed, and writes all that the nesting now allows.
-fn Report.write(edit self, completed: [Size]) {
-  for node in completed { @order.add(@run, node) }
-  while @order.next(@run) is some(part) {
-    @line_report.write_part(part, @run.nodes, @details)
+// This isn't a method, since the Report's claims don't hold until it's done.
+fn write(
+  completed: [Size],
+  run: Ledger,
+  edit queues: Order,
+  edit out: tap.Writer,
+  edit all_details: List<Details>,
+) {
+  proved require queues.is_tracking(run.nodes, out.seen, completed) and out.ending is none
+  claim queues.is_tracking(run.nodes, out.seen, []) and out.seen.is_up_to_date(run.nodes)
+  claim out.ending is none
+    and out.taken == old out.taken
+    and all_details.size == old all_details.size
+
+  queues.add(run, completed, out.seen)
+  while queues.next(run, out.seen) is some(part) {
+    invariant queues.is_tracking(run.nodes, out.seen, [])
+      and out.ending is none
+      and out.taken == old out.taken
+
+    out.write_part(part, run.nodes, all_details)
 
     // The summary has no use for this output, which would otherwise pile up in a long run.
-    if part.step is not :open_suite and @run.nodes[part.node].final_status().is_ok {
-      @details[part.node].drop_output()
+    if part.step is not :open_suite and run.nodes[part.node].final_status().is_ok {
+      all_details[part.node].drop_output()
     }
   }
 }
