@@ -1,60 +1,148 @@
 // Writes the XML summary, in JUnit's format. Retries are written as Maven's Surefire does.
+part proofs/junit
+
 import ./details { Details }
 import ./escape
-import ./ledger { Ledger, root }
+import ./ledger { Ledger, Node, root }
 import ./markup { Attribute, Document, Element, Tag, attribute }
+import ./outline { Outline }
 import ./totals { Status, Totals }
 
 // A suite whose closing tag is still to come. Its path is the `classname` of its tests.
 type OpenSuite { node: Size, path: Text, next_member: Size = 0 }
 
-// Every node but the root has to be complete. Members are written in the order that they started.
+// Members are written in the order that they started.
 pub fn summary(run: Ledger, all_details: [Details], run_status: Status) -> Text {
-  var members = List.filled(run.nodes.size, List<Size>())
-  for node in 1..run.nodes.size { members[run.parent_of(node)].push(node) }
+  proved require run.is_all_complete() and all_details.size == run.nodes.size
 
-  // Many readers ignore a test that isn't in a <testsuite>, so the run gets one of its own.
-  var xml = Document()
-  run_totals = run.nodes[root].totals
-  xml.open(:testsuites, suite_attributes(all_details[root].name, run_totals))
-  open_suite(edit xml, run_status, run_totals, all_details[root])
+  // What's returned is a finished document, which `finish` requires to be whole.
+  claim any Writer.finish returned text { text == result }
+  claim before start_suite(_, status, counts, _) {
+    start_suite called or (status == run_status and counts == run.nodes[root].totals)
+  }
 
-  var open: List<OpenSuite> = [OpenSuite { node: root, path: all_details[root].name }]
-  while open.pop() is some(suite) {
-    invariant xml.open_tags.size == open.size + 1
+  members = members_of_each(run)
+  var writer = Writer(run_status, run.nodes[root].totals, all_details[root])
+  var suite = OpenSuite { node: root, path: all_details[root].name }, outer = List<OpenSuite>()
+  loop {
+    invariant writer.seen.is_nested(run.nodes) and suite.node == writer.seen.innermost()
+    invariant suite.has_the_rest(members, run.nodes, writer.seen)
+    invariant outer.size == writer.seen.open.size
+    invariant every level, each in outer {
+      run.nodes[writer.seen.open[level]].parent == each.node
+        and each.has_the_rest(members, run.nodes, writer.seen)
+    }
 
     member = members[suite.node].get(suite.next_member) else {
-      close_suite(edit xml, all_details[suite.node])
+      parent = outer.pop() else break
+      proof outline.closing_keeps_nesting(writer.seen, run, suite.node)
+      writer.close_suite(run.nodes, all_details, suite.node)
+      suite = parent
       continue
     }
 
-    open.push(OpenSuite { ..suite, next_member: suite.next_member + 1 })
-    node = run.nodes[member]
-    about = all_details[member]
-    match node.kind {
-      :test => add_test(edit xml, suite.path, node.final_status(), about)
+    prove members[suite.node][suite.next_member..]
+      == [member] + members[suite.node][suite.next_member + 1..]
+    prove members[suite.node][suite.next_member..].count_of(member) > 0
+    suite.next_member += 1
+    match run.nodes[member].kind {
+      :test => {
+        proof outline.writing_keeps_nesting(writer.seen, run, member)
+        writer.add_test(run.nodes, all_details, member, suite.path)
+      }
       :suite => {
-        open_suite(edit xml, node.final_status(), node.totals, about)
-        open.push(OpenSuite { node: member, path: "{suite.path}.{about.name}" })
+        proof outline.opening_keeps_nesting(writer.seen, run, member)
+        writer.open_suite(run.nodes, all_details, member)
+        inner = OpenSuite { node: member, path: "{suite.path}.{all_details[member].name}" }
+        outer.push(replace(edit suite, inner))
       }
     }
   }
 
-  xml.close()
-  xml.into_text()
+  proof outline.root_holds_all(writer.seen, run)
+  writer.finish(run.nodes)
 }
 
-fn suite_attributes(name: Str, counts: Totals) -> List<Attribute> {
-  [
-    attribute(:name, name),
-    attribute(:tests, "{counts.tests()}"),
-    attribute(:failures, "{counts.failed}"),
-    attribute(:errors, "{counts.unfinished}"),
-    attribute(:skipped, "{counts.skipped}"),
-  ]
+fn members_of_each(run: Ledger) -> List<List<Size>> {
+  claim lists_members(result, run.nodes, run.nodes.size)
+
+  var members = List.filled(run.nodes.size, List<Size>())
+  for node in 1..run.nodes.size {
+    invariant lists_members(members, run.nodes, node)
+
+    members[run.parent_of(node)].push(node)
+  }
+
+  members
 }
 
-fn open_suite(edit xml: Document, status: Status, counts: Totals, suite: Details) {
+// A document that only takes what keeps it well nested. Two elements stand for the whole run.
+type Writer { xml: Document, seen: ProofOnly<Outline> = proof_only(Outline {}) }
+  claim @xml.open_tags.size == @seen.open.size + 2
+
+// Many readers ignore a test that isn't in a <testsuite>, so the run gets one of its own.
+fn Writer.new(status: Status, counts: Totals, run: Details) -> Writer {
+  claim before Document.open(_, _, attributes) { attributes == suite_attributes(run.name, counts) }
+
+  var xml = Document()
+  xml.open(:testsuites, suite_attributes(run.name, counts))
+  start_suite(edit xml, status, counts, run)
+  Writer { xml }
+}
+
+fn Writer.open_suite(edit self, nodes: [Node], all_details: [Details], suite: Size) {
+  proved require @seen.can_open(nodes, suite) and nodes[suite].status is not none
+  claim @seen == (old @seen).after_opening(suite)
+  claim start_suite.calls.size == 1
+  claim before start_suite(_, status, counts, _) {
+    nodes[suite].status == status and counts == nodes[suite].totals
+  }
+
+  start_suite(edit @xml, nodes[suite].final_status(), nodes[suite].totals, all_details[suite])
+  @seen = proof_only(@seen.after_opening(suite))
+}
+
+fn Writer.add_test(edit self, nodes: [Node], all_details: [Details], test: Size, suite_path: Str) {
+  proved require @seen.can_write(nodes, test)
+  claim @seen == (old @seen).after_result(test)
+  claim Document.add_parent.calls.size == 1
+  claim before Document.add_parent(_, tag, _, children) {
+    tag is :testcase and nodes[test].status is some(status) and shows_status(children, status)
+  }
+
+  about = all_details[test]
+  attributes = [attribute(:name, about.name), attribute(:classname, suite_path)]
+  @xml.add_parent(:testcase, attributes, test_elements(nodes[test].final_status(), about))
+  @seen = proof_only(@seen.after_result(test))
+}
+
+fn Writer.close_suite(edit self, nodes: [Node], all_details: [Details], suite: Size) {
+  proved require @seen.can_close(nodes, suite)
+  claim @seen == (old @seen).after_closing(suite)
+
+  for element in output_elements(all_details[suite].output) { @xml.add(element) }
+  @xml.close()
+  @seen = proof_only(@seen.after_closing(suite))
+}
+
+fn Writer.finish(take self, nodes: [Node]) -> Text {
+  proved require @seen.is_whole(nodes)
+
+  Writer { xml, .. } = take self
+  var whole = xml
+  whole.close()
+  whole.close()
+  whole.into_text()
+}
+
+fn start_suite(edit xml: Document, status: Status, counts: Totals, suite: Details) {
+  claim xml.open_tags == old xml.open_tags + [:testsuite]
+  claim before Document.open(_, _, attributes) {
+    attributes == suite_attributes(suite.name, counts)
+  }
+
+  claim (Document.add called) == (status is :unfinished)
+
   xml.open(:testsuite, suite_attributes(suite.name, counts))
   if status is :unfinished {
     mark = [attribute(:name, "unfinished"), attribute(:value, suite.reason)]
@@ -62,16 +150,21 @@ fn open_suite(edit xml: Document, status: Status, counts: Totals, suite: Details
   }
 }
 
-fn close_suite(edit xml: Document, suite: Details) {
-  proved require not xml.open_tags.is_empty()
+fn suite_attributes(name: Str, counts: Totals) -> List<Attribute> {
+  claim result.has(
+    attribute(:tests, "{counts.passed + counts.failed + counts.skipped + counts.unfinished}")
+  )
+  claim result.has(attribute(:failures, "{counts.failed}"))
+  claim result.has(attribute(:errors, "{counts.unfinished}"))
+  claim result.has(attribute(:skipped, "{counts.skipped}"))
 
-  for element in output_elements(suite.output) { xml.add(element) }
-  xml.close()
-}
-
-fn add_test(edit xml: Document, suite_path: Str, status: Status, test: Details) {
-  attributes = [attribute(:name, test.name), attribute(:classname, suite_path)]
-  xml.add_parent(:testcase, attributes, test_elements(status, test))
+  [
+    attribute(:name, name),
+    attribute(:tests, "{counts.tests()}"),
+    attribute(:failures, "{counts.failed}"),
+    attribute(:errors, "{counts.unfinished}"),
+    attribute(:skipped, "{counts.skipped}"),
+  ]
 }
 
 fn test_elements(status: Status, test: Details) -> List<Element> {

@@ -91,7 +91,11 @@ pub fn Document.close(edit self) {
   @add_line("</{tag.spelling}>")
 }
 
-pub fn Document.into_text(take self) -> Text { @text }
+pub fn Document.into_text(take self) -> Text {
+  proved require @open_tags.is_empty()
+
+  @text
+}
 
 fn Document.add_line(edit self, line: Str) {
   for _ in @open_tags { @text.add("  ") }

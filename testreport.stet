@@ -179,6 +179,7 @@ pub fn Report.take_lines(edit self) -> Text {
 pub fn Report.finish(edit self) -> Summary {
   claim @run.is_counted_in(result.totals) and @run_status == result.status
   claim @has_returned_all(old @line_report.taken + result.lines)
+  claim result.xml == junit.summary(@run, @details, result.status)
   claim if result.status is :passed { (old @run).is_all_complete() and result.totals.is_ok() }
   claim if old @run_status is none and (old @run).is_all_complete() and result.totals.is_ok() {
     result.status is :passed
@@ -194,6 +195,7 @@ pub fn Report.finish(edit self) -> Summary {
 pub fn Report.cut_short(edit self, reason: Str) -> Summary {
   claim @run.is_counted_in(result.totals) and @run_status == result.status
   claim @has_returned_all(old @line_report.taken + result.lines)
+  claim result.xml == junit.summary(@run, @details, result.status)
   claim result.status == (old @run_status else :unfinished)
 
   @end_run(:unfinished, reason)

@@ -38,6 +38,28 @@ pub proof fn nothing_is_left(seen: Outline, run: Ledger) {
   }
 }
 
+// So is one that has written the root's members, since a suite only closes after its own.
+pub proof fn root_holds_all(seen: Outline, run: Ledger) {
+  require seen.is_nested(run.nodes)
+    and seen.open.is_empty()
+    and seen.has_members_of(run.nodes, root)
+  claim seen.is_whole(run.nodes)
+
+  prove every node in 1..run.nodes.size { seen.times_written(node) == 1 } by {
+    is_written(seen, run, node)
+  }
+}
+
+proof fn is_written(seen: Outline, run: Ledger, node: Int) {
+  require seen.is_nested(run.nodes)
+    and seen.has_members_of(run.nodes, root)
+    and root < node < run.nodes.size
+  claim seen.times_written(node) == 1
+  decreases node
+
+  if run.nodes[node].parent is some(parent) and parent != root { is_written(seen, run, parent) }
+}
+
 proof fn is_in_run(run: Ledger, node: Int) {
   require 0 <= node < run.nodes.size
   claim is_within(run.nodes, node, root)
