@@ -33,6 +33,9 @@ pub fn summary(run: Ledger, all_details: [Details], run_status: Status) -> Text 
         and each.has_the_rest(members, run.nodes, writer.seen)
     }
 
+    decreases writer.seen.steps_left(run.nodes)
+
+    proof outline.results_are_limited(writer.seen, run)
     member = members[suite.node].get(suite.next_member) else {
       parent = outer.pop() else break
       proof outline.closing_keeps_nesting(writer.seen, run, suite.node)
@@ -92,6 +95,7 @@ fn Writer.new(status: Status, counts: Totals, run: Details) -> Writer {
 
 fn Writer.open_suite(edit self, nodes: [Node], all_details: [Details], suite: Size) {
   proved require @seen.can_open(nodes, suite) and nodes[suite].status is not none
+  proved require all_details.size == nodes.size
   claim @seen == (old @seen).after_opening(suite)
   claim start_suite.calls.size == 1
   claim before start_suite(_, status, counts, _) {
@@ -103,7 +107,7 @@ fn Writer.open_suite(edit self, nodes: [Node], all_details: [Details], suite: Si
 }
 
 fn Writer.add_test(edit self, nodes: [Node], all_details: [Details], test: Size, suite_path: Str) {
-  proved require @seen.can_write(nodes, test)
+  proved require @seen.can_write(nodes, test) and all_details.size == nodes.size
   claim @seen == (old @seen).after_result(test)
   claim Document.add_parent.calls.size == 1
   claim before Document.add_parent(_, tag, _, children) {
@@ -117,7 +121,7 @@ fn Writer.add_test(edit self, nodes: [Node], all_details: [Details], test: Size,
 }
 
 fn Writer.close_suite(edit self, nodes: [Node], all_details: [Details], suite: Size) {
-  proved require @seen.can_close(nodes, suite)
+  proved require @seen.can_close(nodes, suite) and all_details.size == nodes.size
   claim @seen == (old @seen).after_closing(suite)
 
   for element in output_elements(all_details[suite].output) { @xml.add(element) }

@@ -21,12 +21,16 @@ pub data Node {
   incomplete_members: Size = 0,
 }
 
-pub fn Node.final_status(self) -> Status { @status else panic("only complete nodes are reported") }
+pub fn Node.final_status(self) -> Status {
+  proved require @status is not none
+
+  @status else panic("only complete nodes are reported")
+}
 
 pub type Ledger { pub readonly nodes: List<Node> }
   // The nodes form a tree, in which each comes after the suite that it's in.
   claim @nodes.size > 0 and @nodes[root].kind is :suite
-  claim @nodes[root].parent is none and @nodes[root].status is none
+  claim @nodes[root].parent is none and @nodes[root].status is none and not @nodes[root].has_ended
   claim every at in 1..@nodes.size {
     @nodes[at].parent is some(parent) and parent < at and @nodes[parent].kind is :suite
   }
@@ -154,6 +158,8 @@ fn Ledger.complete(edit self, at: Size, status: Status) -> Size {
 
   node = @nodes[at]
   parent = @parent_of(at)
+  proof totals_are_limited(self, at)
+  proof totals_are_limited(self, parent)
   counted = if node.kind is :test { totals.of_test(status) } else { node.totals }
   @nodes[at] = Node { ..node, status, totals: counted, has_ended: true }
   @nodes[parent] = Node {
@@ -248,6 +254,18 @@ pub proof fn root_counts_every_test(run: Ledger) {
   prove every status: Status { sum_of_incomplete(run.nodes[1..], status) == 0 }
 
   statuses_add_up(run.nodes)
+}
+
+proof fn totals_are_limited(run: Ledger, at: Size) {
+  require at < run.nodes.size and run.nodes[at].status is none
+
+  spec counts = run.nodes[at].totals
+  claim counts.passed <= run.nodes.size and counts.failed <= run.nodes.size
+  claim counts.skipped <= run.nodes.size and counts.unfinished <= run.nodes.size
+
+  prove every status: Status { counts.count(status) <= sum_of_incomplete(run.nodes, status) }
+  prove counts.count(:passed) <= run.nodes.size and counts.count(:failed) <= run.nodes.size
+  prove counts.count(:skipped) <= run.nodes.size and counts.count(:unfinished) <= run.nodes.size
 }
 
 proof fn statuses_add_up(nodes: [Node]) {

@@ -104,6 +104,7 @@ pub fn Order.next(edit self, run: Ledger, seen: ProofOnly<Outline>) -> Part? {
   while @backlog(suite).partial_suites.pop_front() is some(partial) {
     invariant @is_tracking(run.nodes, seen, [])
     invariant @backlog(suite).complete_members.is_empty()
+    decreases @backlog(suite).partial_suites.size
 
     if @backlogs.has(partial) { return @open(run, partial, seen) }
   }
@@ -113,7 +114,11 @@ pub fn Order.next(edit self, run: Ledger, seen: ProofOnly<Outline>) -> Part? {
 }
 
 // How many results have been written outside any suite.
-pub fn Order.top_level_count(self) -> Size { @backlog(root).written_count }
+pub fn Order.top_level_count(self) -> Size {
+  proved require @backlogs.has(root)
+
+  @backlog(root).written_count
+}
 
 // Returns the first part of a complete member, which has just left the innermost suite's queue.
 fn Order.begin(edit self, run: Ledger, member: Size, seen: ProofOnly<Outline>) -> Part {
@@ -125,6 +130,7 @@ fn Order.begin(edit self, run: Ledger, member: Size, seen: ProofOnly<Outline>) -
     and seen.times_written(member) == 0
     and @times_queued(run.nodes, member) == 0
   if run.nodes[member].kind is :suite { return @open(run, member, seen) }
+  proof outline.results_are_limited(seen, run)
   proof outline.writing_keeps_nesting(seen, run, member)
   Part { node: member, depth: @open_suites.size, step: :test(@next_number()) }
 }
@@ -151,6 +157,7 @@ fn Order.close(edit self, run: Ledger, suite: Size, seen: ProofOnly<Outline>) ->
   proved require run.nodes[suite].status is not none and @backlog(suite).complete_members.is_empty()
   claim result.fits(run.nodes, seen) and @is_tracking(run.nodes, result.added_to(seen), [])
 
+  proof outline.results_are_limited(seen, run)
   proof outline.closing_keeps_nesting(seen, run, suite)
   member_count = @backlog(suite).written_count
   _ = @backlogs.swap_remove(suite)
@@ -179,12 +186,17 @@ fn Order.close(edit self, run: Ledger, suite: Size, seen: ProofOnly<Outline>) ->
 }
 
 fn Order.next_number(edit self) -> Size {
+  proved require @backlogs.get(@open_suites.last() else root) is some(backlog)
+    and backlog.written_count < Size.largest()
+
   edit innermost = @backlog(@open_suites.last() else root)
   innermost.written_count += 1
   innermost.written_count
 }
 
 fn Order.backlog(self, suite: Size) -> edit Backlog {
+  require @backlogs.has(suite)
+
   @backlogs.get(suite) else panic("an open suite has a backlog")
 }
 

@@ -90,6 +90,11 @@ pub spec fn is_within(nodes: [Node], node: Int, suite: Int) -> Bool {
       and is_within(nodes, parent, suite))
 }
 
+// Each thing that's written makes this smaller, and it never gets below 0.
+pub spec fn Outline.steps_left(self, nodes: [Node]) -> Int {
+  3 * nodes.size - 2 * @results.size - @open.size
+}
+
 // What holds of a report so far, if it has kept to the rules above.
 pub spec fn Outline.is_nested(self, nodes: [Node]) -> Bool {
   @has_each_in_its_suite(nodes)

@@ -44,7 +44,8 @@ pub fn Writer.take_ready(edit self) -> Text {
 }
 
 pub fn Writer.write_part(edit self, part: Part, nodes: [Node], all_details: [Details]) {
-  proved require @ending is none and part.fits(nodes, @seen)
+  proved require @ending is none and part.fits(nodes, @seen) and all_details.size == nodes.size
+  proved require part.depth < nodes.size
   claim @seen == part.added_to(old @seen)
 
   // A part shows its own node's name, status and totals.
@@ -79,6 +80,7 @@ pub fn Writer.write_part(edit self, part: Part, nodes: [Node], all_details: [Det
 // Ends the report. Without the last line, a run that stopped between two suites would look whole.
 pub fn Writer.write_ending(edit self, nodes: [Node], member_count: Size, status: Status, why: Str) {
   proved require @ending is none
+    and root < nodes.size
     and @seen.is_whole(nodes)
     and member_count == @seen.results_in(root)
   spec counted = (old self).frame() + [plan(0, member_count), totals_line(0, nodes[root].totals)]
@@ -114,6 +116,7 @@ fn Writer.write_closing(
   counts: Totals,
   suite: Details,
 ) {
+  proved require depth < Size.largest()
   claim @frame()
     == (old self).frame() + [
       plan(depth + 1, closing.member_count),

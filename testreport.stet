@@ -6,6 +6,10 @@
 
 pub module
 
+// A call that panicked or hung would lose the report of the whole run.
+must not panic
+must terminate
+
 import ./details { Details }
 import ./junit
 import ./ledger { Kind, Ledger, root }
@@ -264,6 +268,7 @@ fn write(
   edit all_details: List<Details>,
 ) {
   proved require queues.is_tracking(run.nodes, out.seen, completed) and out.ending is none
+  proved require all_details.size == run.nodes.size
   claim queues.is_tracking(run.nodes, out.seen, []) and out.seen.is_up_to_date(run.nodes)
   claim out.ending is none
     and out.taken == old out.taken
@@ -274,7 +279,9 @@ fn write(
     invariant queues.is_tracking(run.nodes, out.seen, [])
       and out.ending is none
       and out.taken == old out.taken
+    decreases out.seen.steps_left(run.nodes)
 
+    proof outline.results_are_limited(out.seen, run)
     out.write_part(part, run.nodes, all_details)
 
     // The summary has no use for this output, which would otherwise pile up in a long run.

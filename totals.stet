@@ -49,6 +49,7 @@ pub fn of_test(status: Status) -> Totals {
 }
 
 pub fn Totals.plus(self, other: Totals) -> Totals {
+  require @tests() + other.tests() <= Size.largest()
   claim every status: Status { result.count(status) == @count(status) + other.count(status) }
 
   Totals {

@@ -23,7 +23,7 @@ pub proof fn growth_keeps_nesting(seen: Outline, before: Ledger, after: Ledger) 
 
 pub proof fn results_are_limited(seen: Outline, run: Ledger) {
   require seen.is_nested(run.nodes)
-  claim seen.results.size < run.nodes.size
+  claim seen.results.size < run.nodes.size and seen.open.size < run.nodes.size
 
   pigeonhole_in_range(seen.results, each => each.node, 1, run.nodes.size)
 }
