@@ -264,8 +264,6 @@ proof fn totals_are_limited(run: Ledger, at: Size) {
   claim counts.skipped <= run.nodes.size and counts.unfinished <= run.nodes.size
 
   prove every status: Status { counts.count(status) <= sum_of_incomplete(run.nodes, status) }
-  prove counts.count(:passed) <= run.nodes.size and counts.count(:failed) <= run.nodes.size
-  prove counts.count(:skipped) <= run.nodes.size and counts.count(:unfinished) <= run.nodes.size
 }
 
 proof fn statuses_add_up(nodes: [Node]) {

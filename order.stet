@@ -39,7 +39,6 @@ pub fn Order.add(edit self, run: Ledger, completed: [Size], seen: ProofOnly<Outl
   for at, node in completed {
     invariant @is_tracking(run.nodes, seen, completed[at..])
 
-    prove completed[at..] == [node] + completed[at + 1..]
     prove completed[at..].count_of(node) > 0
     @queue(run, node, seen)
   }
@@ -163,20 +162,7 @@ fn Order.close(edit self, run: Ledger, suite: Size, seen: ProofOnly<Outline>) ->
   _ = @backlogs.swap_remove(suite)
   _ = @open_suites.pop()
   closing = Closing { number: @next_number(), member_count }
-  spec closed = seen.after_closing(suite)
-  prove every each: Size {
-    closed.open.has(each) == (seen.open.has(each) and each != suite)
-  }
-
-  prove every each: Size {
-    closed.times_written(each) == seen.times_written(each) + Int(each == suite)
-  }
-
-  prove every each: Size {
-    closed.results_in(each) == seen.results_in(each) + Int(each == closed.innermost())
-  }
-
-  prove @has_backlogs_for(run.nodes, closed)
+  prove @has_backlogs_for(run.nodes, seen.after_closing(suite))
   prove @is_listed_except(run.nodes, none)
   prove every each: Size {
     @times_queued(run.nodes, each) == (old self).times_queued(run.nodes, each)

@@ -276,9 +276,6 @@ fn write(
 
   queues.add(run, completed, out.seen)
   while queues.next(run, out.seen) is some(part) {
-    invariant queues.is_tracking(run.nodes, out.seen, [])
-      and out.ending is none
-      and out.taken == old out.taken
     decreases out.seen.steps_left(run.nodes)
 
     proof outline.results_are_limited(out.seen, run)

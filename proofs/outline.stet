@@ -13,12 +13,20 @@ pub proof fn writing_keeps_nesting(seen: Outline, run: Ledger, test: Size) {
 
 pub proof fn closing_keeps_nesting(seen: Outline, run: Ledger, suite: Size) {
   require seen.is_nested(run.nodes) and seen.can_close(run.nodes, suite)
-  claim seen.after_closing(suite).is_nested(run.nodes)
-}
 
-pub proof fn growth_keeps_nesting(seen: Outline, before: Ledger, after: Ledger) {
-  require seen.is_nested(before.nodes) and ledger.is_continued_by(before.nodes, after.nodes)
-  claim seen.is_nested(after.nodes)
+  spec closed = seen.after_closing(suite)
+  claim closed.is_nested(run.nodes)
+  claim every each: Size {
+    closed.open.has(each) == (seen.open.has(each) and each != suite)
+  }
+
+  claim every each: Size {
+    closed.times_written(each) == seen.times_written(each) + Int(each == suite)
+  }
+
+  claim every each: Size {
+    closed.results_in(each) == seen.results_in(each) + Int(each == closed.innermost())
+  }
 }
 
 pub proof fn results_are_limited(seen: Outline, run: Ledger) {
@@ -33,9 +41,7 @@ pub proof fn nothing_is_left(seen: Outline, run: Ledger) {
   require seen.is_nested(run.nodes) and seen.is_up_to_date(run.nodes) and run.is_all_complete()
   claim seen.is_whole(run.nodes)
 
-  prove every node in 0..run.nodes.size { is_within(run.nodes, node, root) } by {
-    is_in_run(run, node)
-  }
+  prove every node in 0..run.nodes.size { is_within(run.nodes, node, root) }
 }
 
 // So is one that has written the root's members, since a suite only closes after its own.
@@ -60,31 +66,8 @@ proof fn is_written(seen: Outline, run: Ledger, node: Int) {
   if run.nodes[node].parent is some(parent) and parent != root { is_written(seen, run, parent) }
 }
 
-proof fn is_in_run(run: Ledger, node: Int) {
-  require 0 <= node < run.nodes.size
-  claim is_within(run.nodes, node, root)
-  decreases node
-
-  if run.nodes[node].parent is some(parent) { is_in_run(run, parent) }
-}
-
 pub proof fn starting_holds_nothing(seen: Outline, before: Ledger, after: Ledger) {
   require seen.is_up_to_date(before.nodes) and ledger.is_continued_by(before.nodes, after.nodes)
   require ledger.lists_completed([], before.nodes, after.nodes)
   claim seen.is_up_to_date(after.nodes)
-
-  prove every node in 0..before.nodes.size {
-    is_within(after.nodes, node, seen.innermost())
-      == is_within(before.nodes, node, seen.innermost())
-  } by {
-    stays_within(before, after, node, seen.innermost())
-  }
-}
-
-proof fn stays_within(before: Ledger, after: Ledger, node: Int, suite: Int) {
-  require 0 <= node < before.nodes.size and ledger.is_continued_by(before.nodes, after.nodes)
-  claim is_within(after.nodes, node, suite) == is_within(before.nodes, node, suite)
-  decreases node
-
-  if before.nodes[node].parent is some(parent) { stays_within(before, after, parent, suite) }
 }

@@ -6,14 +6,8 @@ proof fn directive_follows_name(start: [u8], name: [u8], directive: [u8]) {
   require is_escaped(name)
   claim directive_in(start + name + directive) == directive_in(directive)
 
-  plain_is_escaped(start)
   reading_skips(start, name + directive)
   reading_skips(name, directive)
-}
-
-proof fn plain_is_escaped(text: [u8]) {
-  require every byte in text { byte != '#' and byte != '\\' }
-  claim is_escaped(text)
 }
 
 proof fn reading_skips(text: [u8], rest: [u8]) {
@@ -42,22 +36,8 @@ proof fn replace_first(first: u8, rest: [u8], byte: u8, with_bytes: [u8]) {
   claim ([first] + rest).replace([byte], with_bytes)
     == (if first == byte { with_bytes } else { [first] }) + rest.replace([byte], with_bytes)
 
-  spec whole = [first] + rest
-  finds_byte(whole, byte)
-  finds_byte(rest, byte)
-  if first == byte {
-    prove whole.find_bytes([byte]) == 0
-  } else if rest.find_bytes([byte]) is some(at) {
-    prove whole[at + 1] == byte
-    prove whole.find_bytes([byte]) == at + 1
-    prove whole[at + 2..] == rest[at + 1..] and whole[..at + 1] == [first] + rest[..at]
-  } else {
-    prove whole.find_bytes([byte]) is none
-  }
+  finds_byte([first] + rest, byte)
+  if rest.find_bytes([byte]) is some(at) { prove ([first] + rest)[at + 1] == byte }
 }
 
-proof fn finds_byte(text: [u8], byte: u8) {
-  claim text.find_bytes([byte]) == text.find(byte)
-
-  prove every at in 0..text.size { appears_at(text, [byte], at) == (text[at] == byte) }
-}
+proof fn finds_byte(text: [u8], byte: u8) { claim text.find_bytes([byte]) == text.find(byte) }
