@@ -61,8 +61,18 @@ pub type Ledger { pub readonly nodes: List<Node> }
   claim every node in @nodes {
     if node.status == :passed { node.totals.failed == 0 and node.totals.unfinished == 0 }
   }
+  // A suite only fails because of a test in it, and is never skipped.
+  claim every node in @nodes {
+    if node.kind is :suite {
+      node.status != :skipped and (node.status != :failed or not node.totals.is_ok())
+    }
+  }
   // A result is final, so it can be printed at once.
   claim every method { is_continued_by(old @nodes, @nodes) }
+  // A suite is complete as soon as it has ended and its members are complete.
+  claim every pub method {
+    if (old self).has_nothing_due(none) { @has_nothing_due(none) }
+  }
 
 pub fn Ledger.new() -> Ledger { Ledger { nodes: [Node { kind: :suite, parent: none }] } }
 
@@ -88,7 +98,7 @@ pub fn Ledger.start(edit self, kind: Kind, parent: Size) -> Size {
 // it that was waiting for nothing else.
 pub fn Ledger.end_test(edit self, test: Size, status: Status) -> List<Size> {
   require test < @nodes.size and @nodes[test].kind is :test and @nodes[test].status is none
-  claim lists_completed(result, old @nodes, @nodes)
+  claim lists_completed(result, old @nodes, @nodes) and ends_only(test, old @nodes, @nodes)
   claim @nodes[test].status == status and has_same_tests(old @nodes, @nodes, test)
   claim every each: Status {
     tests_with(@nodes, each) == tests_with(old @nodes, each) + Int(each == status)
@@ -102,7 +112,7 @@ pub fn Ledger.end_test(edit self, test: Size, status: Status) -> List<Size> {
 pub fn Ledger.end_suite(edit self, suite: Size) -> List<Size> {
   require root < suite < @nodes.size and @nodes[suite].kind is :suite
   claim has_same_tests(old @nodes, @nodes, none)
-  claim lists_completed(result, old @nodes, @nodes)
+  claim lists_completed(result, old @nodes, @nodes) and ends_only(suite, old @nodes, @nodes)
 
   @nodes[suite].has_ended = true
   @complete_suites_from(suite)
@@ -133,12 +143,14 @@ pub fn Ledger.abandon_incomplete(edit self) -> List<Size> {
 fn Ledger.complete_suites_from(edit self, innermost: Size) -> List<Size> {
   require innermost < @nodes.size and @nodes[innermost].kind is :suite
   claim has_same_tests(old @nodes, @nodes, none)
-  claim lists_completed(result, old @nodes, @nodes)
+  claim lists_completed(result, old @nodes, @nodes) and ends_only(none, old @nodes, @nodes)
+  claim if (old self).has_nothing_due(innermost) { @has_nothing_due(none) }
 
   var completed = List<Size>(), suite = innermost
   while suite != root and @nodes[suite].is_due() {
     invariant suite < @nodes.size and @nodes[suite].kind is :suite
     invariant is_continued_by(old @nodes, @nodes) and lists_completed(completed, old @nodes, @nodes)
+    invariant if (old self).has_nothing_due(innermost) { @has_nothing_due(suite) }
     decreases suite
 
     completed.push(suite)
@@ -155,6 +167,8 @@ fn Ledger.complete(edit self, at: Size, status: Status) -> Size {
   require root < at < @nodes.size and @nodes[at].status is none
   require @nodes[at].incomplete_members == 0
   require status is not :passed or @nodes[at].totals.is_ok()
+  proved require @nodes[at].kind is :test
+    or (status is not :skipped and (status is not :failed or not @nodes[at].totals.is_ok()))
 
   node = @nodes[at]
   parent = @parent_of(at)
@@ -195,6 +209,12 @@ pub spec fn is_complete(nodes: [Node], at: Size) -> Bool {
   at < nodes.size and nodes[at].status is not none
 }
 
+// That node has ended, and no other has been ended along with it.
+pub spec fn ends_only(ended: Size?, before: [Node], after: [Node]) -> Bool {
+  after.size == before.size
+    and every at, node in before { after[at].has_ended == (node.has_ended or ended == at) }
+}
+
 // The nodes are of the same kinds, and no test's status differs, apart from `changed`.
 pub spec fn has_same_tests(before: [Node], after: [Node], changed: Size?) -> Bool {
   after.size == before.size and every at, node in before {
@@ -204,7 +224,7 @@ pub spec fn has_same_tests(before: [Node], after: [Node], changed: Size?) -> Boo
 }
 
 // From `first` on, whatever had no status is now unfinished. All other statuses are as they were.
-spec fn is_abandoned_from(first: Int, before: [Node], after: [Node]) -> Bool {
+pub spec fn is_abandoned_from(first: Int, before: [Node], after: [Node]) -> Bool {
   after.size == before.size and every at, node in before {
     after[at].kind == node.kind
       and if at >= first and node.status is none {
@@ -212,6 +232,12 @@ spec fn is_abandoned_from(first: Int, before: [Node], after: [Node]) -> Bool {
       } else {
         after[at].status == node.status
       }
+  }
+}
+
+pub spec fn Ledger.has_nothing_due(self, except_for: Size?) -> Bool {
+  every at, node in @nodes {
+    except_for == at or node.status is not none or not node.has_ended or node.incomplete_members > 0
   }
 }
 

@@ -28,6 +28,7 @@ pub type Writer {
   claim every method except [take_ready] { @taken == old @taken }
   claim every method except [write_part] { @seen == old @seen }
   claim every method except [write_ending] { @ending == old @ending }
+  claim every pub method except [write_part, write_ending] { @frame() == (old self).frame() }
 
 pub fn Writer.new() -> Writer {
   claim result.frame().is_empty() and result.taken.is_empty()
@@ -37,7 +38,6 @@ pub fn Writer.new() -> Writer {
 
 pub fn Writer.take_ready(edit self) -> Text {
   claim @taken == old @taken + result and @taken == @whole_text()
-  claim @frame() == (old self).frame()
 
   @taken = proof_only(@taken + @ready)
   replace(edit @ready, "")

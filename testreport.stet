@@ -12,7 +12,7 @@ must terminate
 
 import ./details { Details }
 import ./junit
-import ./ledger { Kind, Ledger, root }
+import ./ledger { Kind, Ledger, Node, root }
 import ./order { Order }
 import ./outline
 import ./tap
@@ -72,6 +72,7 @@ pub unique type Report {
   claim if @run_status is not none { @run.is_all_complete() }
   claim if @run_status == :passed { @run.nodes[root].totals.is_ok() }
   // The line report is well nested, and holds back nothing that it could write.
+  claim @run.has_nothing_due(none)
   claim @order.is_tracking(@run.nodes, @line_report.seen, [])
   claim @line_report.seen.is_up_to_date(@run.nodes)
   // It ends when the run does, with each result once, inside its own suite, and every suite closed.
@@ -79,6 +80,8 @@ pub unique type Report {
   claim if @run_status is not none { @line_report.seen.is_whole(@run.nodes) }
   // Once the run is over, nothing changes how it ended.
   claim every pub method { old @run_status is none or @run_status == old @run_status }
+  // An id keeps its node, a node keeps its name and its suite, and a result is final.
+  claim every pub method { @continues(old self) }
   // Lines only leave by being returned.
   claim every pub method except [take_lines, finish, cut_short] {
     @line_report.taken == old @line_report.taken
@@ -109,6 +112,9 @@ pub fn Report.start_suite(edit self, id: Str, parent: Str? = none, name: Str? = 
     fails Refused {
   claim succeeds == (old self).can_start(id, parent)
   claim if fails { identical(self, old self) }
+  claim if succeeds {
+    @is_running(id, :suite) and @is_newest(id, parent, name else id)
+  }
 
   @start(:suite, id, parent, name else id)
 }
@@ -118,7 +124,9 @@ pub fn Report.start_test(edit self, id: Str, parent: Str? = none, name: Str? = n
   claim succeeds == (old self).can_start(id, parent)
   claim if fails { identical(self, old self) }
   claim if succeeds {
-    @is_running(id, :test) and @tests_started() == (old self).tests_started() + 1
+    @is_running(id, :test)
+      and @tests_started() == (old self).tests_started() + 1
+      and @is_newest(id, parent, name else id)
   }
 
   @start(:test, id, parent, name else id)
@@ -127,6 +135,13 @@ pub fn Report.start_test(edit self, id: Str, parent: Str? = none, name: Str? = n
 // Adds to what a test or a suite has printed. It can be any bytes, cut anywhere.
 pub fn Report.add_output(edit self, id: Str, output: [u8]) fails Refused {
   claim if (old self).is_running(id, :test) or (old self).is_running(id, :suite) { succeeds }
+  claim succeeds == (old @run_status is none and (old self).is_incomplete(id))
+  claim if succeeds {
+    every at, about in old @details {
+      @details[at].output == about.output + if @nodes_by_id.get(id) == at { output } else { [] }
+    }
+  }
+
   claim if fails { identical(self, old self) }
 
   node = @find(id)
@@ -149,6 +164,12 @@ pub fn Report.end_test(edit self, id: Str, outcome: Outcome) fails Refused {
   claim succeeds == (old self).is_running(id, :test)
   claim if fails { identical(self, old self) } else { not @is_running(id, :test) }
   claim if succeeds {
+    ledger.ends_only(@nodes_by_id.get(id), old @run.nodes, @run.nodes)
+      and @node_for(id)?.status is some(status)
+      and outcome.is_counted_as(status)
+  }
+
+  claim if succeeds {
     every status: Status {
       @tests_with(status) == (old self).tests_with(status) + Int(outcome.is_counted_as(status))
     }
@@ -164,7 +185,10 @@ pub fn Report.end_test(edit self, id: Str, outcome: Outcome) fails Refused {
 // Says that nothing more will start in a suite. It closes once all of its members have ended too.
 pub fn Report.end_suite(edit self, id: Str) fails Refused {
   claim succeeds == (old self).is_running(id, :suite)
-  claim if fails { identical(self, old self) }
+  claim if fails { identical(self, old self) } else { not @is_running(id, :suite) }
+  claim if succeeds {
+    ledger.ends_only(@nodes_by_id.get(id), old @run.nodes, @run.nodes)
+  }
 
   suite = @find_running(id, :suite)
   completed = @run.end_suite(suite)
@@ -184,6 +208,7 @@ pub fn Report.finish(edit self) -> Summary {
   claim @run.is_counted_in(result.totals) and @run_status == result.status
   claim @has_returned_all(old @line_report.taken + result.lines)
   claim result.xml == junit.summary(@run, @details, result.status)
+  claim ledger.is_abandoned_from(1, old @run.nodes, @run.nodes)
   claim if result.status is :passed { (old @run).is_all_complete() and result.totals.is_ok() }
   claim if old @run_status is none and (old @run).is_all_complete() and result.totals.is_ok() {
     result.status is :passed
@@ -200,6 +225,7 @@ pub fn Report.cut_short(edit self, reason: Str) -> Summary {
   claim @run.is_counted_in(result.totals) and @run_status == result.status
   claim @has_returned_all(old @line_report.taken + result.lines)
   claim result.xml == junit.summary(@run, @details, result.status)
+  claim ledger.is_abandoned_from(1, old @run.nodes, @run.nodes)
   claim result.status == (old @run_status else :unfinished)
 
   @end_run(:unfinished, reason)
@@ -273,6 +299,7 @@ fn write(
   claim out.ending is none
     and out.taken == old out.taken
     and all_details.size == old all_details.size
+  claim every at, about in old all_details { all_details[at].name == about.name }
 
   queues.add(run, completed, out.seen)
   while queues.next(run, out.seen) is some(part) {
@@ -311,6 +338,25 @@ pub spec fn Report.tests_with(self, status: Status) -> Int { ledger.tests_with(@
 // The text is all that has been taken, and is the whole line report so far.
 spec fn Report.has_returned_all(self, text: [u8]) -> Bool {
   text == @line_report.taken and text == @line_report.whole_text()
+}
+
+spec fn Report.continues(self, earlier: Report) -> Bool {
+  ledger.is_continued_by(earlier.run.nodes, @run.nodes)
+    and (every id, node in earlier.nodes_by_id { @nodes_by_id.get(id) == node })
+    and every at, about in earlier.details { @details.get(at)?.name == about.name }
+}
+
+// The last node has this id and name, and is inside the suite that has the parent's id.
+spec fn Report.is_newest(self, id: Str, parent: Str?, name: Str) -> Bool {
+  @nodes_by_id.get(id) == @run.nodes.size - 1
+    and @details.last()?.name == name
+    and @node_for(id)?.parent == if parent is some(suite) { @nodes_by_id.get(suite) } else { root }
+}
+
+spec fn Report.node_for(self, id: Str) -> Node? { @run.nodes.get(try @nodes_by_id.get(id)) }
+
+spec fn Report.is_incomplete(self, id: Str) -> Bool {
+  @node_for(id) is some(node) and node.status is none
 }
 
 spec fn Report.is_running(self, id: Str, kind: Kind) -> Bool {
