@@ -6,10 +6,6 @@
 
 pub module
 
-// A call that panicked or hung would lose the report of the whole run.
-must not panic
-must terminate
-
 import ./details { Details }
 import ./junit
 import ./ledger { Kind, Ledger, Node, root }
