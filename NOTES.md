@@ -15,6 +15,7 @@
 5. Both reports are well nested, wherever the run stops: every suite that's opened is closed, and holds just its own members.
 6. A result is held back only while printing it would break the nesting.
 7. An event that's refused changes nothing.
+8. No call of a report panics or hangs, since that would lose the report of the whole run.
 
 ## Other rules
 - Totals count tests, and never suites or attempts. A test that passes on a retry counts as passed.

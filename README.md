@@ -70,13 +70,32 @@ An event that doesn't fit, such as a second outcome or an unknown id, fails with
 - **Memory.** Each test's name and outcome are kept for the XML. Its output is dropped once it's printed, unless the test failed or didn't finish. A million tests, nearly all held back, took about 1.5 s and 400 MB.
 
 ## What's proved
-- The summary's totals have each test that was started exactly once, under its own outcome, however often it was retried and wherever the run stopped.
+These hold for any events, in any order, wherever the run stops.
+
+**Counts and statuses**
+- The summary's totals have each test that was started exactly once, under its own outcome, however often it was retried.
 - Each suite's totals are the sum of its members' totals.
-- Only `end_test` with `:passed` adds to the tests that passed. The summary's status is `:passed` only if every test and suite ended, no test failed or was unfinished, and the run wasn't cut short.
-- When a test is written, it gets one result line, which begins with `not ok` if it failed or didn't finish. Its output, retries and failure message are written as comment lines.
-- No name, message or output can put a line feed, a carriage return or any other ASCII control character but a tab inside a TAP line.
-- An event that's refused changes nothing. A start, a retry, an outcome or a suite's end is refused only if it doesn't fit the earlier events.
+- Only `end_test` with `:passed` adds to the tests that passed. Whatever wasn't complete when the run ended is unfinished. A suite only passes if no test in it failed or was unfinished, and only fails if one did.
+- The summary's status is `:passed` only if every test and suite ended, no test failed or was unfinished, and the run wasn't cut short.
+- An event is refused just when it doesn't fit the earlier ones, and then it changes nothing.
+- No call of a `Report` panics or loops forever, unless memory runs out. (`stet add` still lists some panics, guards and loops, since it doesn't run these proofs.)
+
+**The line report.** These proofs go as far as the text that's returned, which has each line once and in order, however often `take_lines` is called.
+- Each test and suite has exactly one result line, inside the suite that it was started in, with the right indentation and number. Every suite that's opened is closed, with a plan that counts its results.
+- A result line begins with `not ok` just when the test or suite failed or didn't finish. The totals that are printed for a suite and for the run are the kept ones. The report ends with `Bail out!` just when the run was cut short.
+- After each call, every complete result inside the innermost open suite has been written, and every complete result at all if no suite is open.
+- Output, retries and failure messages are only written as labeled comments. No name, message or output can put a line feed, a carriage return or any other ASCII control character but a tab inside a line.
+- No name or skip reason can put a bare `#` on a result line, or hide the line's own `# SKIP` or `# unfinished`.
+
+**The XML.** These proofs stop at the tags and attributes that junit.stet passes to markup.stet, which turns them into text.
+- Each test and suite is written exactly once, inside its own suite, and every element that's opened is closed. The counts of each suite and of the run are the kept totals.
+- A test has a `<failure>`, a `<skipped>` or an `<error>` just when that's its status. A `<flakyFailure>` is never under a test that failed or didn't finish, and a `<rerunFailure>` is never under one that passed or was skipped.
+- Only markup.stet can write to the document, and it's proved to leave no `<`, `>` or `"` in an attribute's value or an element's text.
 
 ## What's only tested
-- That each result is written once, inside its own suite, with the right number, status and totals, and as early as the nesting allows. The same goes for the XML's structure and counts. Generated runs are compared with a plain model (tests/model.tests).
-- That Unicode's line breaks, `#` in names and XML markup are escaped. test/readers.py has Python's XML parser read the reports of hostile, large and deep runs, and Perl's TAP parser read hostile runs that have no suites.
+- That the report only enters a suite that has something to show, the order of results within a suite, and which reason a refusal gives.
+- That the reports show the right names, reasons, retries and output, and all of them.
+- The XML's text: how its tags and values are spelled, the `unfinished` property, and each `classname`.
+- The rest of the escaping: Unicode's line breaks, invalid UTF-8, `&` and control characters in the XML, and `#` in `# Subtest:` and `Bail out!` lines.
+
+tests/model.tests compares generated runs with a plain model, and ends them both by `finish` and by `cut_short`. test/readers.py reads every name, reason and output of hostile runs back from both reports. It has Python's XML parser read those runs and large and deep ones, and Perl's TAP parser read the hostile runs that have no suites. test/readme.py builds and runs the example above in a new project.
