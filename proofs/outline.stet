@@ -51,19 +51,7 @@ pub proof fn root_holds_all(seen: Outline, run: Ledger) {
     and seen.has_members_of(run.nodes, root)
   claim seen.is_whole(run.nodes)
 
-  prove every node in 1..run.nodes.size { seen.times_written(node) == 1 } by {
-    is_written(seen, run, node)
-  }
-}
-
-proof fn is_written(seen: Outline, run: Ledger, node: Int) {
-  require seen.is_nested(run.nodes)
-    and seen.has_members_of(run.nodes, root)
-    and root < node < run.nodes.size
-  claim seen.times_written(node) == 1
-  decreases node
-
-  if run.nodes[node].parent is some(parent) and parent != root { is_written(seen, run, parent) }
+  prove every node in 1..run.nodes.size { seen.times_written(node) == 1 }
 }
 
 pub proof fn starting_holds_nothing(seen: Outline, before: Ledger, after: Ledger) {

@@ -37,7 +37,6 @@ proof fn replace_first(first: u8, rest: [u8], byte: u8, with_bytes: [u8]) {
     == (if first == byte { with_bytes } else { [first] }) + rest.replace([byte], with_bytes)
 
   finds_byte([first] + rest, byte)
-  if rest.find_bytes([byte]) is some(at) { prove ([first] + rest)[at + 1] == byte }
 }
 
 proof fn finds_byte(text: [u8], byte: u8) { claim text.find_bytes([byte]) == text.find(byte) }
