@@ -84,7 +84,7 @@ These hold for any events, in any order, wherever the run stops.
 - Each test and suite has exactly one result line, inside the suite that it was started in, with the right indentation and number. Every suite that's opened is closed, with a plan that counts its results.
 - A result line begins with `not ok` just when the test or suite failed or didn't finish. The totals that are printed for a suite and for the run are the kept ones. The report ends with `Bail out!` just when the run was cut short.
 - After each call, every complete result inside the innermost open suite has been written, and every complete result at all if no suite is open.
-- Output, retries and failure messages are only written as labeled comments. No name, message or output can put a line feed, a carriage return or any other ASCII control character but a tab inside a line.
+- After the version line, every other line is a comment that's labeled as output, an attempt or a reason. No name, message or output can put a line feed, a carriage return or any other ASCII control character but a tab inside a line.
 - No name or skip reason can put a bare `#` on a result line, or hide the line's own `# SKIP` or `# unfinished`.
 
 **The XML.** These proofs stop at the tags and attributes that junit.stet passes to markup.stet, which turns them into text.

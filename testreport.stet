@@ -210,6 +210,11 @@ pub fn Report.finish(edit self) -> Summary {
     result.status is :passed
   }
 
+  claim if old @run_status is none {
+    (result.status is :unfinished) != (old @run).is_all_complete()
+  }
+
+  proof ledger.root_waits_for_all(@run)
   if @run.nodes[root].incomplete_members > 0 { return @cut_short("the run ended early") }
 
   @end_run(if @run.nodes[root].totals.is_ok() { :passed } else { :failed }, "")
