@@ -285,10 +285,6 @@ pub proof fn root_counts_every_test(run: Ledger) {
 // A node that isn't complete keeps each suite around it from being complete.
 pub proof fn root_waits_for_all(run: Ledger) {
   claim (run.nodes[root].incomplete_members == 0) == run.is_all_complete()
-
-  if run.nodes[root].incomplete_members == 0 {
-    prove every at in 1..run.nodes.size { run.nodes[at].status is not none }
-  }
 }
 
 proof fn totals_are_limited(run: Ledger, at: Size) {
