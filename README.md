@@ -16,11 +16,11 @@ fn main() -> u8 {
   report.add_output("math/2", "ok 1 - not a result\n")
   report.retry("math/2", "timed out")
   report.end_test("math/2", :passed)
-  io.write_stdout(report.take_lines())  // Do this after each event, or as often as you like.
+  Stdout.write(report.take_lines())  // Do this after each event, or as often as you like.
 
   summary = report.cut_short("interrupted")  // A run that got to its end calls `finish()`.
-  io.write_stdout(summary.lines)
-  io.save("report.xml", summary.xml)
+  Stdout.write(summary.lines)
+  as_cleanup(() => io.save("report.xml", summary.xml))  // This works in a canceled task too.
   if summary.status is :passed { 0 } else { 1 }
 }
 ```
@@ -65,6 +65,7 @@ demo/main.stet shows parallel workers that share a report and run into a deadlin
 An event that doesn't fit, such as a second outcome or an unknown id, fails with `Refused`, and the report can carry on.
 
 - **The report only knows of tests that were started.** To have queued tests marked as unfinished too, start them when you queue them. A running test holds nothing back.
+- **Print the lines as you take them, by a call that can't be canceled,** such as `Stdout.write`. They're only handed out once, and after a deadline or Ctrl-C, `io.write_stdout` would drop them.
 - **Take your exit code from `summary.status`.** JUnit's format has no standard mark for a run that was cut short between tests. The XML gives such a run a property named `unfinished`, which most readers ignore.
 - **What's held back.** Once the report has entered a suite, results from outside it wait until it closes. It only enters a suite that has something to show.
 - **Memory.** Each test's name and outcome are kept for the XML. Its output is dropped once it's printed, unless the test failed or didn't finish. A million tests, nearly all held back, took about 1.5 s and 400 MB.
@@ -98,4 +99,4 @@ These hold for any events, in any order, wherever the run stops.
 - The XML's text: how its tags and values are spelled, the `unfinished` property, and each `classname`.
 - The rest of the escaping: Unicode's line breaks, invalid UTF-8, `&` and control characters in the XML, and `#` in `# Subtest:` and `Bail out!` lines.
 
-tests/model.tests compares generated runs with a plain model, and ends them both by `finish` and by `cut_short`. test/readers.py reads every name, reason and output of hostile runs back from both reports. It has Python's XML parser read those runs and large and deep ones, and Perl's TAP parser read the hostile runs that have no suites. test/readme.py builds and runs the example above in a new project.
+tests/model.tests compares generated runs with a plain model, and ends them both by `finish` and by `cut_short`. test/readers.py reads every name, reason and output of hostile runs back from both reports. It has Python's XML parser read those runs and large and deep ones, and Perl's TAP parser read the hostile runs that have no suites. test/readme.py builds and runs the example above in a new project, and again in a task that has been canceled.
