@@ -115,6 +115,16 @@ test "a run that's cut short with nothing running still doesn't pass" {
   expect summary.status == :unfinished and summary.lines.ends_with("\nBail out!\n")
 }
 
+// TAP only allows comments after the last plan, so a reader may stop there.
+test "a reader that stops at the plan sees that the run was cut short" {
+  var report = Report()
+  report.start_test("a")
+  report.end_test("a", :passed)
+  (before_plan, after_plan) = report.cut_short("killed").lines.cut_text("1..1\n")
+  expect before_plan == "TAP version 13\nok 1 - a\nBail out! killed\n"
+  expect after_plan == "# totals: 1 test: 1 passed, 0 failed, 0 skipped, 0 unfinished\n"
+}
+
 test "finishing with a test still running cuts the run short" {
   var report = Report()
   report.start_test("a")
