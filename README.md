@@ -99,4 +99,4 @@ These hold for any events, in any order, wherever the run stops.
 - The XML's text: how its tags and values are spelled, the `unfinished` property, and each `classname`.
 - The rest of the escaping: Unicode's line breaks, invalid UTF-8, `&` and control characters in the XML, and `#` in `# Subtest:` and `Bail out!` lines.
 
-tests/model.tests compares generated runs with a plain model, and ends them both by `finish` and by `cut_short`. test/readers.py reads every name, reason and output of hostile runs back from both reports. It has Python's XML parser read those runs and large and deep ones, and Perl's TAP parser read the hostile runs that have no suites. test/readme.py builds and runs the example above in a new project, and again in a task that has been canceled.
+tests/model.tests compares generated runs with a plain model, and ends them both by `finish` and by `cut_short`. test/readers.py reads every name, reason and output of hostile runs back from both reports. It has Python's XML parser read those runs and large and deep ones, and Perl's TAP parser read each suite of the hostile runs, whose lines have to follow TAP's grammar. test/readme.py builds and runs the example above in a new project, and again in a task that has been canceled.

@@ -7,6 +7,7 @@ import subprocess
 import xml.etree.ElementTree as ElementTree
 from collections import Counter
 from dataclasses import dataclass, field
+from itertools import groupby
 
 REPLAY = "tmp/replay"
 STATUSES = ["passed", "failed", "skipped", "unfinished"]
@@ -29,13 +30,20 @@ SPELLED_OUT = re.compile(
 ESCAPED = r"((?:\\[\\#]|[^\\#])*)"
 RESULT_LINE = re.compile(rf"(ok|not ok) \d+ - {ESCAPED}(?: # (SKIP|unfinished)(?: {ESCAPED})?)?")
 
-# This prints how many results Perl's parser saw pass, fail and be skipped, then its other findings.
+# This reads TAP streams that are separated by NULs. For each, it prints the kinds of its lines, and
+# how many results Perl's parser saw pass, fail and be skipped, then its other findings.
 PERL_READER = r"""
 use TAP::Parser;
-my $parser = TAP::Parser->new({ tap => do { local $/; <STDIN> } });
-$parser->run;
-print join " ", map { scalar $parser->$_ } qw(passed failed skipped todo parse_errors);
+for my $tap (split /\0/, do { local $/; <STDIN> }) {
+    my $parser = TAP::Parser->new({ tap => $tap });
+    while (my $line = $parser->next) { print $line->type, " " }
+    my @counts = map { scalar $parser->$_ } qw(passed failed skipped todo parse_errors);
+    print "| @counts\n";
+}
 """
+
+# A stream whose plan comes last, from `perldoc TAP::Parser::Grammar`. Perl doesn't enforce this.
+TAP_GRAMMAR = re.compile(r"(version )?((comment|test|bailout) )*plan (comment )*")
 
 
 @dataclass
@@ -172,6 +180,34 @@ def check_tap_texts(tap, run):
     assert found == expected, (found - expected, expected - found)
 
 
+def streams(lines):
+    """Perl's parser skips subtests, so this takes each one out as a stream of its own."""
+    own = []
+    for is_subtest, group in groupby(lines, lambda line: line.startswith("    ")):
+        if is_subtest:
+            yield from streams(line[4:] for line in group)
+        else:
+            own += group
+    yield "".join(own)
+
+
+def check_with_perl(tap, run):
+    """The run and each of its suites have to be well-formed TAP, with their members' results."""
+    sent = "\0".join(streams(tap.splitlines(keepends=True))).encode()
+    found, expected = Counter(), Counter()
+    for line in subprocess.check_output(["perl", "-e", PERL_READER], input=sent).splitlines():
+        kinds, counts = line.decode().split("| ")
+        assert TAP_GRAMMAR.fullmatch(kinds), kinds
+        found[counts] += 1
+
+    for suite in [run, *all_inside(run)]:
+        if suite.members is not None:
+            ok = sum(map(is_ok, suite.members))
+            skipped = sum(member.status == "skipped" for member in suite.members)
+            expected[f"{ok} {len(suite.members) - ok} {skipped} 0 0"] += 1
+    assert found == expected, (found - expected, expected - found)
+
+
 def hostile_text(rng):
     return "".join(rng.choices(HOSTILE, k=rng.randrange(6))).encode()
 
@@ -223,10 +259,8 @@ def settle(item, reason):
 
 def check_hostile_runs():
     for seed in range(300):
-        # Perl's parser skips subtests, so it's given runs that have no suites.
-        is_nested = seed % 4 > 0
         rng = random.Random(seed)
-        events, run = hostile_run(rng, is_nested)
+        events, run = hostile_run(rng, is_nested=seed % 4 > 0)
         reason = hostile_text(rng) if seed % 3 > 0 else None
         tap, xml = replay(events, run.name, reason)
 
@@ -239,11 +273,8 @@ def check_hostile_runs():
         [outermost] = xml
         assert xml.get("name") == shown(run.name)
         check_xml_texts(outermost, run, [])
-        if not is_nested and shutil.which("perl"):
-            read = subprocess.check_output(["perl", "-e", PERL_READER], input=tap.encode()).decode()
-            ok = expected["passed"] + expected["skipped"]
-            not_ok = expected["failed"] + expected["unfinished"]
-            assert read == f"{ok} {not_ok} {expected['skipped']} 0 0", (seed, read)
+        if shutil.which("perl"):
+            check_with_perl(tap, run)
 
 
 def check_large_run(suite_count=20_000, tests_in_each=10):
