@@ -22,7 +22,7 @@
 - A suite is `not ok` if a test in it failed or didn't finish, or if the run stopped before the suite closed. An empty suite or run passes.
 - A test that the caller ends as `:unfinished` fails its suite and the run, but doesn't cut the run short.
 - The line report has results in the order that they could be written. When a suite closes, the complete results that were held go first, and only then is another running suite entered. The XML has them in the order that they started.
-- A run that was cut short ends with `Bail out!`, after its plan and totals.
+- The line report ends with the run's plan and totals. If the run was cut short, `Bail out!` comes just before them.
 - The first call of `finish` or `cut_short` decides how the run ended. Later ones return the same summary with no lines, and any other event is refused.
 - Output for a test is refused once the test has ended, and for a suite once it has closed.
 - In output and failure messages, LF, CR LF and a lone CR each end a line. Other control characters (color codes too, but not tabs), Unicode line separators and direction marks, and invalid UTF-8 are shown byte by byte, as in `\x1b`. So are line breaks in anything that goes on a result line or in `Bail out!`, where `\` and `#` also get a backslash.

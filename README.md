@@ -44,9 +44,9 @@ TAP version 13
     1..2
 not ok 1 - math # unfinished
 # totals: 2 tests: 1 passed, 0 failed, 0 skipped, 1 unfinished
+Bail out! interrupted
 1..1
 # totals: 2 tests: 1 passed, 0 failed, 0 skipped, 1 unfinished
-Bail out! interrupted
 ```
 
 demo/main.stet shows parallel workers that share a report and run into a deadline. Build it with `stet build demo/main.stet -o tmp/demo`, and run `tmp/demo`.
@@ -83,7 +83,7 @@ These hold for any events, in any order, wherever the run stops.
 
 **The line report.** These proofs go as far as the text that's returned, which has each line once and in order, however often `take_lines` is called.
 - Each test and suite has exactly one result line, inside the suite that it was started in, with the right indentation and number. Every suite that's opened is closed, with a plan that counts its results.
-- A result line begins with `not ok` just when the test or suite failed or didn't finish. The totals that are printed for a suite and for the run are the kept ones. The report ends with `Bail out!` just when the run was cut short.
+- A result line begins with `not ok` just when the test or suite failed or didn't finish. The totals that are printed for a suite and for the run are the kept ones. The report has a `Bail out!` line just when the run was cut short.
 - After each call, every complete result inside the innermost open suite has been written, and every complete result at all if no suite is open.
 - After the version line, every other line is a comment that's labeled as output, an attempt or a reason. No name, message or output can put a line feed, a carriage return or any other ASCII control character but a tab inside a line.
 - No name or skip reason can put a bare `#` on a result line, or hide the line's own `# SKIP` or `# unfinished`.

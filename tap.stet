@@ -77,19 +77,20 @@ pub fn Writer.write_part(edit self, part: Part, nodes: [Node], all_details: [Det
   @seen = proof_only(part.added_to(@seen))
 }
 
-// Ends the report. Without the last line, a run that stopped between two suites would look whole.
+// Ends the report. Without `Bail out!`, a run that stopped between two suites would look whole. It
+// goes before the plan, since TAP only allows comments after that.
 pub fn Writer.write_ending(edit self, nodes: [Node], member_count: Size, status: Status, why: Str) {
   proved require @ending is none
     and root < nodes.size
     and @seen.is_whole(nodes)
     and member_count == @seen.results_in(root)
-  spec counted = (old self).frame() + [plan(0, member_count), totals_line(0, nodes[root].totals)]
-  claim @frame() == if status is :unfinished { counted + [bail_out(why)] } else { counted }
+  spec before = (old self).frame() + if status is :unfinished { [bail_out(why)] } else { [] }
+  claim @frame() == before + [plan(0, member_count), totals_line(0, nodes[root].totals)]
   claim @ending == status
 
+  if status is :unfinished { @write_line(bail_out(why)) }
   @write_line(plan(0, member_count))
   @write_line(totals_line(0, nodes[root].totals))
-  if status is :unfinished { @write_line(bail_out(why)) }
   @ending = proof_only(status)
 }
 

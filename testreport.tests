@@ -45,7 +45,7 @@ test "a reason to skip a test or stop the run can't add a directive or a line" {
   report.end_test("a", :skipped("x \\# TODO\nok 2"))
   lines = report.cut_short("# y\r1..2").lines
   expect lines.lines()[1] == `ok 1 - a # SKIP x \\\# TODO\\x0aok 2`
-  expect lines.lines().last() == `Bail out! \# y\\x0d1..2`
+  expect lines.lines()[2] == `Bail out! \# y\\x0d1..2`
 }
 
 test "an event that doesn't fit is refused" {
@@ -100,9 +100,9 @@ test "a run that's cut short closes its suites and marks what never finished" {
         1..1
     not ok 2 - held # unfinished
     # totals: 1 test: 1 passed, 0 failed, 0 skipped, 0 unfinished
+    Bail out! killed
     1..2
     # totals: 3 tests: 2 passed, 0 failed, 0 skipped, 1 unfinished
-    Bail out! killed
 
     """
 }
@@ -112,7 +112,7 @@ test "a run that's cut short with nothing running still doesn't pass" {
   report.start_test("a")
   report.end_test("a", :passed)
   summary = report.cut_short("")
-  expect summary.status == :unfinished and summary.lines.ends_with("\nBail out!\n")
+  expect summary.status == :unfinished and summary.lines.contains("\nBail out!\n1..1\n")
 }
 
 // TAP only allows comments after the last plan, so a reader may stop there.
@@ -130,7 +130,7 @@ test "finishing with a test still running cuts the run short" {
   report.start_test("a")
   summary = report.finish()
   expect summary.status == :unfinished and summary.totals == Totals { unfinished: 1 }
-  expect summary.lines.ends_with("\nBail out! the run ended early\n")
+  expect summary.lines.contains("\nBail out! the run ended early\n1..1\n")
 }
 
 test "a test whose worker died fails the run without cutting it short" {

@@ -7,7 +7,8 @@ test "the demo reports its hung test as unfinished, and fails" {
   printed = stdout.out.utf8_lossy()
   expect code == 1
   expect printed.contains("\n    not ok 2 - downloads # unfinished\n")
-  expect printed.contains("\nBail out! the deadline passed\n<?xml ")
+  totals = "# totals: 4 tests: 2 passed, 1 failed, 0 skipped, 1 unfinished"
+  expect printed.contains("\nBail out! the deadline passed\n1..2\n{totals}\n<?xml ")
 }
 
 test "workers that wake at the same moment still give a nested report" {

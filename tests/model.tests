@@ -297,7 +297,7 @@ fn check_run(events: [Event], ending: Ending) {
     == if model.reason is not none { :unfinished } else if is_ok { :passed } else { :failed }
 
   var last_lines = "1..{model.members(none).size}\n# totals: {model.totals(none)}\n"
-  if model.reason is some(reason) { last_lines += "Bail out! {reason}\n" }
+  if model.reason is some(reason) { last_lines = "Bail out! {reason}\n{last_lines}" }
   rest = summary.lines.strip_suffix(last_lines) else panic("a wrong ending: {summary.lines}")
   reader.read(model, rest.lines())
   expect reader.open.is_empty() and reader.reported.size == model.items.size
