@@ -1,6 +1,6 @@
 // Running out of memory at the end would lose the summary of the whole run.
 import tasks
-import testreport { Report }
+import testreport { Outcome, Report }
 
 test "deep suites with long names are summed up in little memory" {
   // The names come to 1 MB, and the reports to under 4 MB.
@@ -15,4 +15,32 @@ test "deep suites with long names are summed up in little memory" {
   })
 
   expect xml.count("</testsuite>") == 251
+}
+
+// Runs many suites and tests that use the text wherever they can, and returns the reports' size.
+fn size_of_reports(text: Str, is_nested: Bool, outcome: Outcome?) -> Int {
+  var report = Report(text)
+  for at in 0..300 {
+    parent: Text? = if is_nested and at > 0 { "suite {at - 1}" } else { none }
+    report.start_suite("suite {at}", parent, text)
+    report.add_output("suite {at}", text)
+
+    id = "test {at}"
+    report.start_test(id, "suite 0", text)
+    report.add_output(id, text)
+    report.retry(id, text)
+    if outcome is some(last) { report.end_test(id, last) }
+  }
+
+  summary = report.cut_short(text)
+  summary.lines.size + summary.xml.size
+}
+
+test "a run of any shape only takes a few times the memory of its reports" {
+  text = "x".repeat(1_000)
+  is_nested = each(false, true)
+  outcome = each(none, some(Outcome.passed), some(Outcome.failed(text)))
+  size = size_of_reports(text, is_nested, outcome)
+  limits = tasks.Limits { memory: 5 * size }
+  expect tasks.isolated(limits: limits, () => size_of_reports(text, is_nested, outcome)) == size
 }
