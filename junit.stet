@@ -8,8 +8,8 @@ import ./markup { Attribute, Document, Element, Tag, attribute }
 import ./outline { Outline }
 import ./totals { Status, Totals }
 
-// A suite whose closing tag is still to come. Its path is the `classname` of its tests.
-type OpenSuite { node: Size, path: Text, next_member: Size = 0 }
+// A suite whose closing tag is still to come.
+type OpenSuite { node: Size, next_member: Size = 0 }
 
 // Members are written in the order that they started.
 pub fn summary(run: Ledger, all_details: [Details], run_status: Status) -> Text {
@@ -23,7 +23,10 @@ pub fn summary(run: Ledger, all_details: [Details], run_status: Status) -> Text 
 
   members = members_of_each(run)
   var writer = Writer(run_status, run.nodes[root].totals, all_details[root])
-  var suite = OpenSuite { node: root, path: all_details[root].name }, outer = List<OpenSuite>()
+  var suite = OpenSuite { node: root }, outer = List<OpenSuite>()
+
+  // The names of the open suites, which make up a test's `classname`.
+  var path: List<Str> = [all_details[root].name]
   loop {
     invariant writer.seen.is_nested(run.nodes) and suite.node == writer.seen.innermost()
     invariant suite.has_the_rest(members, run.nodes, writer.seen)
@@ -37,10 +40,11 @@ pub fn summary(run: Ledger, all_details: [Details], run_status: Status) -> Text 
 
     proof outline.results_are_limited(writer.seen, run)
     member = members[suite.node].get(suite.next_member) else {
-      parent = outer.pop() else break
-      proof outline.closing_keeps_nesting(writer.seen, run, suite.node)
-      writer.close_suite(run.nodes, all_details, suite.node)
-      suite = parent
+      done = suite.node
+      suite = outer.pop() else break
+      _ = path.pop()
+      proof outline.closing_keeps_nesting(writer.seen, run, done)
+      writer.close_suite(run.nodes, all_details, done)
       continue
     }
 
@@ -51,13 +55,13 @@ pub fn summary(run: Ledger, all_details: [Details], run_status: Status) -> Text 
     match run.nodes[member].kind {
       :test => {
         proof outline.writing_keeps_nesting(writer.seen, run, member)
-        writer.add_test(run.nodes, all_details, member, suite.path)
+        writer.add_test(run.nodes, all_details, member, path.join("."))
       }
       :suite => {
         proof outline.opening_keeps_nesting(writer.seen, run, member)
         writer.open_suite(run.nodes, all_details, member)
-        inner = OpenSuite { node: member, path: "{suite.path}.{all_details[member].name}" }
-        outer.push(replace(edit suite, inner))
+        path.push(all_details[member].name)
+        outer.push(replace(edit suite, OpenSuite { node: member }))
       }
     }
   }
