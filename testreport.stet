@@ -74,10 +74,16 @@ pub unique type Report {
   // It ends when the run does, with each result once, inside its own suite, and every suite closed.
   claim @line_report.ending == @run_status
   claim if @run_status is not none { @line_report.seen.is_whole(@run.nodes) }
-  // Once the run is over, nothing changes how it ended.
+  // Only `finish` and `cut_short` end the run, and nothing then changes how it ended.
+  claim every pub method except [finish, cut_short] { @run_status == old @run_status }
   claim every pub method { old @run_status is none or @run_status == old @run_status }
   // An id keeps its node, a node keeps its name and its suite, and a result is final.
   claim every pub method { @continues(old self) }
+  // An event has no say in what another id may do: nothing starts or ends unless it's asked to.
+  claim every pub method except [start_suite, start_test] { @adds_only(none, old self) }
+  claim every pub method except [end_test, end_suite, finish, cut_short] {
+    every at, node in old @run.nodes { @run.nodes[at].has_ended == node.has_ended }
+  }
   // Lines only leave by being returned.
   claim every pub method except [take_lines, finish, cut_short] {
     @line_report.taken == old @line_report.taken
@@ -92,6 +98,7 @@ pub unique type Report {
 
 // The name is that of the outermost suite in the XML.
 pub fn Report.new(name: Str = "tests") -> Report {
+  claim result.run.nodes.size == 1 and result.nodes_by_id.is_empty() and result.run_status is none
   claim result.tests_started() == 0
 
   Report {
@@ -109,7 +116,7 @@ pub fn Report.start_suite(edit self, id: Str, parent: Str? = none, name: Str? = 
   claim succeeds == (old self).can_start(id, parent)
   claim if fails { identical(self, old self) }
   claim if succeeds {
-    @is_running(id, :suite) and @is_newest(id, parent, name else id)
+    @is_running(id, :suite) and @is_newest(id, parent, name else id) and @adds_only(id, old self)
   }
 
   @start(:suite, id, parent, name else id)
@@ -123,6 +130,7 @@ pub fn Report.start_test(edit self, id: Str, parent: Str? = none, name: Str? = n
     @is_running(id, :test)
       and @tests_started() == (old self).tests_started() + 1
       and @is_newest(id, parent, name else id)
+      and @adds_only(id, old self)
   }
 
   @start(:test, id, parent, name else id)
@@ -345,6 +353,13 @@ spec fn Report.continues(self, earlier: Report) -> Bool {
   ledger.is_continued_by(earlier.run.nodes, @run.nodes)
     and (every id, node in earlier.nodes_by_id { @nodes_by_id.get(id) == node })
     and every at, about in earlier.details { @details.get(at)?.name == about.name }
+}
+
+// There's one more node if an id is given, and otherwise none. No other id has been taken.
+spec fn Report.adds_only(self, added: Str?, earlier: Report) -> Bool {
+  @run.nodes.size == earlier.run.nodes.size + Int(added is not none) and every id: Text {
+    added == id or @nodes_by_id.has(id) == earlier.nodes_by_id.has(id)
+  }
 }
 
 // The last node has this id and name, and is inside the suite that has the parent's id.

@@ -67,6 +67,15 @@ test "an event that doesn't fit is refused" {
   expect report.start_test("test") fails Refused { id: "test", reason: :duplicate_id }
 }
 
+test "a name isn't an id, and needn't be unique" {
+  var report = Report("math")
+  for id in ["1", "2"] { report.start_suite(id, name: "math") }
+  for id in ["3", "4"] { report.start_test(id, "1", "math") }
+  expect report.add_output("math", "") fails Refused { id: "math", reason: :unknown_id }
+  report.start_test("math")
+  expect report.finish().totals == Totals { unfinished: 3 }
+}
+
 expect "{Refused { id: "a/b", reason: :unknown_id }}" == `"a/b" was never started`
 
 test "a run that's cut short closes its suites and marks what never finished" {
