@@ -77,8 +77,8 @@ These hold for any events, in any order, wherever the run stops.
 - The summary's totals have each test that was started exactly once, under its own outcome, however often it was retried.
 - Each suite's totals are the sum of its members' totals.
 - Only `end_test` with `:passed` adds to the tests that passed. Whatever wasn't complete when the run ended is unfinished. A suite only passes if no test in it failed or was unfinished, and only fails if one did.
-- The summary's status is `:passed` only if every test and suite ended, no test failed or was unfinished, and the run wasn't cut short.
-- An event is refused just when it doesn't fit the earlier ones, and then it changes nothing.
+- The summary's status is `:unfinished` if the run was cut short, or if anything hadn't ended. Otherwise it's `:failed` if a test failed or was unfinished, and `:passed` if not. Only a run that was cut short has unfinished suites.
+- An event is refused just when it doesn't fit the earlier ones, and then it changes nothing. One that's accepted starts or ends only what it names.
 - No call of a `Report` panics or loops forever, unless memory runs out. (`stet add` still lists some panics, guards and loops, since it doesn't run these proofs.)
 
 **The line report.** These proofs go as far as the text that's returned, which has each line once and in order, however often `take_lines` is called.
@@ -97,6 +97,7 @@ These hold for any events, in any order, wherever the run stops.
 - That the report only enters a suite that has something to show, the order of results within a suite, and which reason a refusal gives.
 - That the reports show the right names, reasons, retries and output, and all of them.
 - The XML's text: how its tags and values are spelled, the `unfinished` property, and each `classname`.
+- That a run's memory stays within a few times the size of its reports, for the shapes in tests/memory.tests.
 - The rest of the escaping: Unicode's line breaks, invalid UTF-8, `&` and control characters in the XML, and `#` in `# Subtest:` and `Bail out!` lines.
 
 tests/model.tests compares generated runs with a plain model, and ends them both by `finish` and by `cut_short`. test/readers.py reads every name, reason and output of hostile runs back from both reports. It has Python's XML parser read those runs and large and deep ones, and Perl's TAP parser read each suite of the hostile runs, whose lines have to follow TAP's grammar. test/readme.py builds and runs the example above in a new project, and again in a task that has been canceled.

@@ -67,6 +67,10 @@ pub type Ledger { pub readonly nodes: List<Node> }
       node.status != :skipped and (node.status != :failed or not node.totals.is_ok())
     }
   }
+  // A suite is only unfinished if it was abandoned.
+  claim every method except [abandon_incomplete, complete] {
+    if has_no_unfinished_suite(old @nodes) { has_no_unfinished_suite(@nodes) }
+  }
   // A result is final, so it can be printed at once.
   claim every method { is_continued_by(old @nodes, @nodes) }
   // A suite is complete as soon as it has ended and its members are complete.
@@ -151,6 +155,7 @@ fn Ledger.complete_suites_from(edit self, innermost: Size) -> List<Size> {
     invariant suite < @nodes.size and @nodes[suite].kind is :suite
     invariant is_continued_by(old @nodes, @nodes) and lists_completed(completed, old @nodes, @nodes)
     invariant if (old self).has_nothing_due(innermost) { @has_nothing_due(suite) }
+    invariant if has_no_unfinished_suite(old @nodes) { has_no_unfinished_suite(@nodes) }
     decreases suite
 
     completed.push(suite)
@@ -233,6 +238,10 @@ pub spec fn is_abandoned_from(first: Int, before: [Node], after: [Node]) -> Bool
         after[at].status == node.status
       }
   }
+}
+
+pub spec fn has_no_unfinished_suite(nodes: [Node]) -> Bool {
+  every node in nodes { node.kind is :test or node.status != :unfinished }
 }
 
 pub spec fn Ledger.has_nothing_due(self, except_for: Size?) -> Bool {

@@ -67,6 +67,10 @@ pub unique type Report {
   claim every _, node in @nodes_by_id { root < node < @run.nodes.size }
   claim if @run_status is not none { @run.is_all_complete() }
   claim if @run_status == :passed { @run.nodes[root].totals.is_ok() }
+  // A run is never skipped, which `is_ok` would take for a success.
+  claim @run_status != :skipped
+  // A suite is only unfinished if the run was cut short.
+  claim @run_status == :unfinished or ledger.has_no_unfinished_suite(@run.nodes)
   // The line report is well nested, and holds back nothing that it could write.
   claim @run.has_nothing_due(none)
   claim @order.is_tracking(@run.nodes, @line_report.seen, [])
@@ -242,8 +246,8 @@ pub fn Report.cut_short(edit self, reason: Str) -> Summary {
 
 // Only the first ending counts, since an interruption can race with the run's own end.
 fn Report.end_run(edit self, status: Status, reason: Str) -> Summary {
-  proved require status is not :passed
-    or (@run.is_all_complete() and @run.nodes[root].totals.is_ok())
+  proved require status is :unfinished or (status is not :skipped and @run.is_all_complete())
+  proved require status is not :passed or @run.nodes[root].totals.is_ok()
 
   if @run_status is none {
     abandoned = @run.abandon_incomplete()
