@@ -5,7 +5,10 @@
 - **Can a retry follow an outcome?** It can't here: an outcome may be printed at once, so it's final. A runner calls `retry` for a failed attempt that it will repeat, and `end_test` for the last one.
 - **What if a suite's end arrives before its tests' outcomes?** It's taken to mean that nothing more will start in the suite, which closes when its last member does. The tests aren't marked unfinished.
 - **Is a running test's output a complete part?** It's taken not to be. It's kept until the test ends, so that the output of parallel tests is never mixed.
-- **How should the XML show a run that was cut short with no test running?** It has a property named `unfinished`, so a reader that only looks at tests sees no failure. A made-up failing test would be noticed, but would spoil the counts.
+- **How loudly should the reports show a run that was cut short with no test running?** The XML has a property named `unfinished`, so a reader that only looks at tests sees no failure. The line report has `Bail out!`, at which Perl's `prove` exits with 255, but it also prints "Result: PASS" if no result was `not ok`. A made-up failing test would be noticed by all readers, but would spoil the counts. Leaving out the plan would fail the run for TAP's readers, but as an ill-formed report.
+- **Can a suite fail by itself,** as when its set-up crashes? It can't here. A suite that's ended with no bad test in it passes, so a runner has to report the crash as a test. `end_suite` could take an outcome instead.
+- **May two tests in a suite have the same name?** They may, and then the XML gives them the same `name` and `classname`. A reader that merges such tests could hide one that failed. The second could be refused, or be shown with its id.
+- **Is `\#` safe enough in a name?** It's TAP 14's escape, and Perl's parser follows it. To a reader that knows no escapes, a failed test named `x # TODO` looks excused. `\x23` would be safe for those too, but no reader would turn it back into `#`.
 
 ## Rules that must always hold
 1. Each test is counted exactly once, however often it was retried.
@@ -19,6 +22,7 @@
 
 ## Other rules
 - Totals count tests, and never suites or attempts. A test that passes on a retry counts as passed.
+- In a `# totals:` line, the number of tests has commas and the other counts don't, as in `1,200 tests: 1200 passed`.
 - A suite is `not ok` if a test in it failed or didn't finish, or if the run stopped before the suite closed. An empty suite or run passes.
 - A test that the caller ends as `:unfinished` fails its suite and the run, but doesn't cut the run short.
 - The line report has results in the order that they could be written. When a suite closes, the complete results that were held go first, and only then is another running suite entered. The XML has them in the order that they started.
