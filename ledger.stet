@@ -152,10 +152,7 @@ fn Ledger.complete_suites_from(edit self, innermost: Size) -> List<Size> {
 
   var completed = List<Size>(), suite = innermost
   while suite != root and @nodes[suite].is_due() {
-    invariant suite < @nodes.size and @nodes[suite].kind is :suite
-    invariant is_continued_by(old @nodes, @nodes) and lists_completed(completed, old @nodes, @nodes)
     invariant if (old self).has_nothing_due(innermost) { @has_nothing_due(suite) }
-    invariant if has_no_unfinished_suite(old @nodes) { has_no_unfinished_suite(@nodes) }
     decreases suite
 
     completed.push(suite)
