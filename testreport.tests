@@ -260,3 +260,52 @@ test "an earlier attempt is only called flaky if the test then passed or was ski
     expect xml.count("<{tag} ") == 1 and xml.count("Failure ") == 1
   }
 }
+
+// Most readers ignore the `unfinished` property, and only look at test cases.
+test "a run that's cut short while a suite sets up has an error in its XML" {
+  var report = Report("nightly")
+  report.start_suite("math")
+  report.start_test("adds", "math")
+  report.end_test("adds", :passed)
+  report.end_suite("math")
+  report.start_suite("db")
+  summary = report.cut_short("deadline")
+  expect summary.xml == """
+    <?xml version="1.0" encoding="UTF-8"?>
+    <testsuites name="nightly" tests="2" failures="0" errors="1" skipped="0">
+      <testsuite name="nightly" tests="1" failures="0" errors="0" skipped="0">
+        <properties><property name="unfinished" value="deadline"/></properties>
+        <testsuite name="math" tests="1" failures="0" errors="0" skipped="0">
+          <testcase name="adds" classname="nightly.math"/>
+        </testsuite>
+        <testsuite name="db" tests="0" failures="0" errors="0" skipped="0">
+          <properties><property name="unfinished" value="deadline"/></properties>
+        </testsuite>
+      </testsuite>
+      <testsuite name="cut short" tests="1" failures="0" errors="1" skipped="0">
+        <testcase name="the run was cut short" classname="nightly">
+          <error type="unfinished" message="deadline">deadline</error>
+        </testcase>
+      </testsuite>
+    </testsuites>
+
+    """
+
+  expect summary.status == :unfinished and summary.totals == Totals { passed: 1 }
+  expect summary.lines == """
+    TAP version 13
+    # Subtest: math
+        ok 1 - adds
+        1..1
+    ok 1 - math
+    # totals: 1 test: 1 passed, 0 failed, 0 skipped, 0 unfinished
+    # Subtest: db
+        1..0
+    not ok 2 - db # unfinished
+    # totals: 0 tests: 0 passed, 0 failed, 0 skipped, 0 unfinished
+    Bail out! deadline
+    1..2
+    # totals: 1 test: 1 passed, 0 failed, 0 skipped, 0 unfinished
+
+    """
+}
