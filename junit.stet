@@ -21,6 +21,16 @@ pub fn summary(run: Ledger, all_details: [Details], run_status: Status) -> Text 
     start_suite called or (status == run_status and counts == run.nodes[root].totals)
   }
 
+  // A reader that only looks at test cases never takes a run that was cut short to have passed.
+  claim before Writer.finish(whole, _) {
+    run_status is not :unfinished or whole.cases.has(:failed) or whole.cases.has(:unfinished)
+  }
+
+  // The counts that it sees at the top are those of the test cases.
+  claim before Writer.finish(whole, _) {
+    every status: Status { whole.counts.count(status) == whole.cases.count_of(status) }
+  }
+
   members = members_of_each(run)
   var writer = Writer(run_status, run.nodes[root].totals, all_details[root])
   var suite = OpenSuite { node: root }, outer = List<OpenSuite>()
@@ -34,6 +44,11 @@ pub fn summary(run: Ledger, all_details: [Details], run_status: Status) -> Text 
     invariant every level, each in outer {
       run.nodes[writer.seen.open[level]].parent == each.node
         and each.has_the_rest(members, run.nodes, writer.seen)
+    }
+
+    invariant writer.counts == run.nodes[root].totals
+    invariant every status: Status {
+      writer.cases.count_of(status) == tests_written(writer.seen, run.nodes, status)
     }
 
     decreases writer.seen.steps_left(run.nodes)
@@ -67,6 +82,7 @@ pub fn summary(run: Ledger, all_details: [Details], run_status: Status) -> Text 
   }
 
   proof outline.root_holds_all(writer.seen, run)
+  proof every_test_is_written(writer.seen, run)
   writer.finish(run.nodes)
 }
 
@@ -84,8 +100,16 @@ fn members_of_each(run: Ledger) -> List<List<Size>> {
 }
 
 // A document that only takes what keeps it well nested. Two elements stand for the whole run.
-type Writer { xml: Document, seen: ProofOnly<Outline> = proof_only(Outline {}) }
+// For proofs, it also keeps the counts on <testsuites>, and the status of each test case.
+type Writer {
+  xml: Document,
+  seen: ProofOnly<Outline> = proof_only(Outline {}),
+  counts: ProofOnly<Totals>,
+  cases: ProofOnly<List<Status>> = proof_only([]),
+}
   claim @xml.open_tags.size == @seen.open.size + 2
+  claim every method { @counts == old @counts }
+  claim every method except [add_test] { @cases == old @cases }
 
 // Many readers ignore a test that isn't in a <testsuite>, so the run gets one of its own.
 fn Writer.new(status: Status, counts: Totals, run: Details) -> Writer {
@@ -94,7 +118,7 @@ fn Writer.new(status: Status, counts: Totals, run: Details) -> Writer {
   var xml = Document()
   xml.open(:testsuites, suite_attributes(run.name, counts))
   start_suite(edit xml, status, counts, run)
-  Writer { xml }
+  Writer { xml, counts: proof_only(counts) }
 }
 
 fn Writer.open_suite(edit self, nodes: [Node], all_details: [Details], suite: Size) {
@@ -113,6 +137,7 @@ fn Writer.open_suite(edit self, nodes: [Node], all_details: [Details], suite: Si
 fn Writer.add_test(edit self, nodes: [Node], all_details: [Details], test: Size, suite_path: Str) {
   proved require @seen.can_write(nodes, test) and all_details.size == nodes.size
   claim @seen == (old @seen).after_result(test)
+  claim nodes[test].status is some(status) and @cases == old @cases + [status]
   claim Document.add_parent.calls.size == 1
   claim before Document.add_parent(_, tag, _, children) {
     tag is :testcase and nodes[test].status is some(status) and shows_status(children, status)
@@ -122,6 +147,7 @@ fn Writer.add_test(edit self, nodes: [Node], all_details: [Details], test: Size,
   attributes = [attribute(:name, about.name), attribute(:classname, suite_path)]
   @xml.add_parent(:testcase, attributes, test_elements(nodes[test].final_status(), about))
   @seen = proof_only(@seen.after_result(test))
+  @cases = proof_only(@cases + [nodes[test].final_status()])
 }
 
 fn Writer.close_suite(edit self, nodes: [Node], all_details: [Details], suite: Size) {
