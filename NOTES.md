@@ -5,15 +5,14 @@
 - **Can a retry follow an outcome?** It can't here: an outcome may be printed at once, so it's final. A runner calls `retry` for a failed attempt that it will repeat, and `end_test` for the last one.
 - **What if a suite's end arrives before its tests' outcomes?** It's taken to mean that nothing more will start in the suite, which closes when its last member does. The tests aren't marked unfinished.
 - **Is a running test's output a complete part?** It's taken not to be. It's kept until the test ends, so that the output of parallel tests is never mixed.
-- **How loudly should the reports show a run that was cut short with no test running?** The XML has a property named `unfinished`, so a reader that only looks at tests sees no failure. The line report has `Bail out!`, at which Perl's `prove` exits with 255, but it also prints "Result: PASS" if no result was `not ok`. A made-up failing test would be noticed by all readers, but would spoil the counts. Leaving out the plan would fail the run for TAP's readers, but as an ill-formed report.
 - **Can a suite fail by itself,** as when its set-up crashes? It can't here. A suite that's ended with no bad test in it passes, so a runner has to report the crash as a test. `end_suite` could take an outcome instead.
 - **May two tests in a suite have the same name?** They may, and then the XML gives them the same `name` and `classname`. A reader that merges such tests could hide one that failed. The second could be refused, or be shown with its id.
 - **Is `\#` safe enough in a name?** It's TAP 14's escape, and Perl's parser follows it. To a reader that knows no escapes, a failed test named `x # TODO` looks excused. `\x23` would be safe for those too, but no reader would turn it back into `#`.
 
 ## Rules that must always hold
 1. Each test is counted exactly once, however often it was retried.
-2. A suite's totals are the sum of what's in it.
-3. A test that never finished is never reported as passing, and nor is a suite or a run that was cut short.
+2. A suite's totals are the sum of what's in it, and every count in the XML is the sum of what's inside that element.
+3. A test that never finished is never reported as passing, and nor is a suite or a run that was cut short. Such a run always has a test case with a failure or an error in its XML.
 4. Nothing that a test prints, and no name or message, can be mistaken for a result line or for XML markup.
 5. Both reports are well nested, wherever the run stops: every suite that's opened is closed, and holds just its own members.
 6. A result is held back only while printing it would break the nesting.
@@ -32,4 +31,5 @@
 - In output and failure messages, LF, CR LF and a lone CR each end a line. Other control characters (color codes too, but not tabs), Unicode line separators and direction marks, and invalid UTF-8 are shown byte by byte, as in `\x1b`. So are line breaks in anything that goes on a result line or in `Bail out!`, where `\` and `#` also get a backslash.
 - In the XML, an unfinished test is an `<error type="unfinished">`. An earlier attempt is a `<flakyFailure>` if the test then passed or was skipped, and otherwise a `<rerunFailure>`. Only tests and suites that failed or didn't finish have their output there.
 - The XML wraps the run in one `<testsuite>` with the report's name. A test's `classname` is that name and its suites' names, joined by dots.
+- The marker's suite has no `unfinished` property. The run's own suite has one, and so does each suite that was still open.
 - Neither report has times.

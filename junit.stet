@@ -11,6 +11,8 @@ import ./totals { Status, Totals }
 // A suite whose closing tag is still to come.
 type OpenSuite { node: Size, next_member: Size = 0 }
 
+const marker_counts = Totals { unfinished: 1 }
+
 // Members are written in the order that they started.
 pub fn summary(run: Ledger, all_details: [Details], run_status: Status) -> Text {
   proved require run.is_all_complete() and all_details.size == run.nodes.size
@@ -31,8 +33,19 @@ pub fn summary(run: Ledger, all_details: [Details], run_status: Status) -> Text 
     every status: Status { whole.counts.count(status) == whole.cases.count_of(status) }
   }
 
+  // The marker is the only test case that isn't one of the caller's, and no other run has one.
+  claim Writer.add_marker.calls.size == Int(
+    run_status is :unfinished
+      and ledger.tests_with(run.nodes, :failed) == 0
+      and ledger.tests_with(run.nodes, :unfinished) == 0
+  )
+
+  proof ledger.root_counts_every_test(run)
+  run_counts = run.nodes[root].totals
+  has_marker = run_status is :unfinished and run_counts.is_ok()
+  all_counts = if has_marker { run_counts.plus(marker_counts) } else { run_counts }
   members = members_of_each(run)
-  var writer = Writer(run_status, run.nodes[root].totals, all_details[root])
+  var writer = Writer(all_counts, run_status, run_counts, all_details[root])
   var suite = OpenSuite { node: root }, outer = List<OpenSuite>()
 
   // The names of the open suites, which make up a test's `classname`.
@@ -46,7 +59,7 @@ pub fn summary(run: Ledger, all_details: [Details], run_status: Status) -> Text 
         and each.has_the_rest(members, run.nodes, writer.seen)
     }
 
-    invariant writer.counts == run.nodes[root].totals
+    invariant writer.counts == all_counts
     invariant every status: Status {
       writer.cases.count_of(status) == tests_written(writer.seen, run.nodes, status)
     }
@@ -83,6 +96,7 @@ pub fn summary(run: Ledger, all_details: [Details], run_status: Status) -> Text 
 
   proof outline.root_holds_all(writer.seen, run)
   proof every_test_is_written(writer.seen, run)
+  if has_marker { writer.add_marker(run.nodes, all_details[root]) }
   writer.finish(run.nodes)
 }
 
@@ -109,16 +123,20 @@ type Writer {
 }
   claim @xml.open_tags.size == @seen.open.size + 2
   claim every method { @counts == old @counts }
-  claim every method except [add_test] { @cases == old @cases }
+  claim every method except [add_test, add_marker] { @cases == old @cases }
 
 // Many readers ignore a test that isn't in a <testsuite>, so the run gets one of its own.
-fn Writer.new(status: Status, counts: Totals, run: Details) -> Writer {
-  claim before Document.open(_, _, attributes) { attributes == suite_attributes(run.name, counts) }
+fn Writer.new(all_counts: Totals, status: Status, run_counts: Totals, run: Details) -> Writer {
+  claim result.counts == all_counts
+  claim before Document.open(_, tag, attributes) {
+    attributes
+      == suite_attributes(run.name, if tag is :testsuites { all_counts } else { run_counts })
+  }
 
   var xml = Document()
-  xml.open(:testsuites, suite_attributes(run.name, counts))
-  start_suite(edit xml, status, counts, run)
-  Writer { xml, counts: proof_only(counts) }
+  xml.open(:testsuites, suite_attributes(run.name, all_counts))
+  start_suite(edit xml, status, run_counts, run)
+  Writer { xml, counts: proof_only(all_counts) }
 }
 
 fn Writer.open_suite(edit self, nodes: [Node], all_details: [Details], suite: Size) {
@@ -157,6 +175,27 @@ fn Writer.close_suite(edit self, nodes: [Node], all_details: [Details], suite: S
   for element in output_elements(all_details[suite].output) { @xml.add(element) }
   @xml.close()
   @seen = proof_only(@seen.after_closing(suite))
+}
+
+// Most readers only look at test cases, so a run that was cut short needs one that didn't pass. Its
+// suite comes after the run's own, whose counts stay exact, and is left for `finish` to close.
+fn Writer.add_marker(edit self, nodes: [Node], run: Details) {
+  proved require @seen.is_whole(nodes)
+  claim @seen == old @seen and @cases == old @cases + [:unfinished]
+  claim Document.add_parent.calls.size == 1
+  claim before Document.add_parent(xml, tag, _, children) {
+    xml.open_tags.size == 2 and tag is :testcase and shows_status(children, :unfinished)
+  }
+
+  claim before Document.open(_, tag, attributes) {
+    tag is :testcase or attributes == suite_attributes("cut short", Totals { unfinished: 1 })
+  }
+
+  @xml.close()
+  @xml.open(:testsuite, suite_attributes("cut short", marker_counts))
+  attributes = [attribute(:name, "the run was cut short"), attribute(:classname, run.name)]
+  @xml.add_parent(:testcase, attributes, outcome_elements(:unfinished, run.reason))
+  @cases = proof_only(@cases + [:unfinished])
 }
 
 fn Writer.finish(take self, nodes: [Node]) -> Text {

@@ -309,3 +309,46 @@ test "a run that's cut short while a suite sets up has an error in its XML" {
 
     """
 }
+
+test "the marker of an empty run has the whole reason, and keeps it" {
+  var report = Report("nightly")
+  xml = report.cut_short("killed\nby signal 15").xml
+  expect xml.contains(`<testsuites name="nightly" tests="1" failures="0" errors="1" skipped="0">`)
+  expect xml.contains(`<testsuite name="nightly" tests="0" failures="0" errors="0" skipped="0">`)
+  expect xml.contains(`<error type="unfinished" message="killed">` + "killed\nby signal 15</error>")
+  expect report.finish().xml == xml
+}
+
+test "finishing with a suite still open gives a marker" {
+  var report = Report("nightly")
+  report.start_suite("db")
+  report.start_test("a", "db")
+  report.end_test("a", :skipped(""))
+  xml = report.finish().xml
+  expect xml.contains(`<testsuites name="nightly" tests="2" failures="0" errors="1" skipped="1">`)
+  expect xml.contains(`<error type="unfinished" message="the run ended early">`)
+}
+
+test "a run that's cut short has no marker if a test failed or was unfinished" {
+  var report = Report("nightly")
+  report.start_test("a")
+  if each(none, some(Outcome.failed("")), some(Outcome.unfinished(""))) is some(outcome) {
+    report.end_test("a", outcome)
+  }
+
+  xml = report.cut_short("deadline").xml
+  expect xml.count("<testsuite ") == 1 and xml.count("<testcase ") == 1
+}
+
+test "a run that got to its end has no marker, even if it's then cut short" {
+  var report = Report("nightly")
+  test_count = each(0, 1)
+  if test_count == 1 {
+    report.start_test("a")
+    report.end_test("a", :passed)
+  }
+
+  xml = report.finish().xml
+  expect xml.count("<testsuite ") == 1 and xml.count("<testcase ") == test_count
+  expect report.cut_short("too late").xml == xml
+}

@@ -71,8 +71,15 @@ def xml_status(case):
     return status
 
 
-def check_counts(tap, xml, expected):
-    assert Counter(map(xml_status, xml.iter("testcase"))) == expected
+def needs_marker(is_cut_short, statuses):
+    return is_cut_short and statuses["failed"] == statuses["unfinished"] == 0
+
+
+def check_counts(tap, xml, expected, is_cut_short=True):
+    found = Counter(map(xml_status, xml.iter("testcase")))
+    assert found == expected + Counter(unfinished=int(needs_marker(is_cut_short, expected)))
+    assert not is_cut_short or found["failed"] or found["unfinished"]
+    assert Counter(map(xml_status, xml[0].iter("testcase"))) == expected
     for suite in [xml, *xml.iter("testsuite")]:
         own = Counter(map(xml_status, suite.findall("testcase")))
         own["tests"] = len(suite.findall("testcase"))
@@ -83,7 +90,7 @@ def check_counts(tap, xml, expected):
 
     # Python's splitlines knows more line endings than any TAP reader does.
     results = [line for line in tap.splitlines() if re.match(r"\s*(not )?ok\b", line)]
-    suite_count = len(list(xml.iter("testsuite"))) - 1
+    suite_count = len(list(xml[0].iter("testsuite"))) - 1
     assert len(results) == sum(expected.values()) + suite_count
 
 
@@ -141,6 +148,13 @@ def check_xml_texts(element, item, path):
     assert element.get("classname") == (".".join(path) if item.members is None else None)
     for child, member in zip(members, item.members or [], strict=True):
         check_xml_texts(child, member, path + [shown(item.name)])
+
+
+def check_marker(element, run):
+    case = Item(b"the run was cut short", status="unfinished", reason=run.reason)
+    assert element.get("name") == "cut short"
+    [only] = element
+    check_xml_texts(only, case, [shown(run.name)])
 
 
 def check_tap_texts(tap, run):
@@ -268,11 +282,15 @@ def check_hostile_runs():
             run.status = None
         settle(run, b"the run ended early" if reason is None else reason)
         expected = Counter(item.status for item in all_inside(run) if item.members is None)
-        check_counts(tap, xml, expected)
+        is_cut_short = run.status == "unfinished"
+        check_counts(tap, xml, expected, is_cut_short)
         check_tap_texts(tap, run)
-        [outermost] = xml
+        outermost, *markers = xml
         assert xml.get("name") == shown(run.name)
         check_xml_texts(outermost, run, [])
+        assert len(markers) == needs_marker(is_cut_short, expected)
+        for marker in markers:
+            check_marker(marker, run)
         if shutil.which("perl"):
             check_with_perl(tap, run)
 

@@ -28,7 +28,8 @@ def check_program(project, source):
     run = subprocess.run([project / "tmp/runner"], cwd=project, stdout=subprocess.PIPE, text=True)
     assert run.stdout == BLOCKS["text"], run.stdout
     assert run.returncode == 1
-    assert (project / "report.xml").read_text().endswith("</testsuites>\n")
+    xml = (project / "report.xml").read_text()
+    assert xml.endswith("</testsuites>\n") and "cut short" not in xml
 
 
 with tempfile.TemporaryDirectory() as folder:

@@ -14,7 +14,8 @@ test "deep suites with long names are summed up in little memory" {
     report.cut_short("killed").xml
   })
 
-  expect xml.count("</testsuite>") == 251
+  // The run and its marker have a suite each.
+  expect xml.count("</testsuite>") == 252
 }
 
 // Runs many suites and tests that use the text wherever they can, and returns the reports' size.

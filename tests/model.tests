@@ -217,10 +217,10 @@ fn Reader.expect_up_to_date(self, model: Model) {
   }
 }
 
-fn Model.xml_counts(self, parent: Text?) -> Text {
+fn Model.xml_counts(self, parent: Text?, markers: Int = 0) -> Text {
   counts = @totals(parent)
-  tests = @all_inside(parent).count(item => not item.is_suite)
-  problems = "failures=\"{counts.failed}\" errors=\"{counts.unfinished}\""
+  tests = @all_inside(parent).count(item => not item.is_suite) + markers
+  problems = "failures=\"{counts.failed}\" errors=\"{counts.unfinished + markers}\""
   "tests=\"{tests}\" {problems} skipped=\"{counts.skipped}\""
 }
 
@@ -271,9 +271,23 @@ fn Model.xml_suite(self, suite: Item?, path: Str) -> Text {
   xml + "</testsuite>"
 }
 
+// A run that was cut short has a marker, unless one of its tests failed or was unfinished.
+fn Model.xml_marker(self) -> Text? {
+  reason = try @reason
+  if @items.any(item => not item.is_suite and @status(item) is :failed | :unfinished) {
+    return none
+  }
+
+  `<testsuite name="cut short" tests="1" failures="0" errors="1" skipped="0">`
+    + `<testcase name="the run was cut short" classname="tests">`
+    + "<error type=\"unfinished\" message=\"{reason}\">{reason}</error></testcase></testsuite>"
+}
+
 // This compares all but the line breaks and the indentation.
 fn expect_xml(model: Model, xml: Str) {
-  run = "<testsuites name=\"tests\" {model.xml_counts(none)}>{model.xml_suite(none, "tests")}"
+  marker = model.xml_marker()
+  counts = model.xml_counts(none, Int(marker is not none))
+  run = "<testsuites name=\"tests\" {counts}>{model.xml_suite(none, "tests")}{marker else ""}"
   expect xml.lines().map(line => line.trim()).join("")
     == `<?xml version="1.0" encoding="UTF-8"?>` + run + "</testsuites>"
 }
