@@ -68,6 +68,7 @@ An event that doesn't fit, such as a second outcome or an unknown id, fails with
 - **Print the lines as you take them, by a call that can't be canceled,** such as `Stdout.write`. They're only handed out once, and after a deadline or Ctrl-C, `io.write_stdout` would drop them.
 - **Take your exit code from `summary.status`.** If a run is cut short between tests, Perl's `prove` exits with 255 but may still print "Result: PASS".
 - **A run that was cut short never looks green in the XML.** If none of its tests failed or was unfinished, the XML gets a marker. That's a second `<testsuite>`, after the run's own, named `cut short`. Its one test case, `the run was cut short`, has the report's name as its `classname` and an `<error type="unfinished">` with the run's reason. **A CI page will then show one more test** than you ran, and so do the counts on `<testsuites>`. The run's own suite, `summary.totals` and the line report don't count it.
+- **A TAP reader has to know the escape `\#`,** which is TAP 14's way to write a `#` in a name. Perl's parser does. To one that doesn't, a failed test named `x # TODO` looks excused.
 - **What's held back.** Once the report has entered a suite, results from outside it wait until it closes. It only enters a suite that has something to show.
 - **Memory.** Each test's name and outcome are kept for the XML. Its output is dropped once it's printed, unless the test failed or didn't finish. A million tests, nearly all held back, took about 1.5 s and 400 MB.
 
