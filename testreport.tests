@@ -352,3 +352,15 @@ test "a run that got to its end has no marker, even if it's then cut short" {
   expect xml.count("<testsuite ") == 1 and xml.count("<testcase ") == test_count
   expect report.cut_short("too late").xml == xml
 }
+
+test "each number in the totals is plain digits" {
+  var report = Report()
+  for at in 0..1_200 {
+    report.start_test("{at}")
+    report.end_test("{at}", :passed)
+  }
+
+  summary = report.finish()
+  expected = "1200 tests: 1200 passed, 0 failed, 0 skipped, 0 unfinished"
+  expect "{summary.totals}" == expected and summary.lines.ends_with("\n# totals: {expected}\n")
+}

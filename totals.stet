@@ -14,7 +14,8 @@ Totals is Shown {
     claim result == @spelled()
 
     counts = "{@passed} passed, {@failed} failed, {@skipped} skipped, {@unfinished} unfinished"
-    "{@tests().with_noun("test", "tests")}: {counts}"
+    noun = if @tests() == 1 { "test" } else { "tests" }
+    "{@tests()} {noun}: {counts}"
   }
 }
 
@@ -60,10 +61,11 @@ pub fn Totals.plus(self, other: Totals) -> Totals {
   }
 }
 
-// Each number stands before its own word, and the first is the sum of the others.
+// Each number is plain digits and stands before its own word, and the first is the sum of the
+// others.
 pub spec fn Totals.spelled(self) -> [u8] {
   all = @passed + @failed + @skipped + @unfinished
-  decimal_with_commas(all)
+  signed_decimal(all)
     + (if all == 1 { " test: " } else { " tests: " })
     + "{@passed} passed, {@failed} failed, {@skipped} skipped, {@unfinished} unfinished"
 }
