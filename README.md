@@ -68,9 +68,10 @@ An event that doesn't fit, such as a second outcome or an unknown id, fails with
 - **Print the lines as you take them, by a call that can't be canceled,** such as `Stdout.write`. They're only handed out once, and after a deadline or Ctrl-C, `io.write_stdout` would drop them.
 - **Take your exit code from `summary.status`.** If a run is cut short between tests, Perl's `prove` exits with 255 but may still print "Result: PASS".
 - **A run that was cut short never looks green in the XML.** If none of its tests failed or was unfinished, the XML gets a marker. That's a second `<testsuite>`, after the run's own, named `cut short`. Its one test case, `the run was cut short`, has the report's name as its `classname` and an `<error type="unfinished">` with the run's reason. **A CI page will then show one more test** than you ran, and so do the counts on `<testsuites>`. The run's own suite, `summary.totals` and the line report don't count it.
+- **No two test cases in the XML have the same `classname` and `name`.** Of tests that would, the first keeps its name, and later ones get a number, as in `adds (2)`. A number is passed over if another test has that name already. The line report has the names as you gave them.
 - **A TAP reader has to know the escape `\#`,** which is TAP 14's way to write a `#` in a name. Perl's parser does. To one that doesn't, a failed test named `x # TODO` looks excused.
 - **What's held back.** Once the report has entered a suite, results from outside it wait until it closes. It only enters a suite that has something to show.
-- **Memory.** Each test's name and outcome are kept for the XML. Its output is dropped once it's printed, unless the test failed or didn't finish. A million tests, nearly all held back, took about 1.5 s and 400 MB.
+- **Memory.** Each test's name and outcome are kept for the XML. Its output is dropped once it's printed, unless the test failed or didn't finish. A million tests, nearly all held back, took about 1 s and 450 MB.
 
 ## What's proved
 These hold for any events, in any order, wherever the run stops.
@@ -93,6 +94,7 @@ These hold for any events, in any order, wherever the run stops.
 **The XML.** These proofs stop at the tags and attributes that junit.stet passes to markup.stet, which turns them into text.
 - Each test and suite is written exactly once, inside its own suite, and every element that's opened is closed. The counts of each suite and of the run are the kept totals, and those on `<testsuites>` are the counts of all the test cases.
 - A run that was cut short has a test case with a `<failure>` or an `<error>`. There's one marker if none of its tests failed or was unfinished, and no other run has one.
+- No two test cases, the marker among them, have the same `classname` and `name` once those are escaped.
 - A test has a `<failure>`, a `<skipped>` or an `<error>` just when that's its status. A `<flakyFailure>` is never under a test that failed or didn't finish, and a `<rerunFailure>` is never under one that passed or was skipped.
 - Only markup.stet can write to the document, and it's proved to leave no `<`, `>` or `"` in an attribute's value or an element's text.
 
@@ -100,7 +102,8 @@ These hold for any events, in any order, wherever the run stops.
 - That the report only enters a suite that has something to show, the order of results within a suite, and which reason a refusal gives.
 - That the reports show the right names, reasons, retries and output, and all of them.
 - The XML's text: how its tags and values are spelled, the `unfinished` property, the marker's name and reason, and each `classname`.
+- Which test case keeps its name, which number each of the others gets, and that 200,000 tests with one name don't make a run slow.
 - That a run's memory stays within a few times the size of its reports, for the shapes in tests/memory.tests.
 - The rest of the escaping: Unicode's line breaks, invalid UTF-8, `&` and control characters in the XML, and `#` in `# Subtest:` and `Bail out!` lines.
 
-tests/model.tests compares generated runs with a plain model, and ends them both by `finish` and by `cut_short`. test/readers.py reads every name, reason and output of hostile runs back from both reports. It has Python's XML parser read those runs and large and deep ones, and Perl's TAP parser read each suite of the hostile runs, whose lines have to follow TAP's grammar. test/readme.py builds and runs the example above in a new project, and again in a task that has been canceled.
+tests/model.tests compares generated runs with a plain model, and ends them both by `finish` and by `cut_short`. test/readers.py reads every name, reason and output of hostile runs back from both reports, and numbers their test cases by a slow, plain version of the rule. It has Python's XML parser read those runs and large and deep ones, and Perl's TAP parser read each suite of the hostile runs, whose lines have to follow TAP's grammar. test/readme.py builds and runs the example above in a new project, and again in a task that has been canceled.

@@ -1,6 +1,7 @@
 // Writes the XML summary, in JUnit's format. Retries are written as Maven's Surefire does.
 part proofs/junit
 
+import ./case_names { CaseName, CaseNames }
 import ./details { Details }
 import ./escape
 import ./ledger { Ledger, Node, root }
@@ -45,11 +46,9 @@ pub fn summary(run: Ledger, all_details: [Details], run_status: Status) -> Text 
   has_marker = run_status is :unfinished and run_counts.is_ok()
   all_counts = if has_marker { run_counts.plus(marker_counts) } else { run_counts }
   members = members_of_each(run)
-  var writer = Writer(all_counts, run_status, run_counts, all_details[root])
+  names = reserved_names(run, all_details)
+  var writer = Writer(all_counts, run_status, run_counts, all_details[root], names)
   var suite = OpenSuite { node: root }, outer = List<OpenSuite>()
-
-  // The names of the open suites, which make up a test's `classname`.
-  var path: List<Str> = [all_details[root].name]
   loop {
     invariant writer.seen.is_nested(run.nodes) and suite.node == writer.seen.innermost()
     invariant suite.has_the_rest(members, run.nodes, writer.seen)
@@ -70,7 +69,6 @@ pub fn summary(run: Ledger, all_details: [Details], run_status: Status) -> Text 
     member = members[suite.node].get(suite.next_member) else {
       done = suite.node
       suite = outer.pop() else break
-      _ = path.pop()
       proof outline.closing_keeps_nesting(writer.seen, run, done)
       writer.close_suite(run.nodes, all_details, done)
       continue
@@ -83,12 +81,11 @@ pub fn summary(run: Ledger, all_details: [Details], run_status: Status) -> Text 
     match run.nodes[member].kind {
       :test => {
         proof outline.writing_keeps_nesting(writer.seen, run, member)
-        writer.add_test(run.nodes, all_details, member, path.join("."))
+        writer.add_test(run.nodes, all_details, member, own_name(run, all_details, member))
       }
       :suite => {
         proof outline.opening_keeps_nesting(writer.seen, run, member)
         writer.open_suite(run.nodes, all_details, member)
-        path.push(all_details[member].name)
         outer.push(replace(edit suite, OpenSuite { node: member }))
       }
     }
@@ -113,20 +110,65 @@ fn members_of_each(run: Ledger) -> List<List<Size>> {
   members
 }
 
+// A test keeps its own name even if it comes after others that need a number. Only a name that
+// ends as a numbered one does is at risk, and skipping the rest saves much time in a large run.
+fn reserved_names(run: Ledger, all_details: [Details]) -> CaseNames {
+  proved require all_details.size == run.nodes.size
+  claim result.given.is_empty()
+
+  var names = CaseNames()
+  for node in 1..run.nodes.size {
+    if run.nodes[node].kind is :test and all_details[node].name.ends_with(")") {
+      names.reserve(own_name(run, all_details, node))
+    }
+  }
+
+  names
+}
+
+// A test's classname is made of the names of the suites around it, from the outermost in.
+fn own_name(run: Ledger, all_details: [Details], test: Size) -> CaseName {
+  proved require root < test < run.nodes.size and all_details.size == run.nodes.size
+
+  var path = List<Str>(), node = test
+  while node != root {
+    decreases node
+
+    node = run.parent_of(node)
+    path.push(all_details[node].name)
+  }
+
+  path.reverse()
+  CaseName {
+    name: attribute(:name, all_details[test].name),
+    classname: attribute(:classname, path.join(".")),
+  }
+}
+
 // A document that only takes what keeps it well nested. Two elements stand for the whole run.
 // For proofs, it also keeps the counts on <testsuites>, and the status of each test case.
 type Writer {
   xml: Document,
+  names: CaseNames,
   seen: ProofOnly<Outline> = proof_only(Outline {}),
   counts: ProofOnly<Totals>,
   cases: ProofOnly<List<Status>> = proof_only([]),
 }
   claim @xml.open_tags.size == @seen.open.size + 2
+  // Each test case was given a name, and `names` gives none twice.
+  claim @names.given.size == @cases.size
   claim every method { @counts == old @counts }
   claim every method except [add_test, add_marker] { @cases == old @cases }
 
 // Many readers ignore a test that isn't in a <testsuite>, so the run gets one of its own.
-fn Writer.new(all_counts: Totals, status: Status, run_counts: Totals, run: Details) -> Writer {
+fn Writer.new(
+  all_counts: Totals,
+  status: Status,
+  run_counts: Totals,
+  run: Details,
+  take names: CaseNames,
+) -> Writer {
+  proved require names.given.is_empty()
   claim result.counts == all_counts
   claim before Document.open(_, tag, attributes) {
     attributes
@@ -136,7 +178,7 @@ fn Writer.new(all_counts: Totals, status: Status, run_counts: Totals, run: Detai
   var xml = Document()
   xml.open(:testsuites, suite_attributes(run.name, all_counts))
   start_suite(edit xml, status, run_counts, run)
-  Writer { xml, counts: proof_only(all_counts) }
+  Writer { xml, names, counts: proof_only(all_counts) }
 }
 
 fn Writer.open_suite(edit self, nodes: [Node], all_details: [Details], suite: Size) {
@@ -152,7 +194,13 @@ fn Writer.open_suite(edit self, nodes: [Node], all_details: [Details], suite: Si
   @seen = proof_only(@seen.after_opening(suite))
 }
 
-fn Writer.add_test(edit self, nodes: [Node], all_details: [Details], test: Size, suite_path: Str) {
+fn Writer.add_test(
+  edit self,
+  nodes: [Node],
+  all_details: [Details],
+  test: Size,
+  take own: CaseName,
+) {
   proved require @seen.can_write(nodes, test) and all_details.size == nodes.size
   claim @seen == (old @seen).after_result(test)
   claim nodes[test].status is some(status) and @cases == old @cases + [status]
@@ -162,8 +210,7 @@ fn Writer.add_test(edit self, nodes: [Node], all_details: [Details], test: Size,
   }
 
   about = all_details[test]
-  attributes = [attribute(:name, about.name), attribute(:classname, suite_path)]
-  @xml.add_parent(:testcase, attributes, test_elements(nodes[test].final_status(), about))
+  add_case(edit @xml, edit @names, own, test_elements(nodes[test].final_status(), about))
   @seen = proof_only(@seen.after_result(test))
   @cases = proof_only(@cases + [nodes[test].final_status()])
 }
@@ -193,8 +240,12 @@ fn Writer.add_marker(edit self, nodes: [Node], run: Details) {
 
   @xml.close()
   @xml.open(:testsuite, suite_attributes("cut short", marker_counts))
-  attributes = [attribute(:name, "the run was cut short"), attribute(:classname, run.name)]
-  @xml.add_parent(:testcase, attributes, outcome_elements(:unfinished, run.reason))
+  own = CaseName {
+    name: attribute(:name, "the run was cut short"),
+    classname: attribute(:classname, run.name),
+  }
+
+  add_case(edit @xml, edit @names, own, outcome_elements(:unfinished, run.reason))
   @cases = proof_only(@cases + [:unfinished])
 }
 
@@ -206,6 +257,16 @@ fn Writer.finish(take self, nodes: [Node]) -> Text {
   whole.close()
   whole.close()
   whole.into_text()
+}
+
+fn add_case(edit xml: Document, edit names: CaseNames, take own: CaseName, children: [Element]) {
+  claim xml.open_tags == old xml.open_tags and names.given.size == old names.given.size + 1
+  claim before Document.add_parent(_, _, attributes, _) {
+    last CaseNames.give returned given and attributes == [given.name, given.classname]
+  }
+
+  CaseName { name, classname } = names.give(own)
+  xml.add_parent(:testcase, [name, classname], children)
 }
 
 fn start_suite(edit xml: Document, status: Status, counts: Totals, suite: Details) {

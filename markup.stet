@@ -28,12 +28,18 @@ pub type AttributeName =
   | message
   | type
 
-pub type Attribute { name: AttributeName, escaped: Text }
+pub type Attribute { name: AttributeName, pub readonly escaped: Text }
   claim has_no_markup(@escaped)
 
 // A reader would turn a bare tab in an attribute into a space.
 pub fn attribute(name: AttributeName, value: Str) -> Attribute {
   Attribute { name, escaped: without_markup(escape.one_line(value)).replace("\t", "&#9;") }
+}
+
+pub fn Attribute.with_number(self, number: Size) -> Attribute {
+  claim result.escaped == numbered(@escaped, number)
+
+  Attribute { name: @name, escaped: "{@escaped} ({number})" }
 }
 
 // A whole element, from its start tag to its end tag.
@@ -135,6 +141,8 @@ fn without_markup(text: Str) -> Text {
 
   text.replace("&", "&amp;").replace("<", "&lt;").replace(">", "&gt;").replace("\"", "&quot;")
 }
+
+pub spec fn numbered(text: [u8], number: Int) -> [u8] { text + " (" + signed_decimal(number) + ")" }
 
 spec fn has_no_markup(text: [u8]) -> Bool {
   every byte in text { byte is not '<' | '>' | '"' }

@@ -7,7 +7,7 @@ import subprocess
 import xml.etree.ElementTree as ElementTree
 from collections import Counter
 from dataclasses import dataclass, field
-from itertools import groupby
+from itertools import count, groupby
 
 REPLAY = "tmp/replay"
 STATUSES = ["passed", "failed", "skipped", "unfinished"]
@@ -18,6 +18,14 @@ HOSTILE = [
     "\u2028", "\ufffe", "\uffff", "]]>", "</testcase>", "<!--", "&", "&#0;", '"', "'", "日本",
     "&amp;", "\u202e", '"/><testcase name="',
 ]
+MARKER_NAME = "the run was cut short"
+
+# Names that are the same once they're escaped, numbered or joined by dots.
+ALIKE_TESTS = [
+    "t", "t", "t", "t (2)", "t (3)", "t (2) (2)", "t (02)", "t (1)", "", " (2)", "\x1b", "\\x1b",
+    "\x1b (2)", "\\x1b (3)", "<", "&lt;", "< (2)", MARKER_NAME, f"{MARKER_NAME} (2)",
+]
+ALIKE_SUITES = ["a", "a.a", "", ".", "\x1b", "\\x1b"]
 INVALID_UTF8 = [b"\xff", b"\x80", b"\xc0\x8a", b"\xe6\x97", b"\xed\xa0\x80"]
 
 # What NOTES.md says is shown byte by byte. The last range stands for bytes that aren't UTF-8.
@@ -61,7 +69,7 @@ class Item:
 def replay(events, name=b"tests", reason=None):
     sent = "".join(f"{event}\n" for event in events).encode()
     command = [REPLAY, name.hex()] + ([] if reason is None else [reason.hex()])
-    printed = subprocess.run(command, input=sent, stdout=subprocess.PIPE, check=True).stdout
+    printed = subprocess.check_output(command, input=sent, timeout=30)
     tap, start, xml = printed.decode().partition("<?xml ")
     return tap, ElementTree.fromstring((start + xml).encode())
 
@@ -80,6 +88,8 @@ def check_counts(tap, xml, expected, is_cut_short=True):
     assert found == expected + Counter(unfinished=int(needs_marker(is_cut_short, expected)))
     assert not is_cut_short or found["failed"] or found["unfinished"]
     assert Counter(map(xml_status, xml[0].iter("testcase"))) == expected
+    pairs = {(case.get("classname"), case.get("name")) for case in xml.iter("testcase")}
+    assert len(pairs) == found.total()
     for suite in [xml, *xml.iter("testsuite")]:
         own = Counter(map(xml_status, suite.findall("testcase")))
         own["tests"] = len(suite.findall("testcase"))
@@ -113,8 +123,29 @@ def all_inside(suite):
     return [each for member in suite.members or [] for each in [member, *all_inside(member)]]
 
 
-def check_xml_texts(element, item, path):
-    """The parser has to give back each name, reason and output, and find no other element."""
+def case_names(item, path):
+    """Each test's classname and own name, in the XML's order."""
+    if item.members is None:
+        return [(".".join(path), shown(item.name))]
+    return [pair for each in item.members for pair in case_names(each, path + [shown(item.name)])]
+
+
+def check_case_names(xml, own_pairs):
+    """This follows the rule word for word, however slowly."""
+    expected = []
+    for classname, name in own_pairs:
+        pair = classname, name
+        if pair in expected:
+            numbered = ((classname, f"{name} ({number})") for number in count(2))
+            pair = next(each for each in numbered if each not in expected and each not in own_pairs)
+        expected.append(pair)
+
+    found = [(case.get("classname"), case.get("name")) for case in xml.iter("testcase")]
+    assert found == expected, (found, expected)
+
+
+def check_xml_texts(element, item):
+    """The parser has to give back each suite's name, reason and output, and find no other element."""
 
     def lines(raw):
         return "\n".join(shown_lines(raw))
@@ -144,17 +175,17 @@ def check_xml_texts(element, item, path):
     others = [each for child in element if child not in members for each in child.iter()]
     found = [(each.tag, each.attrib, each.text or "") for each in others]
     assert found == expected + output(item.output), (found, expected)
-    assert element.get("name") == shown(item.name)
-    assert element.get("classname") == (".".join(path) if item.members is None else None)
+    assert element.tag == ("testcase" if item.members is None else "testsuite")
+    if item.members is not None:
+        assert element.get("name") == shown(item.name) and element.get("classname") is None
     for child, member in zip(members, item.members or [], strict=True):
-        check_xml_texts(child, member, path + [shown(item.name)])
+        check_xml_texts(child, member)
 
 
 def check_marker(element, run):
-    case = Item(b"the run was cut short", status="unfinished", reason=run.reason)
     assert element.get("name") == "cut short"
     [only] = element
-    check_xml_texts(only, case, [shown(run.name)])
+    check_xml_texts(only, Item(MARKER_NAME.encode(), status="unfinished", reason=run.reason))
 
 
 def check_tap_texts(tap, run):
@@ -226,7 +257,7 @@ def hostile_text(rng):
     return "".join(rng.choices(HOSTILE, k=rng.randrange(6))).encode()
 
 
-def hostile_run(rng, is_nested):
+def hostile_run(rng, is_nested, has_alike_names):
     """Returns some events, which may stop anywhere, and the tree that they describe."""
     run = Item(hostile_text(rng), members=[], status="ended")
     items, events, suites, running = {"-": run}, [], [], []
@@ -238,6 +269,8 @@ def hostile_run(rng, is_nested):
             items[suite].status = "ended"
         elif action < 5 or not running:
             is_suite = action < 2 and is_nested
+            if has_alike_names:
+                text = rng.choice(ALIKE_SUITES if is_suite else ALIKE_TESTS).encode()
             events.append(f"{'suite' if is_suite else 'test'} {number} {parent} {text.hex()}")
             (suites if is_suite else running).append(number)
             items[number] = Item(text, members=[] if is_suite else None)
@@ -272,9 +305,9 @@ def settle(item, reason):
 
 
 def check_hostile_runs():
-    for seed in range(300):
+    for seed in range(400):
         rng = random.Random(seed)
-        events, run = hostile_run(rng, is_nested=seed % 4 > 0)
+        events, run = hostile_run(rng, is_nested=seed % 4 > 0, has_alike_names=seed >= 300)
         reason = hostile_text(rng) if seed % 3 > 0 else None
         tap, xml = replay(events, run.name, reason)
 
@@ -287,10 +320,11 @@ def check_hostile_runs():
         check_tap_texts(tap, run)
         outermost, *markers = xml
         assert xml.get("name") == shown(run.name)
-        check_xml_texts(outermost, run, [])
+        check_xml_texts(outermost, run)
         assert len(markers) == needs_marker(is_cut_short, expected)
         for marker in markers:
             check_marker(marker, run)
+        check_case_names(xml, case_names(run, []) + [(shown(run.name), MARKER_NAME)] * len(markers))
         if shutil.which("perl"):
             check_with_perl(tap, run)
 
@@ -306,6 +340,20 @@ def check_large_run(suite_count=20_000, tests_in_each=10):
     check_counts(*replay(events), Counter(passed=suite_count * tests_in_each))
 
 
+def check_run_with_one_name():
+    """A search that began at 2 for each test would take hours, and `replay` would time out."""
+    size, events = 200_000, []
+    for test in range(size):
+        events += [f"test {test} - {b'row'.hex()}", f"passed {test} "]
+
+    tap, xml = replay(events, b"nightly")
+    check_counts(tap, xml, Counter(passed=size), is_cut_short=False)
+    numbered = [f"row ({number})" for number in range(2, size + 1)]
+    assert [case.get("name") for case in xml[0]] == ["row"] + numbered
+    totals = "200000 tests: 200000 passed, 0 failed, 0 skipped, 0 unfinished"
+    assert tap.endswith(f"\n# totals: {totals}\n")
+
+
 def check_deep_run(depth=2_000):
     events = [f"suite {level} {level - 1 if level else '-'} 73" for level in range(depth)]
     check_counts(*replay(events + [f"test t {depth - 1} 74"]), Counter(unfinished=1))
@@ -314,4 +362,5 @@ def check_deep_run(depth=2_000):
 subprocess.run(["stet", "build", "tests/replay.stet", "-o", REPLAY], check=True)
 check_hostile_runs()
 check_large_run()
+check_run_with_one_name()
 check_deep_run()

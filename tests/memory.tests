@@ -45,3 +45,21 @@ test "a run of any shape only takes a few times the memory of its reports" {
   limits = tasks.Limits { memory: 5 * size }
   expect tasks.isolated(limits: limits, () => size_of_reports(text, is_nested, outcome)) == size
 }
+
+// To tell test cases apart, the summary keeps each one's classname, which is most of this XML.
+fn size_of_xml_with_long_classnames(is_one_name: Bool) -> Int {
+  var report = Report("x".repeat(4_000))
+  for at in 0..500 {
+    report.start_test("{at}", name: if is_one_name { "row" } else { "row ({at})" })
+    report.end_test("{at}", :passed)
+  }
+
+  report.finish().xml.size
+}
+
+test "giving test cases different names only takes a few times the memory of the XML" {
+  is_one_name = each(false, true)
+  size = size_of_xml_with_long_classnames(is_one_name)
+  limits = tasks.Limits { memory: 5 * size }
+  expect tasks.isolated(limits: limits, () => size_of_xml_with_long_classnames(is_one_name)) == size
+}

@@ -1,0 +1,67 @@
+// Test cases that would look like one in the XML get different names.
+import testreport { Report }
+
+// Returns each test case's classname and name as they're written, as in `nightly.math: adds`.
+fn cases_in(xml: Str) -> List<Text> {
+  xml.lines().filter(line => line.contains("<testcase ")).map(line => {
+    parts = line.split('"').list()
+    "{parts[3]}: {parts[1]}"
+  })
+}
+
+test "tests with one name are numbered in the order that they started, around a later name" {
+  var report = Report("nightly")
+  report.start_suite("math")
+  for at, name in ["adds", "adds", "adds (2)", "adds"] { report.start_test("{at}", "math", name) }
+  for at in reverse 0..4 {
+    report.end_test("{at}", if at == 1 { :failed("") } else { :passed })
+  }
+
+  report.end_suite("math")
+
+  summary = report.finish()
+  expect cases_in(summary.xml)
+    == ["adds", "adds (3)", "adds (2)", "adds (4)"].map(name => "nightly.math: {name}")
+  expect summary.xml.contains("\"adds (3)\" classname=\"nightly.math\">\n        <failure ")
+  expect summary.lines.lines()[2..6].map(line => line.trim())
+    == ["ok 1 - adds", "ok 2 - adds (2)", "not ok 3 - adds", "ok 4 - adds"]
+}
+
+test "tests in different suites are numbered if their classnames are the same" {
+  var report = Report("nightly")
+  report.start_suite("a.b")
+  report.start_suite("a")
+  report.start_suite("b", "a")
+  report.start_suite("c")
+
+  // The XML's order decides which is first, though the tests start in the opposite one.
+  for suite in ["c", "b", "a.b"] { report.start_test("{suite}/t", suite, "t") }
+  expect cases_in(report.finish().xml) == ["nightly.a.b: t", "nightly.a.b: t (2)", "nightly.c: t"]
+}
+
+test "names are compared after they're escaped" {
+  var report = Report("nightly")
+  report.start_test("\u{1b}")
+  report.start_test(`\x1b`)
+  expect cases_in(report.finish().xml) == [`nightly: \x1b`, `nightly: \x1b (2)`]
+}
+
+test "the marker is numbered if a test has its name" {
+  var report = Report("nightly")
+  report.start_test("the run was cut short")
+  report.end_test("the run was cut short", :passed)
+  expect cases_in(report.cut_short("deadline").xml)
+    == ["nightly: the run was cut short", "nightly: the run was cut short (2)"]
+}
+
+test "the marker passes over a number that a test was given or has as its own" {
+  name = "the run was cut short"
+  var report = Report("nightly")
+  for at, own in [name[..], name, "{name} (3)"] {
+    report.start_test("{at}", name: own)
+    report.end_test("{at}", :passed)
+  }
+
+  expect cases_in(report.cut_short("deadline").xml)
+    == ["", " (2)", " (3)", " (4)"].map(number => "nightly: {name}{number}")
+}
