@@ -234,6 +234,8 @@ fn Writer.add_marker(edit self, nodes: [Node], run: Details) {
     xml.open_tags.size == 2 and tag is :testcase and shows_status(children, :unfinished)
   }
 
+  // It's in a suite of its own, which counts just the marker.
+  claim Document.open(tag: :testsuite) called
   claim before Document.open(_, tag, attributes) {
     tag is :testcase or attributes == suite_attributes("cut short", Totals { unfinished: 1 })
   }
