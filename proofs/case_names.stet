@@ -10,19 +10,9 @@ proof fn numbers_are_limited(last: Int, key: [u8], last_numbers: Map<Text, Size>
   require has_numbers_to(last, key, last_numbers) and last > 0
   claim last <= last_numbers.size + 1
 
-  prove every a: Int, b: Int { a == b or markup.numbered(key, a) != markup.numbered(key, b) } by {
-    numbers_differ(key, a, b)
-  }
-
   pigeonhole(
     range_list(2, last + 1),
     number => markup.numbered(key, number),
     last_numbers.keys().map(each => each.bytes),
   )
-}
-
-proof fn numbers_differ(key: [u8], a: Int, b: Int) {
-  claim a == b or markup.numbered(key, a) != markup.numbered(key, b)
-
-  distinct_ints_print_differently(a, b)
 }
