@@ -13,6 +13,8 @@ None.
 7. An event that's refused changes nothing.
 8. No call of a report panics or hangs, since that would lose the report of the whole run.
 9. No two test cases in the XML have the same `classname` and `name`, as the XML shows them.
+10. Up to the limit of 1,000,000,000 seconds, the time shown for a suite or the run is exactly the sum of those shown for the tests inside it, and both reports show the same times.
+11. Times change nothing else. Without the `time` attributes and the `# time:` and `# slowest:` lines, both reports are byte for byte those of the same run without times. No event is refused for its time.
 
 ## Other rules
 - Totals count tests, and never suites or attempts. A test that passes on a retry counts as passed.
@@ -25,12 +27,16 @@ None.
 - A suite is `not ok` if a test in it failed or didn't finish, or if the run stopped before the suite closed. An empty suite or run passes.
 - A test that the caller ends as `:unfinished` fails its suite and the run, but doesn't cut the run short.
 - The line report has results in the order that they could be written. When a suite closes, the complete results that were held go first, and only then is another running suite entered. The XML has them in the order that they started.
-- The line report ends with the run's plan and totals. If the run was cut short, `Bail out!` comes just before them.
-- The first call of `finish` or `cut_short` decides how the run ended. Later ones return the same summary with no lines, and any other event is refused.
+- The line report ends with the run's plan, its time, its slowest tests and its totals, in that order. If the run was cut short, `Bail out!` comes just before the plan.
+- The first ending decides how the run ended, and when, even if it has no time and a later one has. Later ones return the same summary with no lines, and any other event is refused.
 - Output for a test is refused once the test has ended, and for a suite once it has closed.
 - In output and failure messages, LF, CR LF and a lone CR each end a line. Other control characters (color codes too, but not tabs), Unicode line separators and direction marks, and invalid UTF-8 are shown byte by byte, as in `\x1b`. So are line breaks in anything that goes on a result line or in `Bail out!`, where `\` and `#` also get a backslash.
 - In the XML, an unfinished test is an `<error type="unfinished">`. An earlier attempt is a `<flakyFailure>` if the test then passed or was skipped, and otherwise a `<rerunFailure>`. Only tests and suites that failed or didn't finish have their output there.
 - The XML wraps the run in one `<testsuite>` with the report's name. A test's `classname` is that name and its suites' names, joined by dots.
 - If test cases would have the same `classname` and `name`, the first in the XML keeps its name. Each later one gets the smallest number from 2 up, as in `adds (2)`, that gives a pair that no earlier test case was given and that none has by its own name, even a later one. The marker comes last, and follows this rule too. The line report has the names as they were given.
 - The marker's suite has no `unfinished` property. The run's own suite has one, and so does each suite that was still open.
-- Neither report has times.
+- A beginning is refused wherever a retry would be, for the same reason. Otherwise it's refused as `already_begun` if that attempt has begun. A retry ends the attempt even if it has no time.
+- A test's or a suite's `# time:` line comes before its output and its other comments. In the XML, `time` is the last attribute. The marker and its suite have none.
+- Of the slowest tests, those with equal times go in the order that they started. That includes any that are at the limit.
+- A `# slowest:` line has each name as a result line does, so it has no number from the XML, and a ` > ` in a name isn't escaped. It leaves out the report's name.
+- A run without times is about as fast and as small as if the package had none.
