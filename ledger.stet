@@ -1,8 +1,10 @@
-// The tree of a run's suites and tests, with what has become of each, and the totals. It knows
-// nothing of names, output or formats.
+// The tree of a run's suites and tests, with what has become of each, and the totals and times. It
+// knows nothing of names, output or formats.
 //
 // A node is a test or a suite, and is known by its position in the list. It's *complete* once it
-// has a status, and its totals are added to its parent's at that moment, which happens only once.
+// has a status, and its totals and time are added to its parent's at that moment, which happens
+// only once.
+import ./timing { Time }
 import ./totals { Status, Totals }
 
 // The suite that stands for the whole run. It has no parent, and is never complete.
@@ -15,6 +17,12 @@ pub data Node {
   parent: Size?,
   status: Status? = none,
   totals: Totals = Totals {},
+
+  // The sum over a test's attempts that have ended, or over a suite's complete members.
+  time: Time? = none,
+
+  // When a test's current attempt began, if it has.
+  began_at: Duration? = none,
 
   // Whether the caller has ended it. A suite that has ended may still be waiting for its members.
   has_ended: Bool = false,
@@ -57,6 +65,13 @@ pub type Ledger { pub readonly nodes: List<Node> }
   claim every status: Status {
     sum_of_incomplete(@nodes, status) == tests_with(@nodes, status)
   }
+  // A suite's time is the sum of its complete members' times, and it has none if they have none.
+  claim every at, node in @nodes {
+    if node.kind is :suite {
+      (node.time else 0) == timing.limited(time_of_members(@nodes, at))
+        and (node.time is none) == (timed_members(@nodes, at) == 0)
+    }
+  }
   // Nothing passes that has a failed or unfinished test in it.
   claim every node in @nodes {
     if node.status == :passed { node.totals.failed == 0 and node.totals.unfinished == 0 }
@@ -70,6 +85,10 @@ pub type Ledger { pub readonly nodes: List<Node> }
   // A suite is only unfinished if it was abandoned.
   claim every method except [abandon_incomplete, complete] {
     if has_no_unfinished_suite(old @nodes) { has_no_unfinished_suite(@nodes) }
+  }
+  // Only an attempt's beginning or its end changes a test's time.
+  claim every method except [begin_attempt, end_attempt, end_test, abandon_incomplete] {
+    has_same_times(old @nodes, @nodes, none)
   }
   // A result is final, so it can be printed at once.
   claim every method { is_continued_by(old @nodes, @nodes) }
@@ -98,9 +117,29 @@ pub fn Ledger.start(edit self, kind: Kind, parent: Size) -> Size {
   @nodes.size - 1
 }
 
+// Records when a running test's current attempt begins.
+pub fn Ledger.begin_attempt(edit self, test: Size, now: Duration) {
+  require test < @nodes.size and @nodes[test].kind is :test and @nodes[test].status is none
+  claim @nodes[test].began_at == now and @nodes[test].time == (old @nodes)[test].time
+  claim changes_only_times_of(test, old @nodes, @nodes)
+
+  @nodes[test].began_at = now
+}
+
+// Adds the current attempt's time to its test's. The next attempt hasn't begun.
+pub fn Ledger.end_attempt(edit self, test: Size, now: Duration?) {
+  require test < @nodes.size and @nodes[test].kind is :test and @nodes[test].status is none
+  claim @nodes[test].has_ended_attempt((old @nodes)[test], now)
+  claim changes_only_times_of(test, old @nodes, @nodes)
+
+  node = @nodes[test]
+  time = timing.plus(node.time, timing.between(node.began_at, now))
+  @nodes[test] = Node { ..node, time, began_at: none }
+}
+
 // Ends a running test. Returns the nodes that this completes: the test, and then each suite around
 // it that was waiting for nothing else.
-pub fn Ledger.end_test(edit self, test: Size, status: Status) -> List<Size> {
+pub fn Ledger.end_test(edit self, test: Size, status: Status, now: Duration?) -> List<Size> {
   require test < @nodes.size and @nodes[test].kind is :test and @nodes[test].status is none
   claim lists_completed(result, old @nodes, @nodes) and ends_only(test, old @nodes, @nodes)
   claim @nodes[test].status == status and has_same_tests(old @nodes, @nodes, test)
@@ -108,6 +147,10 @@ pub fn Ledger.end_test(edit self, test: Size, status: Status) -> List<Size> {
     tests_with(@nodes, each) == tests_with(old @nodes, each) + Int(each == status)
   }
 
+  claim @nodes[test].has_ended_attempt((old @nodes)[test], now)
+  claim has_same_times(old @nodes, @nodes, test)
+
+  @end_attempt(test, now)
   parent = @complete(test, status)
   [test] + @complete_suites_from(parent)
 }
@@ -123,8 +166,8 @@ pub fn Ledger.end_suite(edit self, suite: Size) -> List<Size> {
 }
 
 // Marks every test and suite that isn't complete as unfinished. Returns them in starting order.
-pub fn Ledger.abandon_incomplete(edit self) -> List<Size> {
-  claim is_abandoned_from(1, old @nodes, @nodes)
+pub fn Ledger.abandon_incomplete(edit self, now: Duration?) -> List<Size> {
+  claim is_abandoned_from(1, old @nodes, @nodes) and is_stopped_from(1, old @nodes, @nodes, now)
   claim if (old self).is_all_complete() { self == old self }
   claim lists_completed(result, old @nodes, @nodes)
 
@@ -133,9 +176,11 @@ pub fn Ledger.abandon_incomplete(edit self) -> List<Size> {
   // Going backward completes each suite's members before the suite.
   for at in reverse 1..@nodes.size {
     invariant is_abandoned_from(at, old @nodes, @nodes)
+    invariant is_stopped_from(at, old @nodes, @nodes, now)
     invariant is_continued_by(old @nodes, @nodes) and lists_completed(abandoned, old @nodes, @nodes)
 
     if @nodes[at].status is none {
+      if @nodes[at].kind is :test { @end_attempt(at, now) }
       _ = @complete(at, :unfinished)
       abandoned.push(at)
     }
@@ -164,7 +209,7 @@ fn Ledger.complete_suites_from(edit self, innermost: Size) -> List<Size> {
 
 fn Node.is_due(self) -> Bool { @has_ended and @incomplete_members == 0 and @status is none }
 
-// Gives a node its status and adds its totals to its parent's. Returns that parent.
+// Gives a node its status and adds its totals and time to its parent's. Returns that parent.
 fn Ledger.complete(edit self, at: Size, status: Status) -> Size {
   require root < at < @nodes.size and @nodes[at].status is none
   require @nodes[at].incomplete_members == 0
@@ -181,6 +226,7 @@ fn Ledger.complete(edit self, at: Size, status: Status) -> Size {
   @nodes[parent] = Node {
     ..@nodes[parent],
     totals: @nodes[parent].totals.plus(counted),
+    time: timing.plus(@nodes[parent].time, node.time),
     incomplete_members: @nodes[parent].incomplete_members - 1,
   }
 
@@ -237,6 +283,51 @@ pub spec fn is_abandoned_from(first: Int, before: [Node], after: [Node]) -> Bool
   }
 }
 
+// The test has gained the time from its attempt's beginning to `now`, if both are known.
+pub spec fn Node.has_ended_attempt(self, before: Node, now: Duration?) -> Bool {
+  @began_at is none
+    and if before.began_at is some(start) and now is some(end) {
+      @time is some(time)
+        and time == timing.limited((before.time else 0) + max(end.micros() - start.micros(), 0))
+    } else {
+      @time == before.time
+    }
+}
+
+spec fn Node.is_timed_as(self, other: Node) -> Bool {
+  @time == other.time and @began_at == other.began_at
+}
+
+// No test's time or beginning differs, apart from those of `changed`.
+pub spec fn has_same_times(before: [Node], after: [Node], changed: Size?) -> Bool {
+  before.size <= after.size and every at, node in before {
+    node.kind is :suite or changed == at or after[at].is_timed_as(node)
+  }
+}
+
+pub spec fn changes_only_times_of(test: Size?, before: [Node], after: [Node]) -> Bool {
+  after.size == before.size and every at, node in before {
+    after[at]
+      == if test == at {
+        Node { ..node, time: after[at].time, began_at: after[at].began_at }
+      } else {
+        node
+      }
+  }
+}
+
+// From `first` on, each test that was running ended its attempt at `now`. No other test's did.
+pub spec fn is_stopped_from(first: Int, before: [Node], after: [Node], now: Duration?) -> Bool {
+  after.size == before.size and every at, node in before {
+    node.kind is :suite
+      or if at >= first and node.status is none {
+        after[at].has_ended_attempt(node, now)
+      } else {
+        after[at].is_timed_as(node)
+      }
+  }
+}
+
 pub spec fn has_no_unfinished_suite(nodes: [Node]) -> Bool {
   every node in nodes { node.kind is :test or node.status != :unfinished }
 }
@@ -268,6 +359,18 @@ spec fn sum_of_members(nodes: [Node], suite: Int, status: Status) -> Int {
     is_counted = node.parent is some(parent) and parent == suite and node.status is not none
     if is_counted { node.totals.count(status) } else { 0 }
   })
+}
+
+spec fn time_of_members(nodes: [Node], suite: Int) -> Int {
+  nodes.sum(node => if node.is_complete_in(suite) { node.time else 0 } else { 0 })
+}
+
+spec fn timed_members(nodes: [Node], suite: Int) -> Int {
+  nodes.count(node => node.is_complete_in(suite) and node.time is not none)
+}
+
+spec fn Node.is_complete_in(self, suite: Int) -> Bool {
+  @parent is some(parent) and parent == suite and @status is not none
 }
 
 spec fn sum_of_incomplete(nodes: [Node], status: Status) -> Int {

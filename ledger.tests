@@ -3,8 +3,8 @@ test "a suite's totals reach its parent when it's complete" {
   suite = ledger.start(:suite, root)
   first = ledger.start(:test, suite)
   second = ledger.start(:test, suite)
-  expect ledger.end_test(second, :failed) == [second]
-  expect ledger.end_test(first, :passed) == [first]
+  expect ledger.end_test(second, :failed, none) == [second]
+  expect ledger.end_test(first, :passed, none) == [first]
   expect ledger.nodes[root].totals == Totals {}
   expect ledger.end_suite(suite) == [suite]
   expect ledger.nodes[suite].status == :failed
@@ -17,7 +17,32 @@ test "suites that end early are completed by their last test" {
   inner = ledger.start(:suite, outer)
   last = ledger.start(:test, inner)
   expect ledger.end_suite(outer).is_empty() and ledger.end_suite(inner).is_empty()
-  expect ledger.end_test(last, :skipped) == [last, inner, outer]
+  expect ledger.end_test(last, :skipped, none) == [last, inner, outer]
   expect ledger.nodes[outer].status == :passed
   expect ledger.nodes[root].totals == Totals { skipped: 1 }
+}
+
+test "a test's time is the sum of its attempts', and reaches its suite when it's complete" {
+  var ledger = Ledger()
+  suite = ledger.start(:suite, root)
+  flaky = ledger.start(:test, suite)
+  ledger.begin_attempt(flaky, 1us)
+  ledger.end_attempt(flaky, 3us)
+  expect ledger.nodes[flaky].began_at is none and ledger.nodes[suite].time is none
+
+  ledger.begin_attempt(flaky, 10us)
+  _ = ledger.end_test(flaky, :passed, 15us)
+  _ = ledger.end_suite(suite)
+  expect ledger.nodes.all(node => node.time == 7)
+}
+
+test "an abandoned test runs until the end if it had begun, and has no time if it hadn't" {
+  var ledger = Ledger()
+  suite = ledger.start(:suite, root)
+  hung = ledger.start(:test, suite)
+  queued = ledger.start(:test, suite)
+  ledger.begin_attempt(hung, 2us)
+  _ = ledger.abandon_incomplete(60us)
+  expect [root, suite, hung].all(node => ledger.nodes[node].time == 58)
+  expect ledger.nodes[queued].time is none
 }

@@ -16,7 +16,7 @@ fn Order.ready_after(edit self, run: Ledger, completed: [Size]) -> Text {
 
 fn Order.end(edit self, edit run: Ledger, node: Size) -> Text {
   is_test = run.nodes[node].kind is :test
-  completed = if is_test { run.end_test(node, :passed) } else { run.end_suite(node) }
+  completed = if is_test { run.end_test(node, :passed, none) } else { run.end_suite(node) }
   @ready_after(run, completed)
 }
 

@@ -185,7 +185,7 @@ pub fn Report.end_test(edit self, id: Str, outcome: Outcome) fails Refused {
 
   test = @find_running(id, :test)
   @details[test].reason = outcome.reason()
-  completed = @run.end_test(test, outcome.status())
+  completed = @run.end_test(test, outcome.status(), none)
   proof order.growth_keeps_tracking(@order, @line_report.seen, old @run, @run, completed)
   write(completed, @run, edit @order, edit @line_report, edit @details)
 }
@@ -250,7 +250,7 @@ fn Report.end_run(edit self, status: Status, reason: Str) -> Summary {
   proved require status is not :passed or @run.nodes[root].totals.is_ok()
 
   if @run_status is none {
-    abandoned = @run.abandon_incomplete()
+    abandoned = @run.abandon_incomplete(none)
     @details[root].reason = reason
     for node in abandoned { @details[node].reason = reason }
     proof order.growth_keeps_tracking(@order, @line_report.seen, old @run, @run, abandoned)
