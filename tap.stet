@@ -6,6 +6,7 @@ import ./escape { has_no_controls }
 import ./ledger { Node, root }
 import ./order { Closing, Part }
 import ./outline { Outline }
+import ./timing { Time }
 import ./totals { Status, Totals }
 
 // Subtests and escapes follow TAP 14, but Perl's `prove` rejects a report that names that version.
@@ -48,30 +49,35 @@ pub fn Writer.write_part(edit self, part: Part, nodes: [Node], all_details: [Det
   proved require part.depth < nodes.size
   claim @seen == part.added_to(old @seen)
 
-  // A part shows its own node's name, status and totals.
+  // A part shows its own node's name, status, time and totals.
   spec shown = nodes[part.node]
   spec named = all_details[part.node]
   spec before = (old self).frame()
   claim match part.step {
     :open_suite => @frame() == before + [suite_header(part.depth, named.name)]
     :test(number) => shown.status is some(status)
-      and @frame() == before + [result_line(part.depth, number, status, named)]
+      and @frame()
+        == before
+          + [result_line(part.depth, number, status, named)]
+          + time_lines(part.depth, shown.time)
     :close_suite(closing) => shown.status is some(status)
       and @frame()
-        == before + [
-          plan(part.depth + 1, closing.member_count),
-          result_line(part.depth, closing.number, status, named),
-          totals_line(part.depth, shown.totals),
-        ]
+        == before
+          + [
+            plan(part.depth + 1, closing.member_count),
+            result_line(part.depth, closing.number, status, named),
+          ]
+          + time_lines(part.depth, shown.time)
+          + [totals_line(part.depth, shown.totals)]
   }
 
   node = nodes[part.node]
   about = all_details[part.node]
   match part.step {
     :open_suite => @write_line(suite_header(part.depth, about.name))
-    :test(number) => @write_test(part.depth, number, node.final_status(), about)
+    :test(number) => @write_test(part.depth, number, node.final_status(), node.time, about)
     :close_suite(closing) =>
-      @write_closing(part.depth, closing, node.final_status(), node.totals, about)
+      @write_closing(part.depth, closing, node.final_status(), node.time, node.totals, about)
   }
 
   @seen = proof_only(part.added_to(@seen))
@@ -85,20 +91,34 @@ pub fn Writer.write_ending(edit self, nodes: [Node], member_count: Size, status:
     and @seen.is_whole(nodes)
     and member_count == @seen.results_in(root)
   spec before = (old self).frame() + if status is :unfinished { [bail_out(why)] } else { [] }
-  claim @frame() == before + [plan(0, member_count), totals_line(0, nodes[root].totals)]
+  claim @frame()
+    == before
+      + [plan(0, member_count)]
+      + time_lines(0, nodes[root].time)
+      + [totals_line(0, nodes[root].totals)]
   claim @ending == status
 
   if status is :unfinished { @write_line(bail_out(why)) }
   @write_line(plan(0, member_count))
+  @write_time(0, nodes[root].time)
   @write_line(totals_line(0, nodes[root].totals))
   @ending = proof_only(status)
 }
 
-fn Writer.write_test(edit self, depth: Size, number: Size, status: Status, test: Details) {
+fn Writer.write_test(
+  edit self,
+  depth: Size,
+  number: Size,
+  status: Status,
+  time: Time?,
+  test: Details,
+) {
   // A test has one result line, which agrees with its status. All of its other lines are comments.
-  claim @frame() == (old self).frame() + [result_line(depth, number, status, test)]
+  claim @frame()
+    == (old self).frame() + [result_line(depth, number, status, test)] + time_lines(depth, time)
 
   @write_line(result_line(depth, number, status, test))
+  @write_time(depth, time)
   for at, attempt in test.earlier_attempts {
     @write_comments(depth, "output", attempt.output)
     reason: Str = if attempt.reason.is_empty() { "no reason given" } else { attempt.reason }
@@ -114,21 +134,28 @@ fn Writer.write_closing(
   depth: Size,
   closing: Closing,
   status: Status,
+  time: Time?,
   counts: Totals,
   suite: Details,
 ) {
   proved require depth < Size.largest()
   claim @frame()
-    == (old self).frame() + [
-      plan(depth + 1, closing.member_count),
-      result_line(depth, closing.number, status, suite),
-      totals_line(depth, counts),
-    ]
+    == (old self).frame()
+      + [plan(depth + 1, closing.member_count), result_line(depth, closing.number, status, suite)]
+      + time_lines(depth, time)
+      + [totals_line(depth, counts)]
 
   @write_line(plan(depth + 1, closing.member_count))
   @write_line(result_line(depth, closing.number, status, suite))
+  @write_time(depth, time)
   @write_comments(depth, "output", suite.output)
   @write_line(totals_line(depth, counts))
+}
+
+fn Writer.write_time(edit self, depth: Size, time: Time?) {
+  claim @frame() == (old self).frame() + time_lines(depth, time)
+
+  if time is some(known) { @write_line(time_line(depth, known)) }
 }
 
 // Each line gets the label, so the text can't pose as a suite's header or another kind of comment.
@@ -176,6 +203,12 @@ fn totals_line(depth: Size, counts: Totals) -> Line {
   claim result.depth == depth and result.text == "# totals: " + counts.spelled()
 
   Line { depth, text: "# totals: {counts}" }
+}
+
+fn time_line(depth: Size, time: Time) -> Line {
+  claim result.depth == depth and result.text == "# time: " + timing.spelled(time) + "s"
+
+  Line { depth, text: "# time: {timing.in_seconds(time)}s" }
 }
 
 fn bail_out(reason: Str) -> Line {
@@ -227,8 +260,12 @@ pub spec fn Writer.whole_text(self) -> [u8] {
 
 spec fn printed(line: Line) -> [u8] { repeated_byte(' ', 4 * line.depth) + line.text + "\n" }
 
-// The lines that give the report its structure, results and totals.
+// The lines that give the report its structure, results, times and totals.
 pub spec fn Writer.frame(self) -> [Line] { @lines.filter(line => not is_remark(line.text)) }
+
+spec fn time_lines(depth: Size, time: Time?) -> [Line] {
+  if time is some(known) { [time_line(depth, known)] } else { [] }
+}
 
 // A comment that shows output or a reason, and that no reader would take for anything else.
 spec fn is_remark(text: [u8]) -> Bool {

@@ -3,6 +3,10 @@
 // Tell a Report when each suite and test starts and ends, in whatever order that happens, and print
 // what `take_lines` returns. Then call `finish`, or `cut_short` if the run was interrupted. You
 // choose the ids, which have to be unique within the run.
+//
+// To get times in the reports, call `begin_attempt` when a test really begins, and use the calls
+// that end in `_at`. Their `now` is the time since a zero of your own choosing. They're separate
+// methods because a port that shares a Report doesn't have its methods' default arguments.
 
 pub module
 
@@ -31,6 +35,7 @@ pub table Refusal | explanation: Str {
   not_a_suite     | "is a test, and not a suite"
   already_ended   | "has already ended"
   run_is_over     | "was reported after the run was over"
+  already_begun   | "has already begun this attempt"
 }
 
 Refused is Shown {
@@ -78,27 +83,49 @@ pub unique type Report {
   // It ends when the run does, with each result once, inside its own suite, and every suite closed.
   claim @line_report.ending == @run_status
   claim if @run_status is not none { @line_report.seen.is_whole(@run.nodes) }
-  // Only `finish` and `cut_short` end the run, and nothing then changes how it ended.
-  claim every pub method except [finish, cut_short] { @run_status == old @run_status }
+  // Only the two endings end the run, and nothing then changes how it ended.
+  claim every pub method except [finish, finish_at, cut_short, cut_short_at] {
+    @run_status == old @run_status
+  }
   claim every pub method { old @run_status is none or @run_status == old @run_status }
   // An id keeps its node, a node keeps its name and its suite, and a result is final.
   claim every pub method { @continues(old self) }
   // An event has no say in what another id may do: nothing starts or ends unless it's asked to.
   claim every pub method except [start_suite, start_test] { @adds_only(none, old self) }
-  claim every pub method except [end_test, end_suite, finish, cut_short] {
+  claim every pub method except [
+    end_test,
+    end_test_at,
+    end_suite,
+    finish,
+    finish_at,
+    cut_short,
+    cut_short_at,
+  ] {
     every at, node in old @run.nodes { @run.nodes[at].has_ended == node.has_ended }
   }
   // Lines only leave by being returned.
-  claim every pub method except [take_lines, finish, cut_short] {
+  claim every pub method except [take_lines, finish, finish_at, cut_short, cut_short_at] {
     @line_report.taken == old @line_report.taken
   }
-  // Only `start_test` adds a test, and only `end_test` can make one pass, fail or be skipped.
+  // Only `start_test` adds a test, and only its outcome can make one pass, fail or be skipped.
   claim every pub method except [start_test] { @tests_started() == (old self).tests_started() }
-  claim every pub method except [end_test] {
+  claim every pub method except [end_test, end_test_at] {
     every status: Status {
       status is :unfinished or @tests_with(status) == (old self).tests_with(status)
     }
   }
+  // Only an attempt's beginning or its end changes a test's time.
+  claim every pub method except [
+    begin_attempt,
+    retry,
+    retry_at,
+    end_test,
+    end_test_at,
+    finish,
+    finish_at,
+    cut_short,
+    cut_short_at,
+  ] { ledger.has_same_times(old @run.nodes, @run.nodes, none) }
 
 // The name is that of the outermost suite in the XML.
 pub fn Report.new(name: Str = "tests") -> Report {
@@ -137,6 +164,10 @@ pub fn Report.start_test(edit self, id: Str, parent: Str? = none, name: Str? = n
       and @adds_only(id, old self)
   }
 
+  claim if succeeds {
+    @node_for(id) is some(test) and test.time is none and test.began_at is none
+  }
+
   @start(:test, id, parent, name else id)
 }
 
@@ -157,14 +188,41 @@ pub fn Report.add_output(edit self, id: Str, output: [u8]) fails Refused {
   @details[node].output.extend(output)
 }
 
+// Says that a test's current attempt begins. An attempt that never begins has no time.
+pub fn Report.begin_attempt(edit self, id: Str, now: Duration) fails Refused {
+  claim succeeds == ((old self).is_running(id, :test) and (old self).node_for(id)?.began_at is none)
+  claim if fails { identical(self, old self) } else { @node_for(id)?.began_at == now }
+  claim @node_for(id)?.time == (old self).node_for(id)?.time
+  claim ledger.changes_only_times_of(@nodes_by_id.get(id), old @run.nodes, @run.nodes)
+
+  test = @find_running(id, :test)
+  if @run.nodes[test].began_at is not none { fail Refused { id, reason: :already_begun } }
+  @run.begin_attempt(test, now)
+  proof order.growth_keeps_tracking(@order, @line_report.seen, old @run, @run, [])
+  proof outline.starting_holds_nothing(@line_report.seen, old @run, @run)
+}
+
 // Records that an attempt at a test failed, and that it will be run again. Call this in place of
 // `end_test` for every attempt but the last.
 pub fn Report.retry(edit self, id: Str, reason: Str) fails Refused {
   claim succeeds == (old self).is_running(id, :test)
   claim if fails { identical(self, old self) } else { @is_running(id, :test) }
+  claim if succeeds { @has_ended_attempt(id, none, old self) }
+
+  @retry_at(id, reason, none)
+}
+
+// Does what `retry` does, and says when the attempt ended.
+pub fn Report.retry_at(edit self, id: Str, reason: Str, now: Duration?) fails Refused {
+  claim succeeds == (old self).is_running(id, :test)
+  claim if fails { identical(self, old self) } else { @is_running(id, :test) }
+  claim if succeeds { @has_ended_attempt(id, now, old self) }
 
   test = @find_running(id, :test)
   @details[test].begin_next_attempt(reason)
+  @run.end_attempt(test, now)
+  proof order.growth_keeps_tracking(@order, @line_report.seen, old @run, @run, [])
+  proof outline.starting_holds_nothing(@line_report.seen, old @run, @run)
 }
 
 // Gives a test its final outcome.
@@ -172,20 +230,23 @@ pub fn Report.end_test(edit self, id: Str, outcome: Outcome) fails Refused {
   claim succeeds == (old self).is_running(id, :test)
   claim if fails { identical(self, old self) } else { not @is_running(id, :test) }
   claim if succeeds {
-    ledger.ends_only(@nodes_by_id.get(id), old @run.nodes, @run.nodes)
-      and @node_for(id)?.status is some(status)
-      and outcome.is_counted_as(status)
+    @has_counted(id, outcome, old self) and @has_ended_attempt(id, none, old self)
   }
 
+  @end_test_at(id, outcome, none)
+}
+
+// Does what `end_test` does, and says when the last attempt ended.
+pub fn Report.end_test_at(edit self, id: Str, outcome: Outcome, now: Duration?) fails Refused {
+  claim succeeds == (old self).is_running(id, :test)
+  claim if fails { identical(self, old self) } else { not @is_running(id, :test) }
   claim if succeeds {
-    every status: Status {
-      @tests_with(status) == (old self).tests_with(status) + Int(outcome.is_counted_as(status))
-    }
+    @has_counted(id, outcome, old self) and @has_ended_attempt(id, now, old self)
   }
 
   test = @find_running(id, :test)
   @details[test].reason = outcome.reason()
-  completed = @run.end_test(test, outcome.status(), none)
+  completed = @run.end_test(test, outcome.status(), now)
   proof order.growth_keeps_tracking(@order, @line_report.seen, old @run, @run, completed)
   write(completed, @run, edit @order, edit @line_report, edit @details)
 }
@@ -213,44 +274,51 @@ pub fn Report.take_lines(edit self) -> Text {
 
 // Ends the run. If any test or suite hasn't ended, the run counts as cut short.
 pub fn Report.finish(edit self) -> Summary {
-  claim @run.is_counted_in(result.totals) and @run_status == result.status
-  claim @has_returned_all(old @line_report.taken + result.lines)
+  claim @is_summed_up_in(result, none, old self)
   claim result.xml == junit.summary(@run, @details, result.status)
-  claim ledger.is_abandoned_from(1, old @run.nodes, @run.nodes)
-  claim if result.status is :passed { (old @run).is_all_complete() and result.totals.is_ok() }
-  claim if old @run_status is none and (old @run).is_all_complete() and result.totals.is_ok() {
-    result.status is :passed
-  }
+  claim (old self).may_finish_with(result)
 
-  claim if old @run_status is none {
-    (result.status is :unfinished) != (old @run).is_all_complete()
-  }
+  @finish_at(none)
+}
+
+// Does what `finish` does, and says when the attempts that are still running ended.
+pub fn Report.finish_at(edit self, now: Duration?) -> Summary {
+  claim @is_summed_up_in(result, now, old self)
+  claim result.xml == junit.summary(@run, @details, result.status)
+  claim (old self).may_finish_with(result)
 
   proof ledger.root_waits_for_all(@run)
-  if @run.nodes[root].incomplete_members > 0 { return @cut_short("the run ended early") }
+  if @run.nodes[root].incomplete_members > 0 { return @cut_short_at("the run ended early", now) }
 
-  @end_run(if @run.nodes[root].totals.is_ok() { :passed } else { :failed }, "")
+  @end_run(if @run.nodes[root].totals.is_ok() { :passed } else { :failed }, "", now)
 }
 
 // Ends a run that was interrupted. It closes every open suite, and marks those suites and the tests
 // that haven't ended as unfinished.
 pub fn Report.cut_short(edit self, reason: Str) -> Summary {
-  claim @run.is_counted_in(result.totals) and @run_status == result.status
-  claim @has_returned_all(old @line_report.taken + result.lines)
+  claim @is_summed_up_in(result, none, old self)
   claim result.xml == junit.summary(@run, @details, result.status)
-  claim ledger.is_abandoned_from(1, old @run.nodes, @run.nodes)
   claim result.status == (old @run_status else :unfinished)
 
-  @end_run(:unfinished, reason)
+  @cut_short_at(reason, none)
+}
+
+// Does what `cut_short` does, and says when the attempts that are still running ended.
+pub fn Report.cut_short_at(edit self, reason: Str, now: Duration?) -> Summary {
+  claim @is_summed_up_in(result, now, old self)
+  claim result.xml == junit.summary(@run, @details, result.status)
+  claim result.status == (old @run_status else :unfinished)
+
+  @end_run(:unfinished, reason, now)
 }
 
 // Only the first ending counts, since an interruption can race with the run's own end.
-fn Report.end_run(edit self, status: Status, reason: Str) -> Summary {
+fn Report.end_run(edit self, status: Status, reason: Str, now: Duration?) -> Summary {
   proved require status is :unfinished or (status is not :skipped and @run.is_all_complete())
   proved require status is not :passed or @run.nodes[root].totals.is_ok()
 
   if @run_status is none {
-    abandoned = @run.abandon_incomplete(none)
+    abandoned = @run.abandon_incomplete(now)
     @details[root].reason = reason
     for node in abandoned { @details[node].reason = reason }
     proof order.growth_keeps_tracking(@order, @line_report.seen, old @run, @run, abandoned)
@@ -351,6 +419,43 @@ pub spec fn Report.tests_with(self, status: Status) -> Int { ledger.tests_with(@
 // The text is all that has been taken, and is the whole line report so far.
 spec fn Report.has_returned_all(self, text: [u8]) -> Bool {
   text == @line_report.taken and text == @line_report.whole_text()
+}
+
+// That test has ended, and no other node. It's the one more test that has this outcome.
+spec fn Report.has_counted(self, id: Str, outcome: Outcome, earlier: Report) -> Bool {
+  ledger.ends_only(@nodes_by_id.get(id), earlier.run.nodes, @run.nodes)
+    and @node_for(id)?.status is some(given)
+    and outcome.is_counted_as(given)
+    and every status: Status {
+      @tests_with(status) == earlier.tests_with(status) + Int(outcome.is_counted_as(status))
+    }
+}
+
+// That test's attempt ended at `now`, and no other test's time has changed.
+spec fn Report.has_ended_attempt(self, id: Str, now: Duration?, earlier: Report) -> Bool {
+  @node_for(id) is some(test)
+    and earlier.node_for(id) is some(before)
+    and test.has_ended_attempt(before, now)
+    and ledger.has_same_times(earlier.run.nodes, @run.nodes, @nodes_by_id.get(id))
+}
+
+// Whatever was running is unfinished and stopped at `now`, and the summary has all of the run.
+spec fn Report.is_summed_up_in(self, summary: Summary, now: Duration?, earlier: Report) -> Bool {
+  @run.is_counted_in(summary.totals)
+    and @run_status == summary.status
+    and @has_returned_all(earlier.line_report.taken + summary.lines)
+    and ledger.is_abandoned_from(1, earlier.run.nodes, @run.nodes)
+    and ledger.is_stopped_from(1, earlier.run.nodes, @run.nodes, now)
+}
+
+spec fn Report.may_finish_with(self, summary: Summary) -> Bool {
+  is_complete = @run.is_all_complete()
+  is_ok = is_complete and summary.totals.is_ok()
+  if @run_status is none {
+    (summary.status is :passed) == is_ok and (summary.status is :unfinished) != is_complete
+  } else {
+    summary.status is not :passed or is_ok
+  }
 }
 
 spec fn Report.continues(self, earlier: Report) -> Bool {

@@ -1,0 +1,157 @@
+// How long tests, suites and runs took.
+import testreport { Refused, Report }
+
+fn times_in(lines: Str) -> List<Text> {
+  lines.lines().filter_map(line => Text(try line.trim().strip_prefix("# time: ")))
+}
+
+fn run_with_retry() -> Report {
+  var report = Report("nightly")
+  report.start_suite("math")
+  for id in ["adds", "divides"] { report.start_test(id, "math") }
+  for id in ["adds", "divides"] { report.begin_attempt(id, 1s) }
+  report.end_test_at("adds", :passed, 1.25s)
+  report.retry_at("divides", "timed out", 2s)
+  report.begin_attempt("divides", 5s)
+  report.end_test_at("divides", :passed, 5.5s)
+  report.end_suite("math")
+  report
+}
+
+test "a test's time is that of its attempts, and a suite's is that of its tests" {
+  var report = run_with_retry()
+  summary = report.finish()
+  expect summary.lines == """
+    TAP version 13
+    # Subtest: math
+        ok 1 - adds
+        # time: 0.250000s
+        ok 2 - divides
+        # time: 1.500000s
+        # attempt 1 failed: timed out
+        1..2
+    ok 1 - math
+    # time: 1.750000s
+    # totals: 2 tests: 2 passed, 0 failed, 0 skipped, 0 unfinished
+    1..1
+    # time: 1.750000s
+    # totals: 2 tests: 2 passed, 0 failed, 0 skipped, 0 unfinished
+
+    """
+}
+
+fn run_with_hung_test() -> Report {
+  var report = Report("nightly")
+  for id in ["a", "b", "c"] { report.start_test(id) }
+  report.begin_attempt("a", 0s)
+  report.end_test_at("a", :passed, 2s)
+  report.begin_attempt("b", 2s)
+  report
+}
+
+test "a test that hung runs until the first ending, and one that never began has no time" {
+  var report = run_with_hung_test()
+  summary = report.cut_short_at("deadline", 60s)
+  expect summary.lines == """
+    TAP version 13
+    ok 1 - a
+    # time: 2.000000s
+    not ok 2 - b # unfinished
+    # time: 58.000000s
+    # unfinished: deadline
+    not ok 3 - c # unfinished
+    # unfinished: deadline
+    Bail out! deadline
+    1..3
+    # time: 60.000000s
+    # totals: 3 tests: 1 passed, 0 failed, 0 skipped, 2 unfinished
+
+    """
+}
+
+test "finishing stops a test that hung too" {
+  var report = run_with_hung_test()
+  summary = report.finish_at(60s)
+  expect times_in(summary.lines) == ["2.000000s", "58.000000s", "60.000000s"]
+}
+
+test "an ending with no time gives none to a test that hung" {
+  var report = run_with_hung_test()
+  summary = report.cut_short("deadline")
+  expect times_in(summary.lines) == ["2.000000s", "2.000000s"]
+}
+
+test "times may be negative, go backward or be missing" {
+  var report = Report("nightly")
+  for id in ["x", "y", "z"] { report.start_test(id) }
+  report.begin_attempt("x", 5s)
+  report.end_test_at("x", :failed(""), 3s)
+  report.begin_attempt("y", -2s)
+  report.end_test_at("y", :skipped(""), -1.5s)
+  report.begin_attempt("z", 0s)
+  report.retry("z", "")
+  report.begin_attempt("z", 4s)
+  report.retry_at("z", "", 6s)
+  report.end_test_at("z", :passed, 9s)
+
+  summary = report.finish()
+  expect summary.lines.contains("\nnot ok 1 - x\n# time: 0.000000s\n")
+  expect times_in(summary.lines) == ["0.000000s", "0.500000s", "2.000000s", "2.500000s"]
+}
+
+test "a beginning is refused if the attempt has begun, and wherever a retry would be" {
+  var report = Report("nightly")
+  report.start_suite("s")
+  report.start_test("t")
+  report.begin_attempt("t", 1s)
+  expect report.begin_attempt("t", 2s) fails Refused { id: "t", reason: :already_begun }
+  report.end_test_at("t", :passed, 4s)
+  expect report.end_test_at("t", :passed, 9s) fails Refused { id: "t", reason: :already_ended }
+
+  expect report.begin_attempt("t", 9s) fails Refused { id: "t", reason: :already_ended }
+  expect report.begin_attempt("s", 9s) fails Refused { id: "s", reason: :not_a_test }
+  expect report.begin_attempt("u", 9s) fails Refused { id: "u", reason: :unknown_id }
+  report.start_test("u")
+  report.begin_attempt("u", 9s)
+  expect times_in(report.finish().lines) == ["3.000000s", "3.000000s"]
+  for id in ["s", "t", "u", "v"] {
+    expect report.begin_attempt(id, 9s) fails Refused { reason: :run_is_over, .. }
+  }
+}
+
+test "a suite's time comes before its output" {
+  var report = Report("nightly")
+  report.start_suite("s")
+  report.add_output("s", "time: 9s")
+  report.start_test("t", "s")
+  report.begin_attempt("t", 0s)
+  expect report.finish_at(1s).lines.contains("\n# time: 1.000000s\n# output: time: 9s\n")
+}
+
+test "a suite and the run stop at the limit" {
+  var report = Report("nightly")
+  report.start_suite("s")
+  for id in ["a", "b"] {
+    report.start_test(id, "s")
+    report.begin_attempt(id, 0s)
+    report.end_test_at(id, :passed, 600_000_000s)
+  }
+
+  report.end_suite("s")
+  summary = report.finish()
+  expect times_in(summary.lines)
+    == ["600000000.000000s", "600000000.000000s", "1000000000.000000s", "1000000000.000000s"]
+}
+
+test "tests that take as long as can be stop at the limit" {
+  latest = Duration.from_seconds(Int.max_value())
+  var report = Report("nightly")
+  for at in 0..20 {
+    report.start_test("{at}")
+    report.begin_attempt("{at}", -latest)
+    report.end_test_at("{at}", :passed, latest)
+  }
+
+  summary = report.finish()
+  expect times_in(summary.lines) == List.filled(21, "1000000000.000000s")
+}
