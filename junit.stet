@@ -7,6 +7,7 @@ import ./escape
 import ./ledger { Ledger, Node, root }
 import ./markup { Attribute, Document, Element, Tag, attribute }
 import ./outline { Outline }
+import ./timing { Time }
 import ./totals { Status, Totals }
 
 // A suite whose closing tag is still to come.
@@ -20,8 +21,11 @@ pub fn summary(run: Ledger, all_details: [Details], run_status: Status) -> Text 
 
   // What's returned is a finished document, which `finish` requires to be whole.
   claim any Writer.finish returned text { text == result }
-  claim before start_suite(_, status, counts, _) {
-    start_suite called or (status == run_status and counts == run.nodes[root].totals)
+  claim before start_suite(_, status, counts, time, _) {
+    start_suite called
+      or (status == run_status
+        and counts == run.nodes[root].totals
+        and time == run.nodes[root].time)
   }
 
   // A reader that only looks at test cases never takes a run that was cut short to have passed.
@@ -47,7 +51,8 @@ pub fn summary(run: Ledger, all_details: [Details], run_status: Status) -> Text 
   all_counts = if has_marker { run_counts.plus(marker_counts) } else { run_counts }
   members = members_of_each(run)
   names = reserved_names(run, all_details)
-  var writer = Writer(all_counts, run_status, run_counts, all_details[root], names)
+  var writer =
+    Writer(all_counts, run_status, run_counts, run.nodes[root].time, all_details[root], names)
   var suite = OpenSuite { node: root }, outer = List<OpenSuite>()
   loop {
     invariant writer.seen.is_nested(run.nodes) and suite.node == writer.seen.innermost()
@@ -165,6 +170,7 @@ fn Writer.new(
   all_counts: Totals,
   status: Status,
   run_counts: Totals,
+  time: Time?,
   run: Details,
   take names: CaseNames,
 ) -> Writer {
@@ -172,12 +178,12 @@ fn Writer.new(
   claim result.counts == all_counts
   claim before Document.open(_, tag, attributes) {
     attributes
-      == suite_attributes(run.name, if tag is :testsuites { all_counts } else { run_counts })
+      == suite_attributes(run.name, if tag is :testsuites { all_counts } else { run_counts }, time)
   }
 
   var xml = Document()
-  xml.open(:testsuites, suite_attributes(run.name, all_counts))
-  start_suite(edit xml, status, run_counts, run)
+  xml.open(:testsuites, suite_attributes(run.name, all_counts, time))
+  start_suite(edit xml, status, run_counts, time, run)
   Writer { xml, names, counts: proof_only(all_counts) }
 }
 
@@ -186,11 +192,12 @@ fn Writer.open_suite(edit self, nodes: [Node], all_details: [Details], suite: Si
   proved require all_details.size == nodes.size
   claim @seen == (old @seen).after_opening(suite)
   claim start_suite.calls.size == 1
-  claim before start_suite(_, status, counts, _) {
-    nodes[suite].status == status and counts == nodes[suite].totals
+  claim before start_suite(_, status, counts, time, _) {
+    nodes[suite].status == status and counts == nodes[suite].totals and time == nodes[suite].time
   }
 
-  start_suite(edit @xml, nodes[suite].final_status(), nodes[suite].totals, all_details[suite])
+  node = nodes[suite]
+  start_suite(edit @xml, node.final_status(), node.totals, node.time, all_details[suite])
   @seen = proof_only(@seen.after_opening(suite))
 }
 
@@ -209,8 +216,10 @@ fn Writer.add_test(
     tag is :testcase and nodes[test].status is some(status) and shows_status(children, status)
   }
 
-  about = all_details[test]
-  add_case(edit @xml, edit @names, own, test_elements(nodes[test].final_status(), about))
+  claim before Document.add_parent(_, _, attributes, _) { shows_time(attributes, nodes[test].time) }
+
+  children = test_elements(nodes[test].final_status(), all_details[test])
+  add_case(edit @xml, edit @names, own, nodes[test].time, children)
   @seen = proof_only(@seen.after_result(test))
   @cases = proof_only(@cases + [nodes[test].final_status()])
 }
@@ -234,20 +243,22 @@ fn Writer.add_marker(edit self, nodes: [Node], run: Details) {
     xml.open_tags.size == 2 and tag is :testcase and shows_status(children, :unfinished)
   }
 
+  claim before Document.add_parent(_, _, attributes, _) { shows_time(attributes, none) }
+
   // It's in a suite of its own, which counts just the marker.
   claim Document.open(tag: :testsuite) called
   claim before Document.open(_, tag, attributes) {
-    tag is :testcase or attributes == suite_attributes("cut short", Totals { unfinished: 1 })
+    tag is :testcase or attributes == suite_attributes("cut short", Totals { unfinished: 1 }, none)
   }
 
   @xml.close()
-  @xml.open(:testsuite, suite_attributes("cut short", marker_counts))
+  @xml.open(:testsuite, suite_attributes("cut short", marker_counts, none))
   own = CaseName {
     name: attribute(:name, "the run was cut short"),
     classname: attribute(:classname, run.name),
   }
 
-  add_case(edit @xml, edit @names, own, outcome_elements(:unfinished, run.reason))
+  add_case(edit @xml, edit @names, own, none, outcome_elements(:unfinished, run.reason))
   @cases = proof_only(@cases + [:unfinished])
 }
 
@@ -261,47 +272,63 @@ fn Writer.finish(take self, nodes: [Node]) -> Text {
   whole.into_text()
 }
 
-fn add_case(edit xml: Document, edit names: CaseNames, take own: CaseName, children: [Element]) {
+fn add_case(
+  edit xml: Document,
+  edit names: CaseNames,
+  take own: CaseName,
+  time: Time?,
+  children: [Element],
+) {
   claim xml.open_tags == old xml.open_tags and names.given.size == old names.given.size + 1
   claim before Document.add_parent(_, _, attributes, _) {
-    last CaseNames.give returned given and attributes == [given.name, given.classname]
+    last CaseNames.give returned given
+      and attributes == [given.name, given.classname] + time_attributes(time)
   }
 
   CaseName { name, classname } = names.give(own)
-  xml.add_parent(:testcase, [name, classname], children)
+  match time {
+    some(known) => xml.add_parent(:testcase, [name, classname, time_attribute(known)], children)
+    none => xml.add_parent(:testcase, [name, classname], children)
+  }
 }
 
-fn start_suite(edit xml: Document, status: Status, counts: Totals, suite: Details) {
+fn start_suite(edit xml: Document, status: Status, counts: Totals, time: Time?, suite: Details) {
   claim xml.open_tags == old xml.open_tags + [:testsuite]
   claim before Document.open(_, _, attributes) {
-    attributes == suite_attributes(suite.name, counts)
+    attributes == suite_attributes(suite.name, counts, time)
   }
 
   claim (Document.add called) == (status is :unfinished)
 
-  xml.open(:testsuite, suite_attributes(suite.name, counts))
+  xml.open(:testsuite, suite_attributes(suite.name, counts, time))
   if status is :unfinished {
     mark = [attribute(:name, "unfinished"), attribute(:value, suite.reason)]
     xml.add(markup.parent_element(:properties, [], [markup.empty_element(:property, mark)]))
   }
 }
 
-fn suite_attributes(name: Str, counts: Totals) -> List<Attribute> {
+fn suite_attributes(name: Str, counts: Totals, time: Time?) -> List<Attribute> {
   claim result.has(
     attribute(:tests, "{counts.passed + counts.failed + counts.skipped + counts.unfinished}")
   )
   claim result.has(attribute(:failures, "{counts.failed}"))
   claim result.has(attribute(:errors, "{counts.unfinished}"))
   claim result.has(attribute(:skipped, "{counts.skipped}"))
+  claim shows_time(result, time)
 
-  [
+  var attributes: List<Attribute> = [
     attribute(:name, name),
     attribute(:tests, "{counts.tests()}"),
     attribute(:failures, "{counts.failed}"),
     attribute(:errors, "{counts.unfinished}"),
     attribute(:skipped, "{counts.skipped}"),
   ]
+
+  if time is some(known) { attributes.push(time_attribute(known)) }
+  attributes
 }
+
+fn time_attribute(time: Time) -> Attribute { attribute(:time, timing.in_seconds(time)) }
 
 fn test_elements(status: Status, test: Details) -> List<Element> {
   claim shows_status(result, status)
@@ -350,6 +377,16 @@ spec fn shows_status(elements: [Element], status: Status) -> Bool {
     and count_of(elements, :error) == Int(status is :unfinished)
     and count_of(elements, if is_bad { :flaky_failure } else { :rerun_failure }) == 0
     and count_of(elements, :testcase) == 0
+}
+
+// The last attribute is the time, if there is one, and no other is a time.
+spec fn shows_time(attributes: [Attribute], time: Time?) -> Bool {
+  attributes.count(each => each.name is :time) == Int(time is not none)
+    and if time is some(known) { attributes.last() == time_attribute(known) } else { true }
+}
+
+spec fn time_attributes(time: Time?) -> [Attribute] {
+  if time is some(known) { [time_attribute(known)] } else { [] }
 }
 
 spec fn count_of(elements: [Element], tag: Tag) -> Int { elements.count(each => each.tag == tag) }

@@ -24,11 +24,12 @@ pub type AttributeName =
   | failures
   | errors
   | skipped
+  | time
   | value
   | message
   | type
 
-pub type Attribute { name: AttributeName, pub readonly escaped: Text }
+pub type Attribute { pub readonly name: AttributeName, pub readonly escaped: Text }
   claim has_no_markup(@escaped)
 
 // A reader would turn a bare tab in an attribute into a space.

@@ -5,6 +5,16 @@ fn times_in(lines: Str) -> List<Text> {
   lines.lines().filter_map(line => Text(try line.trim().strip_prefix("# time: ")))
 }
 
+// Describes each element that has a time, as in `testcase adds 0.250000`. It has to come last.
+fn times_in_xml(xml: Str) -> List<Text> {
+  xml.lines().filter(line => line.contains(" time=")).map(line => {
+    (start, rest) = line.trim().cut_text(` time="`)
+    (time, end) = (rest else "").cut('"')
+    expect end == ">" or end == "/>"
+    "{start[1..].cut(' ').0} {start.split('"').get(1) else ""} {time}"
+  })
+}
+
 fn run_with_retry() -> Report {
   var report = Report("nightly")
   report.start_suite("math")
@@ -38,6 +48,21 @@ test "a test's time is that of its attempts, and a suite's is that of its tests"
     # totals: 2 tests: 2 passed, 0 failed, 0 skipped, 0 unfinished
 
     """
+
+  expect summary.xml == """
+    <?xml version="1.0" encoding="UTF-8"?>
+    <testsuites name="nightly" tests="2" failures="0" errors="0" skipped="0" time="1.750000">
+      <testsuite name="nightly" tests="2" failures="0" errors="0" skipped="0" time="1.750000">
+        <testsuite name="math" tests="2" failures="0" errors="0" skipped="0" time="1.750000">
+          <testcase name="adds" classname="nightly.math" time="0.250000"/>
+          <testcase name="divides" classname="nightly.math" time="1.500000">
+            <flakyFailure message="timed out"><stackTrace>timed out</stackTrace></flakyFailure>
+          </testcase>
+        </testsuite>
+      </testsuite>
+    </testsuites>
+
+    """
 }
 
 fn run_with_hung_test() -> Report {
@@ -48,6 +73,13 @@ fn run_with_hung_test() -> Report {
   report.begin_attempt("b", 2s)
   report
 }
+
+const times_with_hung_test: List<Text> = [
+  "testsuites nightly 60.000000",
+  "testsuite nightly 60.000000",
+  "testcase a 2.000000",
+  "testcase b 58.000000",
+]
 
 test "a test that hung runs until the first ending, and one that never began has no time" {
   var report = run_with_hung_test()
@@ -67,18 +99,46 @@ test "a test that hung runs until the first ending, and one that never began has
     # totals: 3 tests: 1 passed, 0 failed, 0 skipped, 2 unfinished
 
     """
+
+  expect times_in_xml(summary.xml) == times_with_hung_test
+  expect report.cut_short_at("late", 99s).xml == summary.xml
+  expect report.finish_at(99s).xml == summary.xml
 }
 
 test "finishing stops a test that hung too" {
   var report = run_with_hung_test()
   summary = report.finish_at(60s)
   expect times_in(summary.lines) == ["2.000000s", "58.000000s", "60.000000s"]
+  expect times_in_xml(summary.xml) == times_with_hung_test
 }
 
 test "an ending with no time gives none to a test that hung" {
   var report = run_with_hung_test()
   summary = report.cut_short("deadline")
   expect times_in(summary.lines) == ["2.000000s", "2.000000s"]
+  expect times_in_xml(summary.xml)
+    == ["testsuites nightly 2.000000", "testsuite nightly 2.000000", "testcase a 2.000000"]
+  expect report.cut_short_at("late", 99s).xml == summary.xml
+}
+
+test "the marker has no time, and nor has a suite in which nothing began" {
+  var report = Report("nightly")
+  for suite in ["db", "idle"] {
+    report.start_suite(suite)
+    report.start_test("{suite}/t", suite)
+  }
+
+  report.begin_attempt("db/t", 0s)
+  report.end_test_at("db/t", :passed, 1us)
+  report.end_test_at("idle/t", :passed, 7s)
+  xml = report.cut_short_at("deadline", 10s).xml
+  expect xml.contains(`<testsuite name="cut short" `)
+  expect times_in_xml(xml) == [
+    "testsuites nightly 0.000001",
+    "testsuite nightly 0.000001",
+    "testsuite db 0.000001",
+    "testcase db/t 0.000001",
+  ]
 }
 
 test "times may be negative, go backward or be missing" {
@@ -141,6 +201,8 @@ test "a suite and the run stop at the limit" {
   summary = report.finish()
   expect times_in(summary.lines)
     == ["600000000.000000s", "600000000.000000s", "1000000000.000000s", "1000000000.000000s"]
+  expect summary.xml.count(` time="600000000.000000"`) == 2
+  expect summary.xml.count(` time="1000000000.000000"`) == 3
 }
 
 test "tests that take as long as can be stop at the limit" {
@@ -154,4 +216,5 @@ test "tests that take as long as can be stop at the limit" {
 
   summary = report.finish()
   expect times_in(summary.lines) == List.filled(21, "1000000000.000000s")
+  expect summary.xml.count(` time="1000000000.000000"`) == 22
 }
