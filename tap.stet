@@ -3,9 +3,10 @@ part proofs/tap
 
 import ./details { Details }
 import ./escape { has_no_controls }
-import ./ledger { Node, root }
+import ./ledger { Ledger, Node, root }
 import ./order { Closing, Part }
 import ./outline { Outline }
+import ./slowest { TimedTest }
 import ./timing { Time }
 import ./totals { Status, Totals }
 
@@ -85,23 +86,30 @@ pub fn Writer.write_part(edit self, part: Part, nodes: [Node], all_details: [Det
 
 // Ends the report. Without `Bail out!`, a run that stopped between two suites would look whole. It
 // goes before the plan, since TAP only allows comments after that.
-pub fn Writer.write_ending(edit self, nodes: [Node], member_count: Size, status: Status, why: Str) {
-  proved require @ending is none
-    and root < nodes.size
-    and @seen.is_whole(nodes)
-    and member_count == @seen.results_in(root)
+pub fn Writer.write_ending(
+  edit self,
+  run: Ledger,
+  all_details: [Details],
+  member_count: Size,
+  status: Status,
+  why: Str,
+) {
+  proved require @ending is none and run.is_all_complete() and all_details.size == run.nodes.size
+  proved require @seen.is_whole(run.nodes) and member_count == @seen.results_in(root)
   spec before = (old self).frame() + if status is :unfinished { [bail_out(why)] } else { [] }
   claim @frame()
     == before
       + [plan(0, member_count)]
-      + time_lines(0, nodes[root].time)
-      + [totals_line(0, nodes[root].totals)]
+      + time_lines(0, run.nodes[root].time)
+      + slowest_lines(run, all_details)
+      + [totals_line(0, run.nodes[root].totals)]
   claim @ending == status
 
   if status is :unfinished { @write_line(bail_out(why)) }
   @write_line(plan(0, member_count))
-  @write_time(0, nodes[root].time)
-  @write_line(totals_line(0, nodes[root].totals))
+  @write_time(0, run.nodes[root].time)
+  for line in slowest_lines(run, all_details) { @write_line(line) }
+  @write_line(totals_line(0, run.nodes[root].totals))
   @ending = proof_only(status)
 }
 
@@ -209,6 +217,38 @@ fn time_line(depth: Size, time: Time) -> Line {
   claim result.depth == depth and result.text == "# time: " + timing.spelled(time) + "s"
 
   Line { depth, text: "# time: {timing.in_seconds(time)}s" }
+}
+
+fn slowest_lines(run: Ledger, all_details: [Details]) -> List<Line> {
+  proved require run.is_all_complete() and all_details.size == run.nodes.size
+
+  spec tests = slowest.tests_in(run.nodes)
+  claim result.size == tests.size and every at, line in result {
+    line.depth == 0 and line.text.starts_with("# slowest: " + timing.spelled(tests[at].time) + "s ")
+  }
+
+  slowest.tests_in(run.nodes).map(test => {
+    status = run.nodes[test.node].final_status()
+    names = full_name(run, all_details, test.node)
+    Line { depth: 0, text: "# slowest: {timing.in_seconds(test.time)}s {status.name}: {names}" }
+  })
+}
+
+// The names of the suites around a test, from the outermost in, and then its own.
+fn full_name(run: Ledger, all_details: [Details], test: Size) -> Text {
+  proved require test < run.nodes.size and all_details.size == run.nodes.size
+  claim has_no_controls(result)
+
+  var names = List<Text>(), node = test
+  while node != root {
+    decreases node
+
+    names.push(description(all_details[node].name))
+    node = run.parent_of(node)
+  }
+
+  names.reverse()
+  names.join(" > ")
 }
 
 fn bail_out(reason: Str) -> Line {

@@ -324,7 +324,7 @@ fn Report.end_run(edit self, status: Status, reason: Str, now: Duration?) -> Sum
     proof order.growth_keeps_tracking(@order, @line_report.seen, old @run, @run, abandoned)
     write(abandoned, @run, edit @order, edit @line_report, edit @details)
     proof outline.nothing_is_left(@line_report.seen, @run)
-    @line_report.write_ending(@run.nodes, @order.top_level_count(), status, reason)
+    @line_report.write_ending(@run, @details, @order.top_level_count(), status, reason)
     @run_status = status
   }
 

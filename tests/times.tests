@@ -5,6 +5,10 @@ fn times_in(lines: Str) -> List<Text> {
   lines.lines().filter_map(line => Text(try line.trim().strip_prefix("# time: ")))
 }
 
+fn slowest_in(lines: Str) -> List<Text> {
+  lines.lines().filter_map(line => Text(try line.strip_prefix("# slowest: ")))
+}
+
 // Describes each element that has a time, as in `testcase adds 0.250000`. It has to come last.
 fn times_in_xml(xml: Str) -> List<Text> {
   xml.lines().filter(line => line.contains(" time=")).map(line => {
@@ -45,6 +49,8 @@ test "a test's time is that of its attempts, and a suite's is that of its tests"
     # totals: 2 tests: 2 passed, 0 failed, 0 skipped, 0 unfinished
     1..1
     # time: 1.750000s
+    # slowest: 1.500000s passed: math > divides
+    # slowest: 0.250000s passed: math > adds
     # totals: 2 tests: 2 passed, 0 failed, 0 skipped, 0 unfinished
 
     """
@@ -96,6 +102,8 @@ test "a test that hung runs until the first ending, and one that never began has
     Bail out! deadline
     1..3
     # time: 60.000000s
+    # slowest: 58.000000s unfinished: b
+    # slowest: 2.000000s passed: a
     # totals: 3 tests: 1 passed, 0 failed, 0 skipped, 2 unfinished
 
     """
@@ -157,6 +165,8 @@ test "times may be negative, go backward or be missing" {
   summary = report.finish()
   expect summary.lines.contains("\nnot ok 1 - x\n# time: 0.000000s\n")
   expect times_in(summary.lines) == ["0.000000s", "0.500000s", "2.000000s", "2.500000s"]
+  expect slowest_in(summary.lines)
+    == ["2.000000s passed: z", "0.500000s skipped: y", "0.000000s failed: x"]
 }
 
 test "a beginning is refused if the attempt has begun, and wherever a retry would be" {
@@ -217,4 +227,39 @@ test "tests that take as long as can be stop at the limit" {
   summary = report.finish()
   expect times_in(summary.lines) == List.filled(21, "1000000000.000000s")
   expect summary.xml.count(` time="1000000000.000000"`) == 22
+  expect slowest_in(summary.lines) == [0, 1, 2, 3, 4].map(at => "1000000000.000000s passed: {at}")
+}
+
+test "the five slowest tests are listed, and a tie goes to the one that was started first" {
+  seconds = [1, 3, 2, 3, 1, 1, 4]
+  var report = Report("nightly")
+  for number in 1..=7 { report.start_test("t{number}") }
+  for at, taken in reverse seconds {
+    report.begin_attempt("t{at + 1}", 0s)
+    report.end_test_at("t{at + 1}", :passed, taken * 1s)
+  }
+
+  lines = report.finish().lines
+  expect times_in(lines).last() == "15.000000s"
+  expect slowest_in(lines).map(line => line.cut_text("s passed: ").1 else "")
+    == ["t7", "t2", "t4", "t3", "t1"]
+}
+
+test "a slow test's name can't add a directive or a line" {
+  var report = Report("nightly")
+  report.start_suite("s")
+  report.start_test("t", "s", "a # TODO\nok 9")
+  report.begin_attempt("t", 0s)
+  report.end_test_at("t", :passed, 1s)
+  expect slowest_in(report.finish().lines) == [`1.000000s passed: s > a \# TODO\\x0aok 9`]
+}
+
+test "a slow test's suites are named from the outermost in" {
+  var report = Report("nightly")
+  report.start_suite("1", name: "network")
+  report.start_suite("2", "1", "http #2")
+  report.start_test("3", "2", "downloads")
+  report.begin_attempt("3", 2s)
+  expect slowest_in(report.cut_short_at("deadline", 60s).lines)
+    == [`58.000000s unfinished: network > http \#2 > downloads`]
 }
