@@ -8,8 +8,9 @@ type Event =
   | start_test(u8)
   | restart(u8)
   | print(u8)
-  | retry(u8)
-  | end_test(u8, Status)
+  | begin(u8, Duration)
+  | retry(u8, Duration?)
+  | end_test(u8, Status, Duration?)
   | end_suite(u8)
 
 type Ending = finish | cut_short
@@ -26,6 +27,16 @@ data Item {
   // The lines that each earlier attempt printed, and those of the latest.
   earlier_outputs: List<List<Text>> = [],
   output: List<Text> = [],
+
+  // When the current attempt began, and the microseconds of each attempt that has a time.
+  began_at: Duration? = none,
+  attempt_times: List<i128> = [],
+}
+
+fn Item.end_attempt(edit self, now: Duration?) {
+  if @began_at.take() is some(start) and now is some(end) {
+    @attempt_times.push(max(end.micros() - start.micros(), 0))
+  }
 }
 
 // The reason is none unless the run was cut short.
@@ -61,6 +72,35 @@ fn Model.status(self, item: Item) -> Status {
   } else {
     :failed
   }
+}
+
+// The time of a test or a suite, or of the run if there's no id. It adds up all of the attempts
+// inside, and only then applies the limit.
+fn Model.micros(self, id: Text?) -> Int? {
+  items = @items.filter(item => item.id == id) + @all_inside(id)
+  times = items.flat_map(item => item.attempt_times)
+  if times.is_empty() { none } else { Int(min(times.sum(), 1_000_000_000_000_000)) }
+}
+
+fn Model.seconds(self, id: Text?) -> Text? {
+  digits = "{try @micros(id)}".pad_start(7, '0')
+  "{digits[..digits.size - 6]}.{digits[digits.size - 6..]}"
+}
+
+fn Model.time_lines(self, id: Text?) -> List<Text> {
+  if @seconds(id) is some(time) { ["# time: {time}s"] } else { [] }
+}
+
+fn Model.full_name(self, item: Item) -> Text {
+  if item.parent is some(id) { "{@full_name(@edit_item(id))} > {item.id}" } else { item.id }
+}
+
+// The items are in the order that they started, and the sort is stable.
+fn Model.slowest_lines(self) -> List<Text> {
+  timed = @items.filter(item => not item.is_suite and @micros(item.id) is not none)
+  timed.sorted_by(test => -(@micros(test.id) else 0)).first_items(5).map(test => {
+    "# slowest: {@seconds(test.id) else ""}s {@status(test).name}: {@full_name(test)}"
+  })
 }
 
 // Most numbers pick an id that suits the event, and the rest pick any id, or an unknown one.
@@ -129,17 +169,38 @@ fn Model.apply(edit self, edit report: Report, event: Event) {
         @edit_item(id).output.push("ok {number} - {id}")
       }
     }
-    :retry(number) => {
+    :begin(number, now) => {
       id = @pick(number, false)
-      if is_accepted(@refusal(id, false), () => report.retry(id, "again")) {
+      var refusal = @refusal(id, false)
+      if refusal is none and @edit_item(id).began_at is not none { refusal = :already_begun }
+      if is_accepted(refusal, () => report.begin_attempt(id, now)) { @edit_item(id).began_at = now }
+    }
+    :retry(number, now) => {
+      id = @pick(number, false)
+      is_retried = is_accepted(@refusal(id, false), () => {
+        if now is none { report.retry(id, "again") } else { report.retry_at(id, "again", now) }
+      })
+
+      if is_retried {
         edit item = @edit_item(id)
+        item.end_attempt(now)
         item.earlier_outputs.push(replace(edit item.output, []))
         item.comments.push("# attempt {item.earlier_outputs.size} failed: again")
       }
     }
-    :end_test(number, status) => {
+    :end_test(number, status, now) => {
       id = @pick(number, false)
-      if is_accepted(@refusal(id, false), () => report.end_test(id, outcome_for(status))) {
+      outcome = outcome_for(status)
+      is_ended = is_accepted(@refusal(id, false), () => {
+        if now is none {
+          report.end_test(id, outcome)
+        } else {
+          report.end_test_at(id, outcome, now)
+        }
+      })
+
+      if is_ended {
+        @edit_item(id).end_attempt(now)
         @edit_item(id).has_ended = true
         @edit_item(id).outcome = status
       }
@@ -162,7 +223,7 @@ fn Model.result_lines(self, item: Item, number: Int) -> List<Text> {
     :unfinished => "not ok {number} - {item.id} # unfinished"
   }
 
-  var lines = [result_line] + item.comments
+  var lines = [result_line] + @time_lines(item.id) + item.comments
   if item.is_suite { lines.push("# totals: {@totals(item.id)}") }
   if not item.is_suite and not item.has_ended { lines.push("# unfinished: {@reason else ""}") }
   lines
@@ -221,7 +282,11 @@ fn Model.xml_counts(self, parent: Text?, markers: Int = 0) -> Text {
   counts = @totals(parent)
   tests = @all_inside(parent).count(item => not item.is_suite) + markers
   problems = "failures=\"{counts.failed}\" errors=\"{counts.unfinished + markers}\""
-  "tests=\"{tests}\" {problems} skipped=\"{counts.skipped}\""
+  "tests=\"{tests}\" {problems} skipped=\"{counts.skipped}\"{@xml_time(parent)}"
+}
+
+fn Model.xml_time(self, id: Text?) -> Text {
+  if @seconds(id) is some(time) { " time=\"{time}\"" } else { "" }
 }
 
 // Output is only shown for what went wrong.
@@ -247,7 +312,7 @@ fn Model.xml_test(self, test: Item, path: Str) -> Text {
   }
 
   inner += xml_output(status, test.output)
-  tag = "testcase name=\"{test.id}\" classname=\"{path}\""
+  tag = "testcase name=\"{test.id}\" classname=\"{path}\"{@xml_time(test.id)}"
   if inner.is_empty() { "<{tag}/>" } else { "<{tag}>{inner}</testcase>" }
 }
 
@@ -292,25 +357,36 @@ fn expect_xml(model: Model, xml: Str) {
     == `<?xml version="1.0" encoding="UTF-8"?>` + run + "</testsuites>"
 }
 
-fn check_run(events: [Event], ending: Ending) {
-  var report = Report(), model = Model {}, reader = Reader {}
+// Returns the lines that were ready after each event, and then the last lines and the XML.
+fn check_run(events: [Event], ending: Ending, now: Duration?) -> List<Text> {
+  var report = Report(), model = Model {}, reader = Reader {}, written = List<Text>()
   expect report.take_lines() == "TAP version 13\n"
   for event in events {
     model.apply(edit report, event)
-    reader.read(model, report.take_lines().lines())
+    ready = report.take_lines()
+    reader.read(model, ready.lines())
     reader.expect_up_to_date(model)
+    written.push(ready)
   }
 
   if not model.items.all(item => item.has_ended) { model.reason = "the run ended early" }
   if ending is :cut_short { model.reason = "killed" }
   is_ok = model.items.all(item => model.status(item) is :passed | :skipped)
-  summary = if ending is :finish { report.finish() } else { report.cut_short("killed") }
+  summary = match (ending, now) {
+    (:finish, none) => report.finish()
+    (:finish, some(_)) => report.finish_at(now)
+    (:cut_short, none) => report.cut_short("killed")
+    (:cut_short, some(_)) => report.cut_short_at("killed", now)
+  }
+
+  for edit item in model.items { item.end_attempt(now) }
   model.is_over = true
   expect summary.totals == model.totals(none)
   expect summary.status
     == if model.reason is not none { :unfinished } else if is_ok { :passed } else { :failed }
 
-  var last_lines = "1..{model.members(none).size}\n# totals: {model.totals(none)}\n"
+  times = (model.time_lines(none) + model.slowest_lines()).map(line => "{line}\n").join("")
+  var last_lines = "1..{model.members(none).size}\n{times}# totals: {model.totals(none)}\n"
   if model.reason is some(reason) { last_lines = "Bail out! {reason}\n{last_lines}" }
   rest = summary.lines.strip_suffix(last_lines) else panic("a wrong ending: {summary.lines}")
   reader.read(model, rest.lines())
@@ -320,27 +396,94 @@ fn check_run(events: [Event], ending: Ending) {
   // Ending it again, either way, changes nothing and prints nothing.
   expect report.cut_short("too late") == Summary { ..summary, lines: "" }
   expect report.finish() == Summary { ..summary, lines: "" }
+  expect report.cut_short_at("too late", 99s) == Summary { ..summary, lines: "" }
+  written + [summary.lines, summary.xml]
 }
 
-test "any events give the reports that the model expects" (events: List<Event>, ending: Ending) {
-  check_run(events, ending)
+fn Event.without_time(self) -> Event? {
+  match self {
+    :begin(_, _) => none
+    :retry(number, _) => :retry(number, none)
+    :end_test(number, status, _) => :end_test(number, status, none)
+    else => self
+  }
+}
+
+fn without_times(text: Str) -> Text {
+  kept = text.split('\n').filter(line => {
+    not line.trim().starts_with("# time: ") and not line.starts_with("# slowest: ")
+  })
+
+  kept
+    .map(line => {
+      (start, rest) = line.cut_text(` time="`)
+      "{start}{rest?.cut('"').1 else ""}"
+    })
+    .join("\n")
+}
+
+// Checks the run both with its times and without them, which may change nothing else.
+fn check_both_runs(events: [Event], ending: Ending, now: Duration?) {
+  timed = check_run(events, ending, now).map(text => without_times(text))
+  untimed = check_run(events.filter_map(event => event.without_time()), ending, none)
+  expect timed.filter(text => not text.is_empty()) == untimed.filter(text => not text.is_empty())
+}
+
+test "any events give the reports that the model expects" (
+  events: List<Event>,
+  ending: Ending,
+  now: Duration?,
+) {
+  check_both_runs(events, ending, now)
 }
 
 // Generated lists are mostly short, so these runs build a larger tree, and then mostly end things.
-test "a busy run can stop after any event" {
-  var rng = random.new(each(0..6))
-  ending = each(Ending.all)
+fn busy_events(edit rng: random.Rng) -> List<Event> {
   var events = List<Event>()
   for at in 0..90 {
     number = u8(rng.below(210))
     events.push(match rng.below(6) + if at < 35 { 0 } else { 4 } {
       0 | 1 => :start_suite(number)
       2 | 3 => :start_test(number)
-      4 => if number % 2 == 0 { :print(number / 2) } else { :retry(number) }
-      5 | 6 | 7 => :end_test(number, Status.all[max(0, rng.below(8) - 4)])
+      4 => if number % 2 == 0 { :print(number / 2) } else { :retry(number, none) }
+      5 | 6 | 7 => :end_test(number, Status.all[max(0, rng.below(8) - 4)], none)
       else => :end_suite(number)
     })
   }
 
-  for count in 0..=events.size { check_run(events[..count], ending) }
+  events
+}
+
+test "a busy run can stop after any event" {
+  var rng = random.new(each(0..6))
+  ending = each(Ending.all)
+  events = busy_events(edit rng)
+  for count in 0..=events.size { _ = check_run(events[..count], ending, none) }
+}
+
+// There are few readings, so times often tie or go backward. The large unit soon meets the limit.
+test "a busy run with times can stop anywhere" {
+  var rng = random.new(each(0..6))
+  unit = each(250_001us, 150_000_000s)
+  var events = List<Event>()
+  for event in busy_events(edit rng) {
+    if rng.below(3) > 0 {
+      events.push(:begin(u8(rng.below(210)), (rng.below(4) - 2) * unit))
+    }
+
+    now: Duration? = if rng.below(6) == 0 { none } else { (rng.below(5) - 1) * unit }
+    events.push(match event {
+      :retry(number, _) => :retry(number, now)
+      :end_test(number, status, _) => :end_test(number, status, now)
+      else => event
+    })
+  }
+
+  for count in 0..=events.size by 5 {
+    check_both_runs(
+      events[..count],
+      Ending.all[rng.below(2)],
+      if count % 3 == 0 { none } else { 2 * unit },
+    )
+  }
 }
