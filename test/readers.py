@@ -64,14 +64,20 @@ class Item:
     reason: bytes = b""
     output: bytes = b""
     attempts: list = field(default_factory=list)
+    number: int = None  # Its place in the order of starting.
 
 
-def replay(events, name=b"tests", reason=None):
+def reports(events, name=b"tests", reason=None):
     sent = "".join(f"{event}\n" for event in events).encode()
     command = [REPLAY, name.hex()] + ([] if reason is None else [reason.hex()])
     printed = subprocess.check_output(command, input=sent, timeout=30)
     tap, start, xml = printed.decode().partition("<?xml ")
-    return tap, ElementTree.fromstring((start + xml).encode())
+    return tap, start + xml
+
+
+def replay(events, name=b"tests", reason=None):
+    tap, xml = reports(events, name, reason)
+    return tap, ElementTree.fromstring(xml.encode())
 
 
 def xml_status(case):
@@ -273,7 +279,7 @@ def hostile_run(rng, is_nested, has_alike_names):
                 text = rng.choice(ALIKE_SUITES if is_suite else ALIKE_TESTS).encode()
             events.append(f"{'suite' if is_suite else 'test'} {number} {parent} {text.hex()}")
             (suites if is_suite else running).append(number)
-            items[number] = Item(text, members=[] if is_suite else None)
+            items[number] = Item(text, members=[] if is_suite else None, number=number)
             items[parent].members.append(items[number])
         elif action < 7:
             printer = rng.choice(running + suites)
@@ -304,6 +310,61 @@ def settle(item, reason):
     return True
 
 
+def with_times(rng, events):
+    """Gives most events a time, and begins most attempts."""
+    timed = []
+    for event in events:
+        kind, name = event.split(" ")[:2]
+        timed += [f"now {rng.choice(['-', *range(-500_001, 3_000_000, 500_000)])}", event]
+        if kind in ("test", "retry") and rng.randrange(4) > 0:
+            timed += [f"now {rng.choice([-1, 0, 499_999])}", f"begin {name}"]
+    return timed
+
+
+def micros(element):
+    time = element.get("time")
+    assert time is None or re.fullmatch(r"(0|[1-9]\d*)\.\d{6}", time), time
+    return time and int(time.replace(".", ""))
+
+
+def check_times(events, run, reason, rng):
+    """This only compares the reports with each other, and with those of the run without times."""
+    tap, text = reports(with_times(rng, events), run.name, reason)
+    untimed = re.sub(r"(?m)^ *# (time|slowest): .*\n", "", tap), re.sub(r' time="[^"]*"', "", text)
+    assert untimed == reports(events, run.name, reason)
+
+    xml = ElementTree.fromstring(text.encode())
+    for suite in [xml, *xml.iter("testsuite")]:
+        inside = [micros(case) for case in suite.iter("testcase") if "time" in case.attrib]
+        assert micros(suite) == (sum(inside) if inside else None)
+
+    def described(name):
+        return re.sub(r"[\\#]", r"\\\g<0>", shown(name))
+
+    def timed_inside(element, suite, path):
+        members = [child for child in element if child.tag in ("testsuite", "testcase")]
+        for child, item in zip(members, suite.members or [], strict=True):
+            names = path + [described(item.name)]
+            if "time" in child.attrib:
+                yield child, item, names
+            yield from timed_inside(child, item, names)
+
+    timed = list(timed_inside(xml[0], run, []))
+    found = re.findall(r"(?m)^( *)(?:not )?ok \d+ - (.*?)(?: # .*)?\n\1# time: (.*)s$", tap)
+    assert Counter(found) == Counter(
+        ("    " * (len(names) - 1), names[-1], element.get("time")) for element, _, names in timed
+    )
+
+    tests = [each for each in timed if each[1].members is None]
+    tests.sort(key=lambda each: (-micros(each[0]), each[1].number))
+    ending = [f"1..{len(run.members)}"] + [f"# time: {xml.get('time')}s"] * bool(tests)
+    for case, test, names in tests[:5]:
+        ending.append(f"# slowest: {case.get('time')}s {test.status}: {' > '.join(names)}")
+    assert tap.splitlines()[-len(ending) - 1 : -1] == ending
+    if shutil.which("perl"):
+        check_with_perl(tap, run)
+
+
 def check_hostile_runs():
     for seed in range(400):
         rng = random.Random(seed)
@@ -327,6 +388,8 @@ def check_hostile_runs():
         check_case_names(xml, case_names(run, []) + [(shown(run.name), MARKER_NAME)] * len(markers))
         if shutil.which("perl"):
             check_with_perl(tap, run)
+        if seed % 5 == 0:
+            check_times(events, run, reason, rng)
 
 
 def check_large_run(suite_count=20_000, tests_in_each=10):

@@ -1,6 +1,7 @@
 // Feeds a Report from standard input, for test/readers.py. It prints the line report and then the
 // XML. Each line of input is an event, whose words are separated by spaces, with text in hex.
 // The one argument is the run's name, and a second is a reason to cut the run short at the end.
+// A `now` line gives the time in microseconds, or `-` for none, of what follows and of the ending.
 import codec
 import io
 import testreport { Report }
@@ -17,17 +18,19 @@ fn optional(parent: Str) -> Str? {
 
 fn main() {
   args = Env.args().map(arg => text("{arg}"))
-  var report = Report(args[0])
+  var report = Report(args[0]), now: Duration? = none
   io.each_stdin_line(line => {
     match (line.utf8() else panic("the script sends ASCII")).split(' ').list() {
       ["suite", id, parent, name] => report.start_suite(id, optional(parent), text(name))
       ["test", id, parent, name] => report.start_test(id, optional(parent), text(name))
       ["output", id, output] => report.add_output(id, decoded(output))
-      ["retry", id, reason] => report.retry(id, text(reason))
-      ["passed", id, _] => report.end_test(id, :passed)
-      ["failed", id, reason] => report.end_test(id, :failed(text(reason)))
-      ["skipped", id, reason] => report.end_test(id, :skipped(text(reason)))
-      ["unfinished", id, reason] => report.end_test(id, :unfinished(text(reason)))
+      ["now", micros] => now = micros.to_int().map(count => count * 1us)
+      ["begin", id] => report.begin_attempt(id, now else panic("the script gives a time first"))
+      ["retry", id, reason] => report.retry_at(id, text(reason), now)
+      ["passed", id, _] => report.end_test_at(id, :passed, now)
+      ["failed", id, reason] => report.end_test_at(id, :failed(text(reason)), now)
+      ["skipped", id, reason] => report.end_test_at(id, :skipped(text(reason)), now)
+      ["unfinished", id, reason] => report.end_test_at(id, :unfinished(text(reason)), now)
       ["end", id] => report.end_suite(id)
       else => panic("the script sends known events")
     }
@@ -36,7 +39,12 @@ fn main() {
     if not ready.is_empty() { io.write_stdout(ready) }
   })
 
-  summary = if args.get(1) is some(reason) { report.cut_short(reason) } else { report.finish() }
+  summary = if args.get(1) is some(reason) {
+    report.cut_short_at(reason, now)
+  } else {
+    report.finish_at(now)
+  }
+
   io.write_stdout(summary.lines)
   io.write_stdout(summary.xml)
 }
