@@ -8,12 +8,13 @@ shared port Reporter = Report {
   start_suite,
   start_test,
   add_output,
-  retry,
-  end_test,
+  begin_attempt,
+  retry_at,
+  end_test_at,
   end_suite,
   take_lines,
-  finish,
-  cut_short,
+  finish_at,
+  cut_short_at,
 }
 
 // A test takes this long for each attempt, and has these outcomes in turn.
@@ -37,24 +38,28 @@ const suites: List<PretendSuite> = [
   },
 ]
 
-fn run_test(suite: Str, test: PretendTest) {
+// Every worker counts from the same zero, which is when the run started.
+fn since(zero: MonotonicTime) -> Duration { Clock.monotonic() - zero }
+
+fn run_test(suite: Str, test: PretendTest, zero: MonotonicTime) {
   id = "{suite}/{test.name}"
   Reporter.start_test(id, suite, test.name)
   for at, outcome in test.attempts {
+    Reporter.begin_attempt(id, since(zero))
     Reporter.add_output(id, "ok so far\n")
     if tasks.sleep(test.takes) is not :woke { return }
     if outcome is :failed(reason) and at + 1 < test.attempts.size {
-      Reporter.retry(id, reason)
+      Reporter.retry_at(id, reason, since(zero))
     } else {
-      Reporter.end_test(id, outcome)
+      Reporter.end_test_at(id, outcome, since(zero))
     }
   }
 }
 
-fn run_suite(suite: PretendSuite) {
+fn run_suite(suite: PretendSuite, zero: MonotonicTime) {
   Reporter.start_suite(suite.name, none, none)
   _ = tasks.map(suite.tests, test => {
-    run_test(suite.name, test)
+    run_test(suite.name, test, zero)
     print_lines(Reporter.take_lines())
   })
 
@@ -68,10 +73,11 @@ fn print_lines(text: Str) {
 }
 
 fn main() -> u8 {
+  zero = Clock.monotonic()
   summary = with Reporter = Report("demo") {
-    match tasks.within(500ms, () => { _ = tasks.map(suites, suite => run_suite(suite)) }) {
-      :whole(_) => Reporter.finish()
-      :cut_short(_) => Reporter.cut_short("the deadline passed")
+    match tasks.within(500ms, () => { _ = tasks.map(suites, suite => run_suite(suite, zero)) }) {
+      :whole(_) => Reporter.finish_at(since(zero))
+      :cut_short(_) => Reporter.cut_short_at("the deadline passed", since(zero))
     }
   }
 

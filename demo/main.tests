@@ -6,9 +6,17 @@ test "the demo reports its hung test as unfinished, and fails" {
   code = with Console = edit stdout, Log = FakeLog.new() { main() }
   printed = stdout.out.utf8_lossy()
   expect code == 1
-  expect printed.contains("\n    not ok 2 - downloads # unfinished\n")
+  expect printed.contains("\n    not ok 2 - downloads # unfinished\n    # time: 0.500000s\n")
   totals = "# totals: 4 tests: 2 passed, 1 failed, 0 skipped, 1 unfinished"
-  expect printed.contains("\nBail out! the deadline passed\n1..2\n{totals}\n<?xml ")
+  times = """
+    # time: 1.050000s
+    # slowest: 0.500000s unfinished: network > downloads
+    # slowest: 0.300000s failed: math > divides
+    # slowest: 0.200000s passed: network > connects
+    # slowest: 0.050000s passed: math > adds
+    """
+
+  expect printed.contains("\nBail out! the deadline passed\n1..2\n{times}\n{totals}\n<?xml ")
 }
 
 test "workers that wake at the same moment still give a nested report" {
@@ -17,8 +25,9 @@ test "workers that wake at the same moment still give a nested report" {
   racing = ["one", "two", "three"].map(name => PretendSuite { name, tests: flaky })
   var stdout = FakeStdout.new()
   with Console = edit stdout, Reporter = Report() {
-    simulate(only: [], () => { _ = tasks.map(racing, suite => run_suite(suite)) })
-    summary = Reporter.finish()
+    zero = Clock.monotonic()
+    simulate(only: [], () => { _ = tasks.map(racing, suite => run_suite(suite, zero)) })
+    summary = Reporter.finish_at(since(zero))
     expect summary.status == :passed and summary.totals == Totals { passed: 6 }
     print_lines(summary.lines)
   }

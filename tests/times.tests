@@ -1,4 +1,5 @@
 // How long tests, suites and runs took.
+import tasks
 import testreport { Refused, Report }
 
 fn times_in(lines: Str) -> List<Text> {
@@ -262,4 +263,22 @@ test "a slow test's suites are named from the outermost in" {
   report.begin_attempt("3", 2s)
   expect slowest_in(report.cut_short_at("deadline", 60s).lines)
     == [`58.000000s unfinished: network > http \#2 > downloads`]
+}
+
+// A port has no default arguments, so these calls would break if the methods gained a parameter.
+shared port Untimed = Report { start_test, retry, end_test, finish, cut_short }
+
+test "workers that share a report needn't give times" with Untimed = Report() {
+  simulate(only: [], () => {
+    _ = tasks.map(["a", "b", "c"], id => {
+      Untimed.start_test(id, none, none)
+      Untimed.retry(id, "again")
+      _ = tasks.sleep(1ms)
+      Untimed.end_test(id, :passed)
+    })
+  })
+
+  summary = Untimed.finish()
+  expect summary.totals.passed == 3 and Untimed.cut_short("late").xml == summary.xml
+  expect not summary.lines.contains("# time:") and not summary.xml.contains(" time=")
 }
