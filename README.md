@@ -49,29 +49,79 @@ Bail out! interrupted
 # totals: 2 tests: 1 passed, 0 failed, 0 skipped, 1 unfinished
 ```
 
-demo/main.stet shows parallel workers that share a report and run into a deadline. Build it with `stet build demo/main.stet -o tmp/demo`, and run `tmp/demo`.
+demo/main.stet shows parallel workers that share a report, give times and run into a deadline. Build it with `stet build demo/main.stet -o tmp/demo`, and run `tmp/demo`.
+
+## Times
+The package reads no clock, so you supply every time. It's a `Duration` since a zero of your own choosing, and may be negative. Here the times come from the monotonic clock, which never goes backward, and the zero is the start of the run:
+
+```stet
+import acme/testreport { Report }
+import tasks
+
+fn main() {
+  zero = Clock.monotonic()
+  var report = Report("nightly")
+  for id in ["adds", "downloads", "uploads"] { report.start_test(id) }  // They're only queued.
+
+  report.begin_attempt("adds", Clock.monotonic() - zero)
+  _ = tasks.sleep(250ms)
+  report.end_test_at("adds", :passed, Clock.monotonic() - zero)
+
+  report.begin_attempt("downloads", Clock.monotonic() - zero)
+  _ = tasks.sleep(3s)  // This one hangs until the deadline.
+  Stdout.write(report.cut_short_at("deadline", Clock.monotonic() - zero).lines)
+}
+```
+
+It prints this, with slightly different times on each run. The test that hung has a time, and the one that never ran has none.
+
+```text
+TAP version 13
+ok 1 - adds
+# time: 0.250000s
+not ok 2 - downloads # unfinished
+# time: 3.000000s
+# unfinished: deadline
+not ok 3 - uploads # unfinished
+# unfinished: deadline
+Bail out! deadline
+1..3
+# time: 3.250000s
+# slowest: 3.000000s unfinished: downloads
+# slowest: 0.250000s passed: adds
+# totals: 3 tests: 1 passed, 0 failed, 0 skipped, 2 unfinished
+```
+
+The `# slowest:` lines name up to five tests, each after its suites, as in `network > http > downloads`. In the XML, `<testcase>`, `<testsuite>` and `<testsuites>` get an attribute such as `time="0.250000"`.
+
+- **An attempt's time** runs from its beginning to its retry or outcome, or to the run's first ending if it's still running then. It has no time if it never began, or if its end was given none. If it ends before it began, it takes 0.
+- **A test's time** is the sum of its attempts' times, whatever its outcome. Waiting in a queue or between attempts doesn't count.
+- **A suite's time is the work done in it,** which is the sum of the times of all tests inside it. For parallel tests, that can be more than the time that passed. So can the run's.
+- **Where there's nothing to add up, no time is shown,** which differs from 0. A time that would be over 1,000,000,000 seconds is exactly that.
 
 ## The calls
 | Call | What it does |
 |-|-|
 | `start_suite(id, parent, name)`, `start_test(id, parent, name)` | Starts one inside the suite whose id is `parent`, or at the top if that's left out. You choose the ids, which are unique within a run. The name defaults to the id, and needn't be unique. |
 | `add_output(id, bytes)` | Adds to a test's or a suite's captured output. It can be any bytes, cut anywhere. |
+| `begin_attempt(id, now)` | Says when a test's current attempt begins. Call it again after each retry. It's refused as `:already_begun` if that attempt has begun. |
 | `retry(id, reason)` | Records a failed attempt at a test that will run again. Call it in place of `end_test`. |
 | `end_test(id, outcome)` | Gives the final outcome: `:passed`, `:failed(why)`, `:skipped(why)`, or `:unfinished(why)`, as when its worker died. |
 | `end_suite(id)` | Says that nothing more will start in the suite. It closes once its members have ended too. |
 | `take_lines()` | Returns the lines that have become ready since the last call. |
 | `finish()`, `cut_short(reason)` | Ends the run, and returns the remaining `lines`, the `xml`, the `totals` and the run's `status`. If anything hasn't ended, `finish` cuts the run short too. |
+| `retry_at(id, reason, now)`, `end_test_at(id, outcome, now)`, `finish_at(now)`, `cut_short_at(reason, now)` | Each does the same as the call without `_at`, and gives its time. That may be `none`. |
 
 An event that doesn't fit, such as a second outcome or an unknown id, fails with `Refused`, and the report can carry on.
 
-- **The report only knows of tests that were started.** To have queued tests marked as unfinished too, start them when you queue them. A running test holds nothing back.
+- **The report only knows of tests that were started.** To have queued tests marked as unfinished too, start them when you queue them. Starting a test doesn't begin its time. A running test holds nothing back.
 - **Print the lines as you take them, by a call that can't be canceled,** such as `Stdout.write`. They're only handed out once, and after a deadline or Ctrl-C, `io.write_stdout` would drop them.
 - **Take your exit code from `summary.status`.** If a run is cut short between tests, Perl's `prove` exits with 255 but may still print "Result: PASS".
 - **A run that was cut short never looks green in the XML.** If none of its tests failed or was unfinished, the XML gets a marker. That's a second `<testsuite>`, after the run's own, named `cut short`. Its one test case, `the run was cut short`, has the report's name as its `classname` and an `<error type="unfinished">` with the run's reason. **A CI page will then show one more test** than you ran, and so do the counts on `<testsuites>`. The run's own suite, `summary.totals` and the line report don't count it.
 - **No two test cases in the XML have the same `classname` and `name`.** Of tests that would, the first keeps its name, and later ones get a number, as in `adds (2)`. A number is passed over if another test has that name already. The line report has the names as you gave them.
 - **A TAP reader has to know the escape `\#`,** which is TAP 14's way to write a `#` in a name. Perl's parser does. To one that doesn't, a failed test named `x # TODO` looks excused.
 - **What's held back.** Once the report has entered a suite, results from outside it wait until it closes. It only enters a suite that has something to show.
-- **Memory.** Each test's name and outcome are kept for the XML. Its output is dropped once it's printed, unless the test failed or didn't finish. A million tests, nearly all held back, took about 1 s and 450 MB.
+- **Memory.** Each test's name and outcome are kept for the XML. Its output is dropped once it's printed, unless the test failed or didn't finish. A million tests, nearly all held back, took 1 to 2 s and about 450 MB, or 470 MB with times.
 
 ## What's proved
 These hold for any events, in any order, wherever the run stops.

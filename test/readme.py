@@ -1,12 +1,14 @@
 #!/usr/bin/env python3
-"""Follows README.md in a new project, and checks that its example prints what the README shows."""
+"""Follows README.md in a new project, and checks that its examples print what the README shows."""
 import re
 import subprocess
 import tempfile
 from pathlib import Path
 
 PACKAGE = Path.cwd()
-BLOCKS = dict(re.findall(r"^```(\w+)\n(.*?)^```", Path("README.md").read_text(), re.M | re.S))
+BLOCKS = re.findall(r"^```\w+\n(.*?)^```", Path("README.md").read_text(), re.M | re.S)
+EXAMPLE, GRANT, PRINTED, TIMED_EXAMPLE, TIMED_PRINTED = BLOCKS
+TIME = re.compile(r"(\d+\.\d{6})s")
 LIMITS = "limits src/main.stet\n"
 
 # A deadline or Ctrl-C cancels a runner's task, and that's just when it calls `cut_short`.
@@ -20,16 +22,29 @@ fn main() -> u8 {
 """
 
 
-def check_program(project, source):
+def run_program(project, source):
     (project / "src/main.stet").write_text(source)
     (project / "report.xml").unlink(missing_ok=True)
     subprocess.run(["stet", "build", "-o", "tmp/runner"], cwd=project, check=True)
 
-    run = subprocess.run([project / "tmp/runner"], cwd=project, stdout=subprocess.PIPE, text=True)
-    assert run.stdout == BLOCKS["text"], run.stdout
+    return subprocess.run([project / "tmp/runner"], cwd=project, stdout=subprocess.PIPE, text=True)
+
+
+def check_program(project, source):
+    run = run_program(project, source)
+    assert run.stdout == PRINTED, run.stdout
     assert run.returncode == 1
     xml = (project / "report.xml").read_text()
     assert xml.endswith("</testsuites>\n") and "cut short" not in xml
+
+
+def check_timed_program(project):
+    """It reads the real clock, and a sleep can end late but never early."""
+    run = run_program(project, TIMED_EXAMPLE)
+    assert run.returncode == 0
+    assert TIME.sub("", run.stdout) == TIME.sub("", TIMED_PRINTED), run.stdout
+    for found, shown in zip(TIME.findall(run.stdout), TIME.findall(TIMED_PRINTED), strict=True):
+        assert float(found) >= float(shown), run.stdout
 
 
 with tempfile.TemporaryDirectory() as folder:
@@ -37,8 +52,9 @@ with tempfile.TemporaryDirectory() as folder:
     subprocess.run(["stet", "new", project, "tool", "empty"], check=True)
     subprocess.run(["stet", "add", PACKAGE, "acme/testreport"], cwd=project, check=True)
     manifest = project / "package.stet"
-    manifest.write_text(manifest.read_text().replace(LIMITS, LIMITS + BLOCKS["limits"]))
+    manifest.write_text(manifest.read_text().replace(LIMITS, LIMITS + GRANT))
 
-    check_program(project, BLOCKS["stet"])
-    example = BLOCKS["stet"].replace("fn main()", "fn example()")
+    check_program(project, EXAMPLE)
+    example = EXAMPLE.replace("fn main()", "fn example()")
     check_program(project, "import tasks\n" + example + CANCELED_MAIN)
+    check_timed_program(project)
