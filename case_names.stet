@@ -5,6 +5,7 @@ part proofs/case_names
 import ./markup { Attribute }
 
 pub data CaseName { name: Attribute, classname: Attribute }
+  where name.name is :name and classname.name is :classname
 
 pub type CaseNames {
   // The last number that each name was given with, so that a search never starts over. It's 1 for a

@@ -108,7 +108,7 @@ pub fn Writer.write_ending(
   if status is :unfinished { @write_line(bail_out(why)) }
   @write_line(plan(0, member_count))
   @write_time(0, run.nodes[root].time)
-  for line in slowest_lines(run, all_details) { @write_line(line) }
+  @write_lines(slowest_lines(run, all_details))
   @write_line(totals_line(0, run.nodes[root].totals))
   @ending = proof_only(status)
 }
@@ -172,6 +172,17 @@ fn Writer.write_comments(edit self, depth: Size, label: Str, raw: [u8]) {
   claim @frame() == (old self).frame()
 
   for text in escape.lines(raw) { @write_line(Line { depth, text: "# {label}: {text}" }) }
+}
+
+fn Writer.write_lines(edit self, lines: [Line]) {
+  proved require every line in lines { not is_remark(line.text) }
+  claim @frame() == (old self).frame() + lines
+
+  for at, line in lines {
+    invariant @frame() == (old self).frame() + lines[..at]
+
+    @write_line(line)
+  }
 }
 
 fn Writer.write_line(edit self, line: Line) {
