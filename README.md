@@ -129,20 +129,28 @@ These hold for any events, in any order, wherever the run stops.
 **Counts and statuses**
 - The summary's totals have each test that was started exactly once, under its own outcome, however often it was retried.
 - Each suite's totals are the sum of its members' totals.
-- Only `end_test` with `:passed` adds to the tests that passed. Whatever wasn't complete when the run ended is unfinished. A suite only passes if no test in it failed or was unfinished, and only fails if one did.
+- Only `end_test` or `end_test_at` with `:passed` adds to the tests that passed. Whatever wasn't complete when the run ended is unfinished. A suite only passes if no test in it failed or was unfinished, and only fails if one did.
 - The summary's status is `:unfinished` if the run was cut short, or if anything hadn't ended. Otherwise it's `:failed` if a test failed or was unfinished, and `:passed` if not. Only a run that was cut short has unfinished suites.
 - An event is refused just when it doesn't fit the earlier ones, and then it changes nothing. One that's accepted starts or ends only what it names.
 - No call of a `Report` panics or loops forever, unless memory runs out. (`stet add` still lists some panics, guards and loops, since it doesn't run these proofs.)
 
+**Times**
+- A test starts with no time. Its time only changes when an attempt ends, by a retry, an outcome or the run's first ending. If that attempt began and its end has a time, the test gains exactly what passed between them, or 0 if that's negative, up to the limit.
+- Up to the limit, the time of each suite and of the run is exactly the sum of its members' times. It has none just when none of them has one.
+- The slowest are the five tests with the longest times, or as many as have one, longest first. A tie goes to the test that was started first.
+- No event is refused for its time.
+
 **The line report.** These proofs go as far as the text that's returned, which has each line once and in order, however often `take_lines` is called.
 - Each test and suite has exactly one result line, inside the suite that it was started in, with the right indentation and number. Every suite that's opened is closed, with a plan that counts its results.
 - A result line begins with `not ok` just when the test or suite failed or didn't finish. The totals that are printed for a suite and for the run are the kept ones. The report has a `Bail out!` line just when the run was cut short.
+- Each test and suite, and the run, has a `# time:` line just when it has a time, and that line shows the kept time in seconds with six decimals. Each of the slowest tests has a `# slowest:` line with its time and status.
 - After each call, every complete result inside the innermost open suite has been written, and every complete result at all if no suite is open.
 - After the version line, every other line is a comment that's labeled as output, an attempt or a reason. No name, message or output can put a line feed, a carriage return or any other ASCII control character but a tab inside a line.
 - No name or skip reason can put a bare `#` on a result line, or hide the line's own `# SKIP` or `# unfinished`.
 
 **The XML.** These proofs stop at the tags and attributes that junit.stet passes to markup.stet, which turns them into text.
 - Each test and suite is written exactly once, inside its own suite, and every element that's opened is closed. The counts of each suite and of the run are the kept totals, and those on `<testsuites>` are the counts of all the test cases.
+- Each test and suite, the run's own suite and `<testsuites>` have a `time` just when there's a kept time. It's their last attribute, and is the same time as in the line report. The marker and its suite have none.
 - A run that was cut short has a test case with a `<failure>` or an `<error>`. There's one marker if none of its tests failed or was unfinished, and no other run has one.
 - No two test cases, the marker among them, have the same `classname` and `name` once those are escaped.
 - A test has a `<failure>`, a `<skipped>` or an `<error>` just when that's its status. A `<flakyFailure>` is never under a test that failed or didn't finish, and a `<rerunFailure>` is never under one that passed or was skipped.
@@ -150,10 +158,11 @@ These hold for any events, in any order, wherever the run stops.
 
 ## What's only tested
 - That the report only enters a suite that has something to show, the order of results within a suite, and which reason a refusal gives.
-- That the reports show the right names, reasons, retries and output, and all of them.
+- That the reports show the right names, reasons, retries and output, and all of them. That includes the names on `# slowest:` lines.
+- That times change nothing else in either report, that a `# time:` line comes before a result's other comments, and that a million tests with times don't make a run slow.
 - The XML's text: how its tags and values are spelled, the `unfinished` property, the marker's name and reason, and each `classname`.
 - Which test case keeps its name, which number each of the others gets, and that 200,000 tests with one name don't make a run slow.
 - That a run's memory stays within a few times the size of its reports, for the shapes in tests/memory.tests.
 - The rest of the escaping: Unicode's line breaks, invalid UTF-8, `&` and control characters in the XML, and `#` in `# Subtest:` and `Bail out!` lines.
 
-tests/model.tests compares generated runs with a plain model, and ends them both by `finish` and by `cut_short`. test/readers.py reads every name, reason and output of hostile runs back from both reports, and numbers their test cases by a slow, plain version of the rule. It has Python's XML parser read those runs and large and deep ones, and Perl's TAP parser read each suite of the hostile runs, whose lines have to follow TAP's grammar. test/readme.py builds and runs the example above in a new project, and again in a task that has been canceled.
+tests/model.tests compares generated runs with a plain model, and ends them both by `finish` and by `cut_short`. It also runs them without their times, and compares the reports. test/readers.py reads every name, reason and output of hostile runs back from both reports, and numbers their test cases by a slow, plain version of the rule. It has Python's XML parser read those runs and large and deep ones, and Perl's TAP parser read each suite of the hostile runs, whose lines have to follow TAP's grammar. It gives some of the hostile runs times, and checks those in each report against the other. test/million.py adds up the times of a million tests. test/readme.py builds and runs both examples above in a new project, and the first again in a task that has been canceled.

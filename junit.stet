@@ -328,7 +328,11 @@ fn suite_attributes(name: Str, counts: Totals, time: Time?) -> List<Attribute> {
   attributes
 }
 
-fn time_attribute(time: Time) -> Attribute { attribute(:time, timing.in_seconds(time)) }
+fn time_attribute(time: Time) -> Attribute {
+  claim result == attribute(:time, timing.in_seconds(time))
+
+  attribute(:time, timing.in_seconds(time))
+}
 
 fn test_elements(status: Status, test: Details) -> List<Element> {
   claim shows_status(result, status)

@@ -235,7 +235,11 @@ fn slowest_lines(run: Ledger, all_details: [Details]) -> List<Line> {
 
   spec tests = slowest.tests_in(run.nodes)
   claim result.size == tests.size and every at, line in result {
-    line.depth == 0 and line.text.starts_with("# slowest: " + timing.spelled(tests[at].time) + "s ")
+    line.depth == 0
+      and run.nodes[tests[at].node].status is some(status)
+      and line.text.starts_with(
+        "# slowest: " + timing.spelled(tests[at].time) + "s " + status.name + ": "
+      )
   }
 
   slowest.tests_in(run.nodes).map(test => {
