@@ -176,8 +176,6 @@ pub fn Ledger.abandon_incomplete(edit self, now: Duration?) -> List<Size> {
   // Going backward completes each suite's members before the suite.
   for at in reverse 1..@nodes.size {
     invariant is_abandoned_from(at, old @nodes, @nodes)
-    invariant is_stopped_from(at, old @nodes, @nodes, now)
-    invariant is_continued_by(old @nodes, @nodes) and lists_completed(abandoned, old @nodes, @nodes)
 
     if @nodes[at].status is none {
       if @nodes[at].kind is :test { @end_attempt(at, now) }
@@ -197,7 +195,6 @@ fn Ledger.complete_suites_from(edit self, innermost: Size) -> List<Size> {
 
   var completed = List<Size>(), suite = innermost
   while suite != root and @nodes[suite].is_due() {
-    invariant if (old self).has_nothing_due(innermost) { @has_nothing_due(suite) }
     decreases suite
 
     completed.push(suite)

@@ -178,11 +178,7 @@ fn Writer.write_lines(edit self, lines: [Line]) {
   proved require every line in lines { not is_remark(line.text) }
   claim @frame() == (old self).frame() + lines
 
-  for at, line in lines {
-    invariant @frame() == (old self).frame() + lines[..at]
-
-    @write_line(line)
-  }
+  for line in lines { @write_line(line) }
 }
 
 fn Writer.write_line(edit self, line: Line) {

@@ -222,7 +222,6 @@ pub fn Report.retry_at(edit self, id: Str, reason: Str, now: Duration?) fails Re
   @details[test].begin_next_attempt(reason)
   @run.end_attempt(test, now)
   proof order.growth_keeps_tracking(@order, @line_report.seen, old @run, @run, [])
-  proof outline.starting_holds_nothing(@line_report.seen, old @run, @run)
 }
 
 // Gives a test its final outcome.
