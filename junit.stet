@@ -49,7 +49,7 @@ pub fn summary(run: Ledger, all_details: [Details], run_status: Status) -> Text 
   run_counts = run.nodes[root].totals
   has_marker = run_status is :unfinished and run_counts.is_ok()
   all_counts = if has_marker { run_counts.plus(marker_counts) } else { run_counts }
-  members = members_of_each(run)
+  members = run.members
   names = reserved_names(run, all_details)
   var writer =
     Writer(all_counts, run_status, run_counts, run.nodes[root].time, all_details[root], names)
@@ -100,19 +100,6 @@ pub fn summary(run: Ledger, all_details: [Details], run_status: Status) -> Text 
   proof every_test_is_written(writer.seen, run)
   if has_marker { writer.add_marker(run.nodes, all_details[root]) }
   writer.finish(run.nodes)
-}
-
-fn members_of_each(run: Ledger) -> List<List<Size>> {
-  claim lists_members(result, run.nodes, run.nodes.size)
-
-  var members = List.filled(run.nodes.size, List<Size>())
-  for node in 1..run.nodes.size {
-    invariant lists_members(members, run.nodes, node)
-
-    members[run.parent_of(node)].push(node)
-  }
-
-  members
 }
 
 // A test keeps its own name even if it comes after others that need a number. Only a name that

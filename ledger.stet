@@ -35,13 +35,19 @@ pub fn Node.final_status(self) -> Status {
   @status else panic("only complete nodes are reported")
 }
 
-pub type Ledger { pub readonly nodes: List<Node> }
+pub type Ledger {
+  pub readonly nodes: List<Node>,
+
+  // For each node, the nodes that are directly inside it, in the order that they started.
+  pub readonly members: List<List<Size>>,
+}
   // The nodes form a tree, in which each comes after the suite that it's in.
   claim @nodes.size > 0 and @nodes[root].kind is :suite
   claim @nodes[root].parent is none and @nodes[root].status is none and not @nodes[root].has_ended
   claim every at in 1..@nodes.size {
     @nodes[at].parent is some(parent) and parent < at and @nodes[parent].kind is :suite
   }
+  claim lists_members(@members, @nodes)
   // A suite isn't complete until all of its members are.
   claim every at, node in @nodes { node.incomplete_members == incomplete_in(@nodes, at) }
   claim every node in @nodes {
@@ -97,7 +103,9 @@ pub type Ledger { pub readonly nodes: List<Node> }
     if (old self).has_nothing_due(none) { @has_nothing_due(none) }
   }
 
-pub fn Ledger.new() -> Ledger { Ledger { nodes: [Node { kind: :suite, parent: none }] } }
+pub fn Ledger.new() -> Ledger {
+  Ledger { nodes: [Node { kind: :suite, parent: none }], members: [[]] }
+}
 
 pub fn Ledger.parent_of(self, node: Size) -> Size {
   require root < node < @nodes.size
@@ -113,6 +121,8 @@ pub fn Ledger.start(edit self, kind: Kind, parent: Size) -> Size {
   claim @nodes[result] == Node { kind, parent }
 
   @nodes[parent].incomplete_members += 1
+  @members[parent].push(@nodes.size)
+  @members.push([])
   @nodes.push(Node { kind, parent })
   @nodes.size - 1
 }
@@ -228,6 +238,15 @@ fn Ledger.complete(edit self, at: Size, status: Status) -> Size {
   }
 
   parent
+}
+
+// Each suite's list has its members, once each.
+spec fn lists_members(members: [List<Size>], nodes: [Node]) -> Bool {
+  members.size == nodes.size and every suite, list in members {
+    every node: Size {
+      list.count_of(node) == Int(node < nodes.size and nodes[node].parent == suite)
+    }
+  }
 }
 
 // No node has moved or changed its kind, and a complete one hasn't changed or gained a member.

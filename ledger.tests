@@ -11,6 +11,15 @@ test "a suite's totals reach its parent when it's complete" {
   expect ledger.nodes[root].totals == Totals { passed: 1, failed: 1 }
 }
 
+test "a suite lists its own members, in the order that they started" {
+  var ledger = Ledger()
+  outer = ledger.start(:suite, root)
+  inner = ledger.start(:suite, outer)
+  deep = ledger.start(:test, inner)
+  last = ledger.start(:test, outer)
+  expect ledger.members == [[outer], [inner, last], [deep], [], []]
+}
+
 test "suites that end early are completed by their last test" {
   var ledger = Ledger()
   outer = ledger.start(:suite, root)
