@@ -27,6 +27,10 @@ pub data Node {
   // Whether the caller has ended it. A suite that has ended may still be waiting for its members.
   has_ended: Bool = false,
   incomplete_members: Size = 0,
+
+  // Whether a complete member failed or is unfinished. The totals don't always show this, since
+  // they only count tests.
+  has_bad_member: Bool = false,
 }
 
 pub fn Node.final_status(self) -> Status {
@@ -78,22 +82,32 @@ pub type Ledger {
         and (node.time is none) == (timed_members(@nodes, at) == 0)
     }
   }
-  // Nothing passes that has a failed or unfinished test in it.
+  // A suite has a bad member if any test in it is bad. The only other cause is an unfinished suite.
+  claim every at, node in @nodes { node.has_bad_member == (bad_members(@nodes, at) > 0) }
   claim every node in @nodes {
-    if node.status == :passed { node.totals.failed == 0 and node.totals.unfinished == 0 }
+    node.kind is :test or node.has_bad_member or node.totals.is_ok()
   }
-  // A suite only fails because of a test in it, and is never skipped.
+  claim if has_no_unfinished_suite(@nodes) {
+    every node in @nodes { not node.has_bad_member or not node.totals.is_ok() }
+  }
+  // Nothing passes that has a failed or unfinished test or suite in it.
   claim every node in @nodes {
-    if node.kind is :suite {
-      node.status != :skipped and (node.status != :failed or not node.totals.is_ok())
+    if node.status == :passed {
+      node.totals.failed == 0 and node.totals.unfinished == 0 and not node.has_bad_member
     }
   }
-  // A suite is only unfinished if it was abandoned.
-  claim every method except [abandon_incomplete, complete] {
-    if has_no_unfinished_suite(old @nodes) { has_no_unfinished_suite(@nodes) }
+  // A suite only fails because of one of its members, and is never skipped.
+  claim every node in @nodes {
+    if node.kind is :suite {
+      node.status != :skipped and (node.status != :failed or node.has_bad_member)
+    }
+  }
+  // A suite is only unfinished if it was cut short or abandoned.
+  claim every method except [cut_short, abandon_incomplete, complete] {
+    adds_no_unfinished_suite(old @nodes, @nodes)
   }
   // Only an attempt's beginning or its end changes a test's time.
-  claim every method except [begin_attempt, end_attempt, end_test, abandon_incomplete] {
+  claim every method except [begin_attempt, end_attempt, end_test, cut_short, abandon_incomplete] {
     has_same_times(old @nodes, @nodes, none)
   }
   // A result is final, so it can be printed at once.
@@ -175,6 +189,28 @@ pub fn Ledger.end_suite(edit self, suite: Size) -> List<Size> {
   @complete_suites_from(suite)
 }
 
+// Completes a suite and all that's in it, and marks its running tests as unfinished. Returns the
+// nodes that this completes: those in starting order, and then each suite around them that was
+// waiting for nothing else.
+pub fn Ledger.cut_short(edit self, suite: Size, now: Duration?) -> List<Size> {
+  require root < suite < @nodes.size
+    and @nodes[suite].kind is :suite
+    and @nodes[suite].status is none
+
+  inside = @incomplete_within(suite)
+
+  // Going backward completes each suite's members before the suite.
+  for at in reverse inside {
+    if @nodes[at].kind is :test { @end_attempt(at, now) }
+
+    // A suite that was cut short mustn't pass, even if no test in it is to blame. A running test's
+    // totals are empty, so it's always unfinished.
+    _ = @complete(at, if @nodes[at].totals.is_ok() { :unfinished } else { :failed })
+  }
+
+  inside + @complete_suites_from(@parent_of(suite))
+}
+
 // Marks every test and suite that isn't complete as unfinished. Returns them in starting order.
 pub fn Ledger.abandon_incomplete(edit self, now: Duration?) -> List<Size> {
   claim is_abandoned_from(1, old @nodes, @nodes) and is_stopped_from(1, old @nodes, @nodes, now)
@@ -197,6 +233,22 @@ pub fn Ledger.abandon_incomplete(edit self, now: Duration?) -> List<Size> {
   abandoned.reversed()
 }
 
+// Returns the suite and whatever isn't complete inside it, at any depth, in starting order.
+fn Ledger.incomplete_within(self, suite: Size) -> List<Size> {
+  require suite < @nodes.size and @nodes[suite].status is none
+
+  var found = List<Size>(), pending: List<Size> = [suite]
+  while pending.pop() is some(node) {
+    found.push(node)
+    for member in @members[node] {
+      if @nodes[member].status is none { pending.push(member) }
+    }
+  }
+
+  found.sort()
+  found
+}
+
 fn Ledger.complete_suites_from(edit self, innermost: Size) -> List<Size> {
   require innermost < @nodes.size and @nodes[innermost].kind is :suite
   claim has_same_tests(old @nodes, @nodes, none)
@@ -208,7 +260,7 @@ fn Ledger.complete_suites_from(edit self, innermost: Size) -> List<Size> {
     decreases suite
 
     completed.push(suite)
-    suite = @complete(suite, if @nodes[suite].totals.is_ok() { :passed } else { :failed })
+    suite = @complete(suite, if @nodes[suite].has_bad_member { :failed } else { :passed })
   }
 
   completed
@@ -220,9 +272,9 @@ fn Node.is_due(self) -> Bool { @has_ended and @incomplete_members == 0 and @stat
 fn Ledger.complete(edit self, at: Size, status: Status) -> Size {
   require root < at < @nodes.size and @nodes[at].status is none
   require @nodes[at].incomplete_members == 0
-  require status is not :passed or @nodes[at].totals.is_ok()
+  require status is not :passed or not @nodes[at].has_bad_member
   proved require @nodes[at].kind is :test
-    or (status is not :skipped and (status is not :failed or not @nodes[at].totals.is_ok()))
+    or (status is not :skipped and (status is not :failed or @nodes[at].has_bad_member))
 
   node = @nodes[at]
   parent = @parent_of(at)
@@ -235,6 +287,7 @@ fn Ledger.complete(edit self, at: Size, status: Status) -> Size {
     totals: @nodes[parent].totals.plus(counted),
     time: timing.plus(@nodes[parent].time, node.time),
     incomplete_members: @nodes[parent].incomplete_members - 1,
+    has_bad_member: @nodes[parent].has_bad_member or not status.is_ok,
   }
 
   parent
@@ -348,6 +401,12 @@ pub spec fn has_no_unfinished_suite(nodes: [Node]) -> Bool {
   every node in nodes { node.kind is :test or node.status != :unfinished }
 }
 
+pub spec fn adds_no_unfinished_suite(before: [Node], after: [Node]) -> Bool {
+  every at, node in after {
+    node.kind is :test or node.status != :unfinished or is_complete(before, at)
+  }
+}
+
 pub spec fn Ledger.has_nothing_due(self, except_for: Size?) -> Bool {
   every at, node in @nodes {
     except_for == at or node.status is not none or not node.has_ended or node.incomplete_members > 0
@@ -383,6 +442,10 @@ spec fn time_of_members(nodes: [Node], suite: Int) -> Int {
 
 spec fn timed_members(nodes: [Node], suite: Int) -> Int {
   nodes.count(node => node.is_complete_in(suite) and node.time is not none)
+}
+
+spec fn bad_members(nodes: [Node], suite: Int) -> Int {
+  nodes.count(node => node.is_complete_in(suite) and node.status is some(:failed | :unfinished))
 }
 
 spec fn Node.is_complete_in(self, suite: Int) -> Bool {

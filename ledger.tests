@@ -55,3 +55,34 @@ test "an abandoned test runs until the end if it had begun, and has no time if i
   expect [root, suite, hung].all(node => ledger.nodes[node].time == 58)
   expect ledger.nodes[queued].time is none
 }
+
+test "cutting a suite short completes what's left in it, and the suites that waited for it" {
+  var ledger = Ledger()
+  outer = ledger.start(:suite, root)
+  suite = ledger.start(:suite, outer)
+  inner = ledger.start(:suite, suite)
+  done = ledger.start(:test, suite)
+  hung = ledger.start(:test, inner)
+  other = ledger.start(:test, root)
+  queued = ledger.start(:test, suite)
+  for each_test in [done, hung, other] { ledger.begin_attempt(each_test, 2us) }
+  _ = ledger.end_test(done, :passed, 3us)
+  _ = ledger.end_suite(outer)
+  before = ledger.nodes
+  expect ledger.cut_short(suite, 60us) == [suite, inner, hung, queued, outer]
+  expect [done, other].all(node => ledger.nodes[node] == before[node])
+  expect [hung, queued].all(node => ledger.nodes[node].status == :unfinished)
+  expect [outer, suite, inner].all(node => ledger.nodes[node].status == :failed)
+  expect ledger.nodes[root].totals == Totals { passed: 1, unfinished: 2 }
+  expect ledger.nodes[root].time == 59
+}
+
+test "a suite that's cut short with no test to blame is unfinished, and fails the one around it" {
+  var ledger = Ledger()
+  outer = ledger.start(:suite, root)
+  suite = ledger.start(:suite, outer)
+  _ = ledger.end_test(ledger.start(:test, suite), :passed, none)
+  expect ledger.cut_short(suite, none) == [suite] and ledger.end_suite(outer) == [outer]
+  expect ledger.nodes[suite].status == :unfinished and ledger.nodes[outer].status == :failed
+  expect ledger.nodes[root].totals == Totals { passed: 1 } and ledger.nodes[root].has_bad_member
+}
