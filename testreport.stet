@@ -71,11 +71,13 @@ pub unique type Report {
   claim @details.size == @run.nodes.size
   claim every _, node in @nodes_by_id { root < node < @run.nodes.size }
   claim if @run_status is not none { @run.is_all_complete() }
-  claim if @run_status == :passed { @run.nodes[root].totals.is_ok() }
+  claim if @run_status == :passed { not @run.nodes[root].has_bad_member }
   // A run is never skipped, which `is_ok` would take for a success.
   claim @run_status != :skipped
-  // A suite is only unfinished if the run was cut short.
-  claim @run_status == :unfinished or ledger.has_no_unfinished_suite(@run.nodes)
+  // A suite is only unfinished if it or the run was cut short.
+  claim every pub method except [cut_suite_short, cut_suite_short_at] {
+    @run_status == :unfinished or ledger.adds_no_unfinished_suite(old @run.nodes, @run.nodes)
+  }
   // The line report is well nested, and holds back nothing that it could write.
   claim @run.has_nothing_due(none)
   claim @order.is_tracking(@run.nodes, @line_report.seen, [])
@@ -96,6 +98,8 @@ pub unique type Report {
     end_test,
     end_test_at,
     end_suite,
+    cut_suite_short,
+    cut_suite_short_at,
     finish,
     finish_at,
     cut_short,
@@ -121,6 +125,8 @@ pub unique type Report {
     retry_at,
     end_test,
     end_test_at,
+    cut_suite_short,
+    cut_suite_short_at,
     finish,
     finish_at,
     cut_short,
@@ -264,6 +270,27 @@ pub fn Report.end_suite(edit self, id: Str) fails Refused {
   write(completed, @run, edit @order, edit @line_report, edit @details)
 }
 
+// Closes a suite whose worker died, and the suites in it, while the run goes on. Each test in them
+// that hasn't ended is ended as unfinished. None of those suites passes, even if all its tests did.
+pub fn Report.cut_suite_short(edit self, id: Str, reason: Str) fails Refused {
+  @cut_suite_short_at(id, reason, none)
+}
+
+// Does what `cut_suite_short` does, and says when the attempts that are still running in it ended.
+pub fn Report.cut_suite_short_at(edit self, id: Str, reason: Str, now: Duration?) fails Refused {
+  suite = @find(id)
+  if @run.nodes[suite].kind is :test { fail Refused { id, reason: :not_a_suite } }
+  if @run.nodes[suite].status is not none { fail Refused { id, reason: :already_ended } }
+
+  completed = @run.cut_short(suite, now)
+  for node in completed {
+    if @run.nodes[node].status == :unfinished { @details[node].reason = reason }
+  }
+
+  proof order.growth_keeps_tracking(@order, @line_report.seen, old @run, @run, completed)
+  write(completed, @run, edit @order, edit @line_report, edit @details)
+}
+
 // Returns the whole lines that have become ready since the last call, which may be none.
 pub fn Report.take_lines(edit self) -> Text {
   claim @has_returned_all(old @line_report.taken + result)
@@ -289,7 +316,7 @@ pub fn Report.finish_at(edit self, now: Duration?) -> Summary {
   proof ledger.root_waits_for_all(@run)
   if @run.nodes[root].incomplete_members > 0 { return @cut_short_at("the run ended early", now) }
 
-  @end_run(if @run.nodes[root].totals.is_ok() { :passed } else { :failed }, "", now)
+  @end_run(if @run.nodes[root].has_bad_member { :failed } else { :passed }, "", now)
 }
 
 // Ends a run that was interrupted. It closes every open suite, and marks those suites and the tests
@@ -314,7 +341,7 @@ pub fn Report.cut_short_at(edit self, reason: Str, now: Duration?) -> Summary {
 // Only the first ending counts, since an interruption can race with the run's own end.
 fn Report.end_run(edit self, status: Status, reason: Str, now: Duration?) -> Summary {
   proved require status is :unfinished or (status is not :skipped and @run.is_all_complete())
-  proved require status is not :passed or @run.nodes[root].totals.is_ok()
+  proved require status is not :passed or not @run.nodes[root].has_bad_member
 
   if @run_status is none {
     abandoned = @run.abandon_incomplete(now)
@@ -449,7 +476,7 @@ spec fn Report.is_summed_up_in(self, summary: Summary, now: Duration?, earlier: 
 
 spec fn Report.may_finish_with(self, summary: Summary) -> Bool {
   is_complete = @run.is_all_complete()
-  is_ok = is_complete and summary.totals.is_ok()
+  is_ok = is_complete and summary.totals.is_ok() and ledger.has_no_unfinished_suite(@run.nodes)
   if @run_status is none {
     (summary.status is :passed) == is_ok and (summary.status is :unfinished) != is_complete
   } else {
