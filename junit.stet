@@ -18,6 +18,7 @@ const marker_counts = Totals { unfinished: 1 }
 // Members are written in the order that they started.
 pub fn summary(run: Ledger, all_details: [Details], run_status: Status) -> Text {
   proved require run.is_all_complete() and all_details.size == run.nodes.size
+  proved require run_status is not :failed or run.nodes[root].has_bad_member
 
   // What's returned is a finished document, which `finish` requires to be whole.
   claim any Writer.finish returned text { text == result }
@@ -28,9 +29,9 @@ pub fn summary(run: Ledger, all_details: [Details], run_status: Status) -> Text 
         and time == run.nodes[root].time)
   }
 
-  // A reader that only looks at test cases never takes a run that was cut short to have passed.
+  // A reader that only looks at test cases never takes a run to have passed that didn't.
   claim before Writer.finish(whole, _) {
-    run_status is not :unfinished or whole.cases.has(:failed) or whole.cases.has(:unfinished)
+    run_status is :passed | :skipped or whole.cases.has(:failed) or whole.cases.has(:unfinished)
   }
 
   // The counts that it sees at the top are those of the test cases.
@@ -40,14 +41,14 @@ pub fn summary(run: Ledger, all_details: [Details], run_status: Status) -> Text 
 
   // The marker is the only test case that isn't one of the caller's, and no other run has one.
   claim Writer.add_marker.calls.size == Int(
-    run_status is :unfinished
+    run_status is :failed | :unfinished
       and ledger.tests_with(run.nodes, :failed) == 0
       and ledger.tests_with(run.nodes, :unfinished) == 0
   )
 
   proof ledger.root_counts_every_test(run)
   run_counts = run.nodes[root].totals
-  has_marker = run_status is :unfinished and run_counts.is_ok()
+  has_marker = not run_status.is_ok and run_counts.is_ok()
   all_counts = if has_marker { run_counts.plus(marker_counts) } else { run_counts }
   members = run.members
   names = reserved_names(run, all_details)
@@ -98,8 +99,23 @@ pub fn summary(run: Ledger, all_details: [Details], run_status: Status) -> Text 
 
   proof outline.root_holds_all(writer.seen, run)
   proof every_test_is_written(writer.seen, run)
-  if has_marker { writer.add_marker(run.nodes, all_details[root]) }
+  if has_marker {
+    writer.add_marker(run.nodes, all_details, first_cut_short(run, run_status))
+  }
+
   writer.finish(run.nodes)
+}
+
+// Returns what's to blame when a run didn't pass and none of its tests is. That's the run itself if
+// it was cut short, and otherwise the first suite that was.
+fn first_cut_short(run: Ledger, run_status: Status) -> Size {
+  proved require run_status is :unfinished
+    or (run.nodes[root].has_bad_member and run.nodes[root].totals.is_ok())
+  claim result < run.nodes.size
+
+  if run_status is :unfinished { return root }
+  first = run.nodes.find_where(node => node.kind is :suite and node.status == :unfinished)
+  first else panic("only an unfinished suite fails a run whose tests are all ok")
 }
 
 // A test keeps its own name even if it comes after others that need a number. Only a name that
@@ -220,10 +236,10 @@ fn Writer.close_suite(edit self, nodes: [Node], all_details: [Details], suite: S
   @seen = proof_only(@seen.after_closing(suite))
 }
 
-// Most readers only look at test cases, so a run that was cut short needs one that didn't pass. Its
-// suite comes after the run's own, whose counts stay exact, and is left for `finish` to close.
-fn Writer.add_marker(edit self, nodes: [Node], run: Details) {
-  proved require @seen.is_whole(nodes)
+// Most readers only look at test cases, so if the run or a suite was cut short, one has to be bad.
+// Its suite comes after the run's own, whose counts stay exact, and is left for `finish` to close.
+fn Writer.add_marker(edit self, nodes: [Node], all_details: [Details], cause: Size) {
+  proved require @seen.is_whole(nodes) and cause < all_details.size
   claim @seen == old @seen and @cases == old @cases + [:unfinished]
   claim Document.add_parent.calls.size == 1
   claim before Document.add_parent(xml, tag, _, children) {
@@ -241,11 +257,20 @@ fn Writer.add_marker(edit self, nodes: [Node], run: Details) {
   @xml.close()
   @xml.open(:testsuite, suite_attributes("cut short", marker_counts, none))
   own = CaseName {
-    name: attribute(:name, "the run was cut short"),
-    classname: attribute(:classname, run.name),
+    name: attribute(
+      :name,
+      if cause == root { "the run was cut short" } else { "a suite was cut short" },
+    ),
+    classname: attribute(:classname, all_details[root].name),
   }
 
-  add_case(edit @xml, edit @names, own, none, outcome_elements(:unfinished, run.reason))
+  add_case(
+    edit @xml,
+    edit @names,
+    own,
+    none,
+    outcome_elements(:unfinished, all_details[cause].reason),
+  )
   @cases = proof_only(@cases + [:unfinished])
 }
 

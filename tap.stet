@@ -157,6 +157,7 @@ fn Writer.write_closing(
   @write_line(result_line(depth, closing.number, status, suite))
   @write_time(depth, time)
   @write_comments(depth, "output", suite.output)
+  if status is :unfinished { @write_comments(depth, "unfinished", suite.reason) }
   @write_line(totals_line(depth, counts))
 }
 

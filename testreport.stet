@@ -72,6 +72,7 @@ pub unique type Report {
   claim every _, node in @nodes_by_id { root < node < @run.nodes.size }
   claim if @run_status is not none { @run.is_all_complete() }
   claim if @run_status == :passed { not @run.nodes[root].has_bad_member }
+  claim if @run_status == :failed { @run.nodes[root].has_bad_member }
   // A run is never skipped, which `is_ok` would take for a success.
   claim @run_status != :skipped
   // A suite is only unfinished if it or the run was cut short.
@@ -341,14 +342,23 @@ pub fn Report.cut_short_at(edit self, reason: Str, now: Duration?) -> Summary {
 // Only the first ending counts, since an interruption can race with the run's own end.
 fn Report.end_run(edit self, status: Status, reason: Str, now: Duration?) -> Summary {
   proved require status is :unfinished or (status is not :skipped and @run.is_all_complete())
-  proved require status is not :passed or not @run.nodes[root].has_bad_member
+  proved require status is :unfinished or (status is :failed) == @run.nodes[root].has_bad_member
 
   if @run_status is none {
     abandoned = @run.abandon_incomplete(now)
     @details[root].reason = reason
-    for node in abandoned { @details[node].reason = reason }
+    for node in abandoned {
+      if @run.nodes[node].kind is :test { @details[node].reason = reason }
+    }
+
     proof order.growth_keeps_tracking(@order, @line_report.seen, old @run, @run, abandoned)
     write(abandoned, @run, edit @order, edit @line_report, edit @details)
+
+    // The suites only get the reason now, for the XML. In the line report, `Bail out!` gives it.
+    for node in abandoned {
+      if @run.nodes[node].kind is :suite { @details[node].reason = reason }
+    }
+
     proof outline.nothing_is_left(@line_report.seen, @run)
     @line_report.write_ending(@run, @details, @order.top_level_count(), status, reason)
     @run_status = status
