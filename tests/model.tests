@@ -12,6 +12,7 @@ type Event =
   | retry(u8, Duration?)
   | end_test(u8, Status, Duration?)
   | end_suite(u8)
+  | cut_suite(u8, Duration?)
 
 type Ending = finish | cut_short
 
@@ -23,6 +24,9 @@ data Item {
   has_ended: Bool = false,
   outcome: Status? = none,
   comments: List<Text> = [],
+
+  // The reason, if it wasn't complete when it or a suite around it was cut short.
+  cut_reason: Text? = none,
 
   // The lines that each earlier attempt printed, and those of the latest.
   earlier_outputs: List<List<Text>> = [],
@@ -67,6 +71,7 @@ fn Model.totals(self, parent: Text?) -> Totals {
 fn Model.status(self, item: Item) -> Status {
   if not @is_complete(item) { return :unfinished }
   if item.outcome is some(outcome) { return outcome }
+  if item.cut_reason is not none and @totals(item.id).is_ok() { return :unfinished }
   if @members(item.id).all(member => @status(member) is :passed | :skipped) {
     :passed
   } else {
@@ -143,6 +148,34 @@ fn Model.start(edit self, edit report: Report, number: u8, is_suite: Bool) {
   if is_started { @items.push(Item { id, parent, is_suite }) }
 }
 
+fn Model.cut_suite(edit self, edit report: Report, number: u8, now: Duration?) {
+  open = @items.filter(item => item.is_suite and not @is_complete(item))
+  id: Text = if number < 150 and not open.is_empty() {
+    open[number % open.size].id
+  } else {
+    @pick(number, true)
+  }
+
+  refusal = if open.any(suite => suite.id == id) { none } else { @refusal(id, true) }
+  reason = "{id} died"
+  is_cut = is_accepted(refusal, () => {
+    if now is none {
+      report.cut_suite_short(id, reason)
+    } else {
+      report.cut_suite_short_at(id, reason, now)
+    }
+  })
+
+  if not is_cut { return }
+  for left in ([@edit_item(id)] + @all_inside(id)).filter(item => not @is_complete(item)) {
+    edit item = @edit_item(left.id)
+    item.end_attempt(now)
+    item.has_ended = true
+    item.cut_reason = reason
+    if not item.is_suite { item.outcome = :unfinished }
+  }
+}
+
 table outcome_for(status: Status) -> Outcome {
   :passed     => :passed
   :failed     => :failed("")
@@ -211,6 +244,7 @@ fn Model.apply(edit self, edit report: Report, event: Event) {
         @edit_item(id).has_ended = true
       }
     }
+    :cut_suite(number, now) => @cut_suite(edit report, number, now)
   }
 }
 
@@ -224,12 +258,17 @@ fn Model.result_lines(self, item: Item, number: Int) -> List<Text> {
   }
 
   var lines = [result_line] + @time_lines(item.id) + item.comments
+  if item.cut_reason is some(reason) and @status(item) is :unfinished {
+    lines.push("# unfinished: {reason}")
+  }
+
   if item.is_suite { lines.push("# totals: {@totals(item.id)}") }
   if not item.is_suite and not item.has_ended { lines.push("# unfinished: {@reason else ""}") }
   lines
 }
 
-// Follows the line report. It doesn't say which of several ready results has to come first.
+// Follows the line report. It doesn't say which of several ready results has to come first, apart
+// from the tests of a suite that was cut short.
 data Reader { open: List<Text> = [], reported: Set<Text> = Set() }
 
 fn Reader.result_count(self, model: Model) -> Int {
@@ -260,6 +299,12 @@ fn Reader.read(edit self, model: Model, lines: [Str]) {
     item = model.item(id) else panic("not a result: {line}")
     expect item.is_suite == is_closing and item.parent == @open.last() and not @reported.has(id)
     expect model.is_over or model.is_complete(item)
+    if not item.is_suite and item.cut_reason is not none {
+      cut = model.members(item.parent)
+        .filter(each => not each.is_suite and each.cut_reason is not none)
+      expect cut.first_where(each => not @reported.has(each.id))?.id == id
+    }
+
     for expected in model.result_lines(item, @result_count(model) + 1) {
       expect lines[at] == @indent() + expected
       at += 1
@@ -297,7 +342,7 @@ fn xml_output(status: Status, lines: [Text]) -> Text {
 
 fn Model.xml_test(self, test: Item, path: Str) -> Text {
   status = @status(test)
-  reason: Text = if test.has_ended { "" } else { @reason else "" }
+  reason: Text = if test.has_ended { test.cut_reason else "" } else { @reason else "" }
   var inner: Text = match status {
     :passed => ""
     :failed => `<failure message=""></failure>`
@@ -319,9 +364,15 @@ fn Model.xml_test(self, test: Item, path: Str) -> Text {
 // The suite is none for the one that wraps the run.
 fn Model.xml_suite(self, suite: Item?, path: Str) -> Text {
   var xml = "<testsuite name=\"{suite?.id else "tests"}\" {@xml_counts(suite?.id)}>"
-  is_complete = if suite is some(item) { @is_complete(item) } else { @reason is none }
-  if not is_complete {
-    xml += "<properties><property name=\"unfinished\" value=\"{@reason else ""}\"/></properties>"
+  is_unfinished = if suite is some(item) {
+    @status(item) is :unfinished
+  } else {
+    @reason is not none
+  }
+
+  if is_unfinished {
+    reason: Text = suite?.cut_reason else @reason else ""
+    xml += "<properties><property name=\"unfinished\" value=\"{reason}\"/></properties>"
   }
 
   for member in @members(suite?.id) {
@@ -336,15 +387,16 @@ fn Model.xml_suite(self, suite: Item?, path: Str) -> Text {
   xml + "</testsuite>"
 }
 
-// A run that was cut short has a marker, unless one of its tests failed or was unfinished.
+// There's a marker if the run or a suite was cut short, unless a test failed or was unfinished.
 fn Model.xml_marker(self) -> Text? {
-  reason = try @reason
+  reason = try (@reason else @items.filter_map(item => item.cut_reason).first())
+  cause = if @reason is none { "a suite" } else { "the run" }
   if @items.any(item => not item.is_suite and @status(item) is :failed | :unfinished) {
     return none
   }
 
   `<testsuite name="cut short" tests="1" failures="0" errors="1" skipped="0">`
-    + `<testcase name="the run was cut short" classname="tests">`
+    + "<testcase name=\"{cause} was cut short\" classname=\"tests\">"
     + "<error type=\"unfinished\" message=\"{reason}\">{reason}</error></testcase></testsuite>"
 }
 
@@ -405,6 +457,7 @@ fn Event.without_time(self) -> Event? {
     :begin(_, _) => none
     :retry(number, _) => :retry(number, none)
     :end_test(number, status, _) => :end_test(number, status, none)
+    :cut_suite(number, _) => :cut_suite(number, none)
     else => self
   }
 }
@@ -459,6 +512,33 @@ test "a busy run can stop after any event" {
   ending = each(Ending.all)
   events = busy_events(edit rng)
   for count in 0..=events.size { _ = check_run(events[..count], ending, none) }
+}
+
+// Most of these runs get to their end. In half of them the tests all pass before any suite is cut
+// short, so that no test is to blame.
+test "a busy run can have any of its suites cut short" {
+  var rng = random.new(each(0..40))
+  var events = List<Event>()
+  is_all_passing = rng.below(2) == 0
+  for event in busy_events(edit rng) {
+    number = u8(rng.below(210))
+    events.push(match event {
+      :end_test(test, _, _) if is_all_passing => :end_test(test, :passed, 2s)
+      :end_test(_, _, _) if number % 3 == 0 => :cut_suite(number, 3s)
+      :end_suite(_) if number % 3 > 0 => :print(number)
+      else => event
+    })
+
+    if rng.below(3) == 0 { events.push(:begin(number, rng.below(5) * 1s)) }
+  }
+
+  if is_all_passing {
+    for _ in 0..25 { events.push(:end_test(0, :passed, 4s)) }
+  }
+
+  for _ in 0..20 { events.push(:cut_suite(u8(rng.below(210)), 4s)) }
+  for _ in 0..10 { events.push(:end_test(0, :passed, 5s)) }
+  check_both_runs(events, Ending.all[Int(rng.below(4) == 0)], 5s)
 }
 
 // There are few readings, so times often tie or go backward. The large unit soon meets the limit.
