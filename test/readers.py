@@ -65,6 +65,7 @@ class Item:
     output: bytes = b""
     attempts: list = field(default_factory=list)
     number: int = None  # Its place in the order of starting.
+    is_cut: bool = False  # Whether it ended because a suite was cut short.
 
 
 def reports(events, name=b"tests", reason=None):
@@ -188,10 +189,19 @@ def check_xml_texts(element, item):
         check_xml_texts(child, member)
 
 
+def marker_for(run):
+    if run.status == "unfinished":
+        name, cause = MARKER_NAME, run
+    else:
+        cut = [item for item in all_inside(run) if item.is_cut]
+        name, cause = "a suite was cut short", min(cut, key=lambda item: item.number)
+    return Item(name.encode(), status="unfinished", reason=cause.reason)
+
+
 def check_marker(element, run):
     assert element.get("name") == "cut short"
     [only] = element
-    check_xml_texts(only, Item(MARKER_NAME.encode(), status="unfinished", reason=run.reason))
+    check_xml_texts(only, marker_for(run))
 
 
 def check_tap_texts(tap, run):
@@ -221,6 +231,8 @@ def check_tap_texts(tap, run):
             comments += [(f"attempt {number} failed", why or b"no reason given")]
         if item.members is not None:
             expected["# Subtest:", shown(item.name)] += 1
+            if item.is_cut and item.status == "unfinished":
+                comments += [(item.status, item.reason)]
         elif not is_ok(item):
             comments += [(item.status, item.reason)]
         for label, raw in comments:
@@ -263,13 +275,29 @@ def hostile_text(rng):
     return "".join(rng.choices(HOSTILE, k=rng.randrange(6))).encode()
 
 
-def hostile_run(rng, is_nested, has_alike_names):
+def is_complete(item):
+    return item.status is not None and all(map(is_complete, item.members or []))
+
+
+def cut_short(suite, reason):
+    for item in [each for each in [suite, *all_inside(suite)] if not is_complete(each)]:
+        item.status, item.reason, item.is_cut = "unfinished", reason, True
+
+
+def hostile_run(rng, is_nested, has_alike_names, has_cuts):
     """Returns some events, which may stop anywhere, and the tree that they describe."""
     run = Item(hostile_text(rng), members=[], status="ended")
     items, events, suites, running = {"-": run}, [], [], []
     for number in range(rng.randrange(300)):
         action, parent, text = rng.randrange(10), rng.choice(suites + ["-"]), hostile_text(rng)
-        if action == 2 and suites:
+        if action == 2 and suites and has_cuts and rng.randrange(2) == 0:
+            waiting = [key for key in items if key != "-" and items[key].members is not None]
+            suite = rng.choice([key for key in waiting if not is_complete(items[key])])
+            events.append(f"cut {suite} {text.hex()}")
+            cut_short(items[suite], text)
+            suites = [key for key in suites if not items[key].is_cut]
+            running = [key for key in running if not items[key].is_cut]
+        elif action == 2 and suites:
             suite = suites.pop(rng.randrange(len(suites)))
             events.append(f"end {suite}")
             items[suite].status = "ended"
@@ -307,6 +335,8 @@ def settle(item, reason):
 
     if item.members is not None:
         item.status = "passed" if all(map(is_ok, item.members)) else "failed"
+        if item.is_cut and all(is_ok(each) for each in all_inside(item) if each.members is None):
+            item.status = "unfinished"
     return True
 
 
@@ -366,9 +396,11 @@ def check_times(events, run, reason, rng):
 
 
 def check_hostile_runs():
-    for seed in range(400):
+    for seed in range(480):
         rng = random.Random(seed)
-        events, run = hostile_run(rng, is_nested=seed % 4 > 0, has_alike_names=seed >= 300)
+        events, run = hostile_run(
+            rng, is_nested=seed % 4 > 0, has_alike_names=300 <= seed < 400, has_cuts=seed >= 400
+        )
         reason = hostile_text(rng) if seed % 3 > 0 else None
         tap, xml = replay(events, run.name, reason)
 
@@ -376,7 +408,7 @@ def check_hostile_runs():
             run.status = None
         settle(run, b"the run ended early" if reason is None else reason)
         expected = Counter(item.status for item in all_inside(run) if item.members is None)
-        is_cut_short = run.status == "unfinished"
+        is_cut_short = run.status == "unfinished" or any(item.is_cut for item in all_inside(run))
         check_counts(tap, xml, expected, is_cut_short)
         check_tap_texts(tap, run)
         outermost, *markers = xml
@@ -385,7 +417,8 @@ def check_hostile_runs():
         assert len(markers) == needs_marker(is_cut_short, expected)
         for marker in markers:
             check_marker(marker, run)
-        check_case_names(xml, case_names(run, []) + [(shown(run.name), MARKER_NAME)] * len(markers))
+        marker_names = [(shown(run.name), marker_for(run).name.decode()) for _ in markers]
+        check_case_names(xml, case_names(run, []) + marker_names)
         if shutil.which("perl"):
             check_with_perl(tap, run)
         if seed % 5 == 0:
@@ -422,8 +455,16 @@ def check_deep_run(depth=2_000):
     check_counts(*replay(events + [f"test t {depth - 1} 74"]), Counter(unfinished=1))
 
 
+def check_deep_cut(depth=2_000):
+    events = [f"suite {level} {level - 1 if level else '-'} 73" for level in range(depth)]
+    tap, xml = replay(events + [f"test t {depth - 1} 74", "cut 0 78"])
+    check_counts(tap, xml, Counter(unfinished=1), is_cut_short=False)
+    assert tap.count("not ok 1 - s\n") == depth and "Bail out!" not in tap
+
+
 subprocess.run(["stet", "build", "tests/replay.stet", "-o", REPLAY], check=True)
 check_hostile_runs()
 check_large_run()
 check_run_with_one_name()
 check_deep_run()
+check_deep_cut()

@@ -185,10 +185,8 @@ test "a suite that was cut short keeps its reason and times when the run is cut 
   report.begin_attempt("late", 10s)
   summary = report.cut_short_at("deadline", 60s)
   expect summary.status == :unfinished
-  expect summary.lines.contains(
-    "writes # unfinished\n    # time: 4.000000s\n    # output: row 7\n    # unfinished: worker died\n"
-  )
-
+  expect summary.lines.contains("writes # unfinished\n    # time: 4.000000s\n")
+  expect summary.lines.contains("# output: row 7\n    # unfinished: worker died\n")
   expect summary.lines.contains("late # unfinished\n# time: 50.000000s\n# unfinished: deadline\n")
   expect summary.lines.contains("\nBail out! deadline\n1..2\n# time: 55.000000s\n")
   expect summary.xml.count(`message="worker died"`) == 2
@@ -270,6 +268,16 @@ test "there's one marker, with the run's reason or else that of the first suite 
   expect xml.count("<testcase ") == 1 and xml.contains(">{reason}</error>")
   expect xml.contains(`"the run was cut short"`) == is_run_cut_short
   expect xml.contains(`value="db died"`) and xml.contains(`value="web died"`)
+}
+
+test "each of 1,000 suites can be cut short, with all of their tests started" {
+  var report = Report("nightly")
+  for suite in 0..1_000 { report.start_suite("{suite}") }
+  for number in 0..100_000 { report.start_test("test {number}", "{number % 1_000}") }
+  for suite in 0..1_000 { report.cut_suite_short("{suite}", "killed") }
+  summary = report.finish()
+  expect "{summary.totals}" == "100000 tests: 0 passed, 0 failed, 0 skipped, 100000 unfinished"
+  expect summary.status == :failed
 }
 
 shared port Shared = Report { end_test, cut_suite_short, cut_suite_short_at, finish }

@@ -32,6 +32,7 @@ fn main() {
       ["skipped", id, reason] => report.end_test_at(id, :skipped(text(reason)), now)
       ["unfinished", id, reason] => report.end_test_at(id, :unfinished(text(reason)), now)
       ["end", id] => report.end_suite(id)
+      ["cut", id, reason] => report.cut_suite_short_at(id, text(reason), now)
       else => panic("the script sends known events")
     }
 
