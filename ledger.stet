@@ -4,6 +4,8 @@
 // A node is a test or a suite, and is known by its position in the list. It's *complete* once it
 // has a status, and its totals and time are added to its parent's at that moment, which happens
 // only once.
+part proofs/ledger
+
 import ./timing { Time }
 import ./totals { Status, Totals }
 
@@ -103,13 +105,18 @@ pub type Ledger {
     }
   }
   // A suite is only unfinished if it was cut short or abandoned.
-  claim every method except [cut_short, abandon_incomplete, complete] {
+  claim every method except [cut_short, cut_one, abandon_incomplete, complete] {
     adds_no_unfinished_suite(old @nodes, @nodes)
   }
   // Only an attempt's beginning or its end changes a test's time.
-  claim every method except [begin_attempt, end_attempt, end_test, cut_short, abandon_incomplete] {
-    has_same_times(old @nodes, @nodes, none)
-  }
+  claim every method except [
+    begin_attempt,
+    end_attempt,
+    end_test,
+    cut_short,
+    cut_one,
+    abandon_incomplete,
+  ] { has_same_times(old @nodes, @nodes, none) }
   // A result is final, so it can be printed at once.
   claim every method { is_continued_by(old @nodes, @nodes) }
   // A suite is complete as soon as it has ended and its members are complete.
@@ -196,18 +203,29 @@ pub fn Ledger.cut_short(edit self, suite: Size, now: Duration?) -> List<Size> {
   require root < suite < @nodes.size
     and @nodes[suite].kind is :suite
     and @nodes[suite].status is none
+  claim is_cut_short(suite, old @nodes, @nodes, now) and lists_completed(result, old @nodes, @nodes)
 
   inside = @incomplete_within(suite)
 
   // Going backward completes each suite's members before the suite.
-  for at in reverse inside {
-    if @nodes[at].kind is :test { @end_attempt(at, now) }
+  for position, at in reverse inside {
+    invariant is_cut_at(inside[position..], old @nodes, @nodes, now)
+    invariant is_continued_by(old @nodes, @nodes)
+    invariant lists_completed(inside[position..], old @nodes, @nodes)
+    invariant if (old self).has_nothing_due(none) {
+      every each, node in @nodes {
+        inside.count_of(each) > 0 or (old @nodes)[suite].parent == each or not node.is_due()
+      }
+    }
 
-    // A suite that was cut short mustn't pass, even if no test in it is to blame. A running test's
-    // totals are empty, so it's always unfinished.
-    _ = @complete(at, if @nodes[at].totals.is_ok() { :unfinished } else { :failed })
+    proof members_come_later(old self, suite, inside, position)
+    prove @nodes[at].status is none
+    prove every node in @nodes { node.parent != at or node.status is not none }
+    @cut_one(at, now)
   }
 
+  prove inside[0..] == inside
+  prove is_cut_short(suite, old @nodes, @nodes, now)
   inside + @complete_suites_from(@parent_of(suite))
 }
 
@@ -233,16 +251,51 @@ pub fn Ledger.abandon_incomplete(edit self, now: Duration?) -> List<Size> {
   abandoned.reversed()
 }
 
+fn Ledger.cut_one(edit self, at: Size, now: Duration?) {
+  require root < at < @nodes.size and @nodes[at].status is none
+  require @nodes[at].incomplete_members == 0
+  claim @nodes.size == old @nodes.size and @nodes[at].is_cut_from((old @nodes)[at], now)
+  claim every other, node in old @nodes {
+    other == at
+      or @nodes[other] == node
+      or ((old @nodes)[at].parent == other
+        and @nodes[other].status is none
+        and @nodes[other].has_ended == node.has_ended)
+  }
+
+  if @nodes[at].kind is :test { @end_attempt(at, now) }
+
+  // A suite that was cut short mustn't pass, even if no test in it is to blame. A running test's
+  // totals are empty, so it's always unfinished.
+  _ = @complete(at, if @nodes[at].totals.is_ok() { :unfinished } else { :failed })
+}
+
 // Returns the suite and whatever isn't complete inside it, at any depth, in starting order.
 fn Ledger.incomplete_within(self, suite: Size) -> List<Size> {
   require suite < @nodes.size and @nodes[suite].status is none
+  claim result.is_sorted()
+  claim every at: Size { result.count_of(at) == Int(is_left_in(@nodes, at, suite)) }
 
   var found = List<Size>(), pending: List<Size> = [suite]
   while pending.pop() is some(node) {
-    found.push(node)
-    for member in @members[node] {
-      if @nodes[member].status is none { pending.push(member) }
+    invariant every at in found { is_left_in(@nodes, at, suite) }
+    invariant every at in pending { is_left_in(@nodes, at, suite) }
+    invariant every at: Size {
+      found.count_of(at) + pending.count_of(at)
+        == Int(at == suite or is_left_under(@nodes, at, found))
     }
+
+    decreases @nodes.size - found.size
+
+    proof pigeonhole_in_range(found, at => at, 0, @nodes.size)
+    found.push(node)
+    pending.append(@members[node].filter(member => @nodes[member].status is none))
+  }
+
+  prove every at: Size {
+    if is_left_in(@nodes, at, suite) { found.has(at) }
+  } by {
+    all_are_found(self, suite, found, at)
   }
 
   found.sort()
@@ -253,6 +306,7 @@ fn Ledger.complete_suites_from(edit self, innermost: Size) -> List<Size> {
   require innermost < @nodes.size and @nodes[innermost].kind is :suite
   claim has_same_tests(old @nodes, @nodes, none)
   claim lists_completed(result, old @nodes, @nodes) and ends_only(none, old @nodes, @nodes)
+  claim every at, node in old @nodes { node.kind is :suite or @nodes[at] == node }
   claim if (old self).has_nothing_due(innermost) { @has_nothing_due(none) }
 
   var completed = List<Size>(), suite = innermost
@@ -278,6 +332,7 @@ fn Ledger.complete(edit self, at: Size, status: Status) -> Size {
 
   node = @nodes[at]
   parent = @parent_of(at)
+  prove @nodes[parent].incomplete_members > 0
   proof totals_are_limited(self, at)
   proof totals_are_limited(self, parent)
   counted = if node.kind is :test { totals.of_test(status) } else { node.totals }
@@ -324,6 +379,23 @@ pub spec fn lists_completed(listed: [Size], before: [Node], after: [Node]) -> Bo
 
 pub spec fn is_complete(nodes: [Node], at: Size) -> Bool {
   at < nodes.size and nodes[at].status is not none
+}
+
+// Whether the node is the suite, or is inside it at any depth.
+pub spec fn is_within(nodes: [Node], node: Int, suite: Int) -> Bool {
+  claim if result { node >= suite }
+  decreases node
+
+  node == suite
+    or (0 <= node < nodes.size
+      and nodes[node].parent is some(parent)
+      and parent < node
+      and is_within(nodes, parent, suite))
+}
+
+// The node isn't complete, and is the suite or is inside it.
+spec fn is_left_in(nodes: [Node], at: Size, suite: Size) -> Bool {
+  at < nodes.size and nodes[at].status is none and is_within(nodes, at, suite)
 }
 
 // That node has ended, and no other has been ended along with it.
@@ -394,6 +466,34 @@ pub spec fn is_stopped_from(first: Int, before: [Node], after: [Node], now: Dura
       } else {
         after[at].is_timed_as(node)
       }
+  }
+}
+
+// Whatever was left in the suite has been cut short at `now`, and nothing else has.
+pub spec fn is_cut_short(suite: Size, before: [Node], after: [Node], now: Duration?) -> Bool {
+  after.size == before.size and every at, node in before {
+    if is_left_in(before, at, suite) {
+      after[at].is_cut_from(node, now)
+    } else {
+      after[at].is_spared_from(node)
+    }
+  }
+}
+
+// A test is unfinished. A suite fails if it has a failed or unfinished test, and never passes.
+spec fn Node.is_cut_from(self, before: Node, now: Duration?) -> Bool {
+  match before.kind {
+    :test => @status == :unfinished and @has_ended_attempt(before, now)
+    :suite => @status == if @totals.failed + @totals.unfinished > 0 { :failed } else { :unfinished }
+  }
+}
+
+// A test or a complete suite is just as it was. Any other suite may have closed, if it had ended.
+spec fn Node.is_spared_from(self, before: Node) -> Bool {
+  if before.kind is :test or before.status is not none {
+    self == before
+  } else {
+    @has_ended == before.has_ended and @status != :unfinished
   }
 }
 
@@ -473,6 +573,29 @@ pub proof fn root_counts_every_test(run: Ledger) {
 // A node that isn't complete keeps each suite around it from being complete.
 pub proof fn root_waits_for_all(run: Ledger) {
   claim (run.nodes[root].incomplete_members == 0) == run.is_all_complete()
+}
+
+// A bad result anywhere reaches the root, through each suite around it.
+pub proof fn root_knows_of_bad_results(run: Ledger) {
+  require run.is_all_complete()
+  claim run.nodes[root].has_bad_member
+    == not (run.nodes[root].totals.is_ok() and has_no_unfinished_suite(run.nodes))
+
+  prove every at in 1..run.nodes.size {
+    run.nodes[root].has_bad_member or run.nodes[at].status is some(:passed | :skipped)
+  } by {
+    bad_result_reaches_root(run, at)
+  }
+}
+
+proof fn bad_result_reaches_root(run: Ledger, at: Size) {
+  require run.is_all_complete() and root < at < run.nodes.size
+  claim run.nodes[root].has_bad_member or run.nodes[at].status is some(:passed | :skipped)
+  decreases at
+
+  if run.nodes[at].parent is some(parent) and parent != root {
+    bad_result_reaches_root(run, parent)
+  }
 }
 
 proof fn totals_are_limited(run: Ledger, at: Size) {

@@ -74,20 +74,10 @@ pub spec fn Outline.has_each_in_its_suite(self, nodes: [Node]) -> Bool {
 // Nothing is being held that could be written without breaking the nesting.
 pub spec fn Outline.is_up_to_date(self, nodes: [Node]) -> Bool {
   every at, node in nodes {
-    if node.status is not none and is_within(nodes, at, @innermost()) { @times_written(at) == 1 }
+    if node.status is not none and ledger.is_within(nodes, at, @innermost()) {
+      @times_written(at) == 1
+    }
   }
-}
-
-// Whether the node is the suite, or is inside it at any depth.
-pub spec fn is_within(nodes: [Node], node: Int, suite: Int) -> Bool {
-  claim if result { node >= suite }
-  decreases node
-
-  node == suite
-    or (0 <= node < nodes.size
-      and nodes[node].parent is some(parent)
-      and parent < node
-      and is_within(nodes, parent, suite))
 }
 
 // Each thing that's written makes this smaller, and it never gets below 0.

@@ -274,11 +274,17 @@ pub fn Report.end_suite(edit self, id: Str) fails Refused {
 // Closes a suite whose worker died, and the suites in it, while the run goes on. Each test in them
 // that hasn't ended is ended as unfinished. None of those suites passes, even if all its tests did.
 pub fn Report.cut_suite_short(edit self, id: Str, reason: Str) fails Refused {
+  claim succeeds == (old self).is_open_suite(id)
+  claim if fails { identical(self, old self) } else { @has_cut_short(id, none, old self) }
+
   @cut_suite_short_at(id, reason, none)
 }
 
 // Does what `cut_suite_short` does, and says when the attempts that are still running in it ended.
 pub fn Report.cut_suite_short_at(edit self, id: Str, reason: Str, now: Duration?) fails Refused {
+  claim succeeds == (old self).is_open_suite(id)
+  claim if fails { identical(self, old self) } else { @has_cut_short(id, now, old self) }
+
   suite = @find(id)
   if @run.nodes[suite].kind is :test { fail Refused { id, reason: :not_a_suite } }
   if @run.nodes[suite].status is not none { fail Refused { id, reason: :already_ended } }
@@ -317,6 +323,7 @@ pub fn Report.finish_at(edit self, now: Duration?) -> Summary {
   proof ledger.root_waits_for_all(@run)
   if @run.nodes[root].incomplete_members > 0 { return @cut_short_at("the run ended early", now) }
 
+  proof ledger.root_knows_of_bad_results(@run)
   @end_run(if @run.nodes[root].has_bad_member { :failed } else { :passed }, "", now)
 }
 
@@ -475,6 +482,12 @@ spec fn Report.has_ended_attempt(self, id: Str, now: Duration?, earlier: Report)
     and ledger.has_same_times(earlier.run.nodes, @run.nodes, @nodes_by_id.get(id))
 }
 
+// Whatever was left in that suite has been cut short at `now`, and nothing else has.
+spec fn Report.has_cut_short(self, id: Str, now: Duration?, earlier: Report) -> Bool {
+  @nodes_by_id.get(id) is some(suite)
+    and ledger.is_cut_short(suite, earlier.run.nodes, @run.nodes, now)
+}
+
 // Whatever was running is unfinished and stopped at `now`, and the summary has all of the run.
 spec fn Report.is_summed_up_in(self, summary: Summary, now: Duration?, earlier: Report) -> Bool {
   @run.is_counted_in(summary.totals)
@@ -518,6 +531,10 @@ spec fn Report.node_for(self, id: Str) -> Node? { @run.nodes.get(try @nodes_by_i
 
 spec fn Report.is_incomplete(self, id: Str) -> Bool {
   @node_for(id) is some(node) and node.status is none
+}
+
+spec fn Report.is_open_suite(self, id: Str) -> Bool {
+  @run_status is none and @is_incomplete(id) and @node_for(id)?.kind == :suite
 }
 
 spec fn Report.is_running(self, id: Str, kind: Kind) -> Bool {

@@ -84,7 +84,7 @@ proof fn nothing_is_ready(order: Order, run: Ledger, seen: Outline) {
   claim seen.is_up_to_date(run.nodes)
 
   prove every suite: Size {
-    if order.backlogs.has(suite) and outline.is_within(run.nodes, suite, seen.innermost()) {
+    if order.backlogs.has(suite) and ledger.is_within(run.nodes, suite, seen.innermost()) {
       suite == seen.innermost()
     }
   } by {
@@ -94,7 +94,7 @@ proof fn nothing_is_ready(order: Order, run: Ledger, seen: Outline) {
 
 proof fn no_backlog_is_further_in(order: Order, run: Ledger, seen: Outline, suite: Size) {
   require order.is_tracking(run.nodes, seen, []) and order.is_idle_in(seen.innermost())
-  require order.backlogs.has(suite) and outline.is_within(run.nodes, suite, seen.innermost())
+  require order.backlogs.has(suite) and ledger.is_within(run.nodes, suite, seen.innermost())
   claim suite == seen.innermost()
   decreases suite
 

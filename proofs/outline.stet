@@ -41,7 +41,7 @@ pub proof fn nothing_is_left(seen: Outline, run: Ledger) {
   require seen.is_nested(run.nodes) and seen.is_up_to_date(run.nodes) and run.is_all_complete()
   claim seen.is_whole(run.nodes)
 
-  prove every node in 0..run.nodes.size { is_within(run.nodes, node, root) }
+  prove every node in 0..run.nodes.size { ledger.is_within(run.nodes, node, root) }
 }
 
 // So is one that has written the root's members, since a suite only closes after its own.
