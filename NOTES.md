@@ -39,7 +39,7 @@ How should a suite look if it's cut short with no test left to mark, as when its
 - The XML wraps the run in one `<testsuite>` with the report's name. A test's `classname` is that name and its suites' names, joined by dots.
 - If test cases would have the same `classname` and `name`, the first in the XML keeps its name. Each later one gets the smallest number from 2 up, as in `adds (2)`, that gives a pair that no earlier test case was given and that none has by its own name, even a later one. The marker comes last, and follows this rule too. The line report has the names as they were given.
 - The marker's suite has no `unfinished` property. If the run was cut short, its own suite has one, and so does each suite that was still open.
-- If several suites were cut short, a marker that's named `a suite was cut short` has the reason of the one that started first. If the run was cut short too, there's only the run's marker.
+- If several suites were cut short, the marker has the reason of the one that started first. If the run was cut short too, there's only the run's marker.
 - A beginning is refused wherever a retry would be, for the same reason. Otherwise it's refused as `already_begun` if that attempt has begun. A retry ends the attempt even if it has no time.
 - A test's or a suite's `# time:` line comes before its output and its other comments. In the XML, `time` is the last attribute. The marker and its suite have none.
 - Of the slowest tests, those with equal times go in the order that they started. That includes any that are at the limit.

@@ -94,7 +94,7 @@ Bail out! deadline
 
 The `# slowest:` lines name up to five tests, each after its suites, as in `network > http > downloads`. In the XML, `<testcase>`, `<testsuite>` and `<testsuites>` get an attribute such as `time="0.250000"`.
 
-- **An attempt's time** runs from its beginning to its retry or outcome, or to the run's first ending if it's still running then. It has no time if it never began, or if its end was given none. If it ends before it began, it takes 0.
+- **An attempt's time** runs from its beginning to its retry or outcome. If it's still running when its suite is cut short, or at the run's first ending, it ends then. It has no time if it never began, or if its end was given none. If it ends before it began, it takes 0.
 - **A test's time** is the sum of its attempts' times, whatever its outcome. Waiting in a queue or between attempts doesn't count.
 - **A suite's time is the work done in it,** which is the sum of the times of all tests inside it. For parallel tests, that can be more than the time that passed. So can the run's.
 - **Where there's nothing to add up, no time is shown,** which differs from 0. A time that would be over 1,000,000,000 seconds is exactly that.
@@ -108,9 +108,10 @@ The `# slowest:` lines name up to five tests, each after its suites, as in `netw
 | `retry(id, reason)` | Records a failed attempt at a test that will run again. Call it in place of `end_test`. |
 | `end_test(id, outcome)` | Gives the final outcome: `:passed`, `:failed(why)`, `:skipped(why)`, or `:unfinished(why)`, as when its worker died. |
 | `end_suite(id)` | Says that nothing more will start in the suite. It closes once its members have ended too. |
+| `cut_suite_short(id, reason)` | Closes a suite whose worker died, and each suite in it, while the run goes on. Each test in them that hasn't ended is ended as `:unfinished(reason)`. It's accepted until the suite closes, even after `end_suite`. |
 | `take_lines()` | Returns the lines that have become ready since the last call. |
 | `finish()`, `cut_short(reason)` | Ends the run, and returns the remaining `lines`, the `xml`, the `totals` and the run's `status`. If anything hasn't ended, `finish` cuts the run short too. |
-| `retry_at(id, reason, now)`, `end_test_at(id, outcome, now)`, `finish_at(now)`, `cut_short_at(reason, now)` | Each does the same as the call without `_at`, and gives its time. That may be `none`. |
+| `retry_at(id, reason, now)`, `end_test_at(id, outcome, now)`, `cut_suite_short_at(id, reason, now)`, `finish_at(now)`, `cut_short_at(reason, now)` | Each does the same as the call without `_at`, and gives its time. That may be `none`. |
 
 An event that doesn't fit, such as a second outcome or an unknown id, fails with `Refused`, and the report can carry on.
 
@@ -118,6 +119,7 @@ An event that doesn't fit, such as a second outcome or an unknown id, fails with
 - **Print the lines as you take them, by a call that can't be canceled,** such as `Stdout.write`. They're only handed out once, and after a deadline or Ctrl-C, `io.write_stdout` would drop them.
 - **Take your exit code from `summary.status`.** If a run is cut short between tests, Perl's `prove` exits with 255 but may still print "Result: PASS".
 - **A run that was cut short never looks green in the XML.** If none of its tests failed or was unfinished, the XML gets a marker. That's a second `<testsuite>`, after the run's own, named `cut short`. Its one test case, `the run was cut short`, has the report's name as its `classname` and an `<error type="unfinished">` with the run's reason. **A CI page will then show one more test** than you ran, and so do the counts on `<testsuites>`. The run's own suite, `summary.totals` and the line report don't count it.
+- **A suite that was cut short never passes,** even if its worker died in set-up or after its last test. If none of its tests failed or was unfinished, its line is `not ok 1 - db # unfinished`, with the reason in a comment. The suites around it fail, and so does the run, with no `Bail out!`. If no test in the whole run failed or was unfinished, the XML gets the marker too, with the suite's reason, and its test case is named `a suite was cut short`.
 - **No two test cases in the XML have the same `classname` and `name`.** Of tests that would, the first keeps its name, and later ones get a number, as in `adds (2)`. A number is passed over if another test has that name already. The line report has the names as you gave them.
 - **A TAP reader has to know the escape `\#`,** which is TAP 14's way to write a `#` in a name. Perl's parser does. To one that doesn't, a failed test named `x # TODO` looks excused.
 - **What's held back.** Once the report has entered a suite, results from outside it wait until it closes. It only enters a suite that has something to show.
@@ -129,13 +131,14 @@ These hold for any events, in any order, wherever the run stops.
 **Counts and statuses**
 - The summary's totals have each test that was started exactly once, under its own outcome, however often it was retried.
 - Each suite's totals are the sum of its members' totals.
-- Only `end_test` or `end_test_at` with `:passed` adds to the tests that passed. Whatever wasn't complete when the run ended is unfinished. A suite only passes if no test in it failed or was unfinished, and only fails if one did.
-- The summary's status is `:unfinished` if the run was cut short, or if anything hadn't ended. Otherwise it's `:failed` if a test failed or was unfinished, and `:passed` if not. Only a run that was cut short has unfinished suites.
-- An event is refused just when it doesn't fit the earlier ones, and then it changes nothing. One that's accepted starts or ends only what it names.
+- Only `end_test` or `end_test_at` with `:passed` adds to the tests that passed. Whatever wasn't complete when the run ended is unfinished. A suite only passes if no test or suite in it failed or was unfinished, and only fails if one did.
+- The summary's status is `:unfinished` if the run was cut short, or if anything hadn't ended. Otherwise it's `:failed` if a test failed or a test or a suite was unfinished, and `:passed` if not. Only cutting a suite or the run short leaves a suite unfinished.
+- Cutting a suite short ends each running test in it as unfinished, at any depth, and closes it and each open suite in it. Each of those suites fails if it has a failed or unfinished test, and is otherwise unfinished. Every other test, and every suite that was complete, keeps its status and its time, and no other suite is ended.
+- An event is refused just when it doesn't fit the earlier ones, and then it changes nothing. One that's accepted starts or ends only what it names, or what's inside the suite that it cuts short.
 - No call of a `Report` panics or loops forever, unless memory runs out. (`stet add` still lists some panics, guards and loops, since it doesn't run these proofs.)
 
 **Times**
-- A test starts with no time. Its time only changes when an attempt ends, by a retry, an outcome or the run's first ending. If that attempt began and its end has a time, the test gains exactly what passed between them, or 0 if that's negative, up to the limit.
+- A test starts with no time. Its time only changes when an attempt ends, by a retry, an outcome, its suite being cut short or the run's first ending. If that attempt began and its end has a time, the test gains exactly what passed between them, or 0 if that's negative, up to the limit.
 - Up to the limit, the time of each suite and of the run is exactly the sum of its members' times. It has none just when none of them has one.
 - The slowest are the five tests with the longest times, or as many as have one, longest first. A tie goes to the test that was started first.
 - No event is refused for its time.
@@ -151,7 +154,7 @@ These hold for any events, in any order, wherever the run stops.
 **The XML.** These proofs stop at the tags and attributes that junit.stet passes to markup.stet, which turns them into text.
 - Each test and suite is written exactly once, inside its own suite, and every element that's opened is closed. The counts of each suite and of the run are the kept totals, and those on `<testsuites>` are the counts of all the test cases.
 - Each test and suite, the run's own suite and `<testsuites>` have a `time` just when there's a kept time. It's their last attribute, and is the same time as in the line report. The marker and its suite have none.
-- A run that was cut short has a test case with a `<failure>` or an `<error>`. There's one marker if none of its tests failed or was unfinished, and no other run has one.
+- A run that failed or was cut short has a test case with a `<failure>` or an `<error>`. There's one marker if none of its tests failed or was unfinished, and no other run has one.
 - No two test cases, the marker among them, have the same `classname` and `name` once those are escaped.
 - A test has a `<failure>`, a `<skipped>` or an `<error>` just when that's its status. A `<flakyFailure>` is never under a test that failed or didn't finish, and a `<rerunFailure>` is never under one that passed or was skipped.
 - Only markup.stet can write to the document, and it's proved to leave no `<`, `>` or `"` in an attribute's value or an element's text.
@@ -159,10 +162,11 @@ These hold for any events, in any order, wherever the run stops.
 ## What's only tested
 - That the report only enters a suite that has something to show, the order of results within a suite, and which reason a refusal gives.
 - That the reports show the right names, reasons, retries and output, and all of them. That includes the names on `# slowest:` lines.
+- That cutting a suite short gives its reason to just what it ends, writes each suite's tests in the order that they started, works through a shared port, and isn't slow in a large run.
 - That times change nothing else in either report, that a `# time:` line comes before a result's other comments, and that a million tests with times don't make a run slow.
 - The XML's text: how its tags and values are spelled, the `unfinished` property, the marker's name and reason, and each `classname`.
 - Which test case keeps its name, which number each of the others gets, and that 200,000 tests with one name don't make a run slow.
 - That a run's memory stays within a few times the size of its reports, for the shapes in tests/memory.tests.
 - The rest of the escaping: Unicode's line breaks, invalid UTF-8, `&` and control characters in the XML, and `#` in `# Subtest:` and `Bail out!` lines.
 
-tests/model.tests compares generated runs with a plain model, and ends them both by `finish` and by `cut_short`. It also runs them without their times, and compares the reports. test/readers.py reads every name, reason and output of hostile runs back from both reports, and numbers their test cases by a slow, plain version of the rule. It has Python's XML parser read those runs and large and deep ones, and Perl's TAP parser read each suite of the hostile runs, whose lines have to follow TAP's grammar. It gives some of the hostile runs times, and checks those in each report against the other. test/million.py adds up the times of a million tests. test/readme.py builds and runs both examples above in a new project, and the first again in a task that has been canceled.
+tests/model.tests compares generated runs with a plain model, cuts suites short in them, and ends them both by `finish` and by `cut_short`. It also runs them without their times, and compares the reports. test/readers.py reads every name, reason and output of hostile runs back from both reports, and numbers their test cases by a slow, plain version of the rule. It has Python's XML parser read those runs and large and deep ones, and Perl's TAP parser read each suite of the hostile runs, whose lines have to follow TAP's grammar. It gives some of the hostile runs times, and checks those in each report against the other. test/million.py adds up the times of a million tests, and test/many_cuts.py cuts a million short in 100,000 suites. test/readme.py builds and runs both examples above in a new project, and the first again in a task that has been canceled.

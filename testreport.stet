@@ -2,7 +2,8 @@
 //
 // Tell a Report when each suite and test starts and ends, in whatever order that happens, and print
 // what `take_lines` returns. Then call `finish`, or `cut_short` if the run was interrupted. You
-// choose the ids, which have to be unique within the run.
+// choose the ids, which have to be unique within the run. If just one suite's worker dies, call
+// `cut_suite_short`, and carry on.
 //
 // To get times in the reports, call `begin_attempt` when a test really begins, and use the calls
 // that end in `_at`. Their `now` is the time since a zero of your own choosing. They're separate
