@@ -126,14 +126,16 @@ An event that doesn't fit, such as a second outcome or an unknown id, fails with
 - **Memory.** Each test's name and outcome are kept for the XML. Its output is dropped once it's printed, unless the test failed or didn't finish. A million tests, nearly all held back, took 1 to 2 s and about 450 MB, or 470 MB with times.
 
 ## What's proved
-These hold for any events, in any order, wherever the run stops.
+These hold for any events, in any order, wherever the run stops. Here a test is *complete* once it has ended, and a suite once it has closed.
 
 **Counts and statuses**
 - The summary's totals have each test that was started exactly once, under its own outcome, however often it was retried.
 - Each suite's totals are the sum of its members' totals.
-- Only `end_test` or `end_test_at` with `:passed` adds to the tests that passed. Whatever wasn't complete when the run ended is unfinished. A suite only passes if no test or suite in it failed or was unfinished, and only fails if one did.
-- The summary's status is `:unfinished` if the run was cut short, or if anything hadn't ended. Otherwise it's `:failed` if a test failed or a test or a suite was unfinished, and `:passed` if not. Only cutting a suite or the run short leaves a suite unfinished.
-- Cutting a suite short ends each running test in it as unfinished, at any depth, and closes it and each open suite in it. Each of those suites fails if it has a failed or unfinished test, and is otherwise unfinished. Every other test, and every suite that was complete, keeps its status and its time, and no other suite is ended.
+- A test only passes if you end it with `:passed`. Whatever wasn't complete when the run ended is unfinished.
+- A suite only passes if no test or suite in it failed or was unfinished, and only fails if one did. It's only unfinished if it, a suite around it or the run was cut short.
+- The summary's status is `:unfinished` if the run was cut short, or if anything hadn't ended. Otherwise it's `:failed` if a test failed or a test or a suite was unfinished, and `:passed` if not.
+- Cutting a suite short ends each running test in it as unfinished, at any depth, and closes it and each open suite in it. Each of those suites fails if it has a failed or unfinished test, and is otherwise unfinished.
+- That cut leaves every other test, and every complete suite, with the same status and time. No other suite closes unless you had already ended it.
 - An event is refused just when it doesn't fit the earlier ones, and then it changes nothing. One that's accepted starts or ends only what it names, or what's inside the suite that it cuts short.
 - No call of a `Report` panics or loops forever, unless memory runs out. (`stet add` still lists some panics, guards and loops, since it doesn't run these proofs.)
 
@@ -143,18 +145,18 @@ These hold for any events, in any order, wherever the run stops.
 - The slowest are the five tests with the longest times, or as many as have one, longest first. A tie goes to the test that was started first.
 - No event is refused for its time.
 
-**The line report.** These proofs go as far as the text that's returned, which has each line once and in order, however often `take_lines` is called.
-- Each test and suite has exactly one result line, inside the suite that it was started in, with the right indentation and number. Every suite that's opened is closed, with a plan that counts its results.
-- A result line begins with `not ok` just when the test or suite failed or didn't finish. The totals that are printed for a suite and for the run are the kept ones. The report has a `Bail out!` line just when the run was cut short.
-- Each test and suite, and the run, has a `# time:` line just when it has a time, and that line shows the kept time in seconds with six decimals. Each of the slowest tests has a `# slowest:` line with its time and status.
-- After each call, every complete result inside the innermost open suite has been written, and every complete result at all if no suite is open.
-- After the version line, every other line is a comment that's labeled as output, an attempt or a reason. No name, message or output can put a line feed, a carriage return or any other ASCII control character but a tab inside a line.
+**The line report.** These proofs go as far as the text that's returned, which has each line once and in order, however often `take_lines` is called. Printing it in that order is up to you. If workers on several cores share a report, take and print the lines in one `atomic` block, or a result can land in the wrong suite.
+- By the end, each test and suite has exactly one result line, inside the suite that it was started in, with the right indentation and number. Every `# Subtest:` is closed by a plan, such as `1..3`, that counts its results.
+- A result line begins with `not ok` just when the test or suite failed or didn't finish. Each `# totals:` line has the totals of its suite or of the run. The report has a `Bail out!` line just when the run was cut short.
+- Each test and suite, and the run, has a `# time:` line just when it has a time, and that line shows it in seconds with six decimals. Each of the slowest tests has a `# slowest:` line with its time and status.
+- After each call, a complete result is only held back if the report is partway through a suite that the result isn't in.
+- Apart from those lines and the version line, there are only comments that are labeled as output, an attempt or a reason. No name, message or output can put a line feed, a carriage return or any other ASCII control character but a tab inside a line.
 - No name or skip reason can put a bare `#` on a result line, or hide the line's own `# SKIP` or `# unfinished`.
 
 **The XML.** These proofs stop at the tags and attributes that junit.stet passes to markup.stet, which turns them into text.
-- Each test and suite is written exactly once, inside its own suite, and every element that's opened is closed. The counts of each suite and of the run are the kept totals, and those on `<testsuites>` are the counts of all the test cases.
-- Each test and suite, the run's own suite and `<testsuites>` have a `time` just when there's a kept time. It's their last attribute, and is the same time as in the line report. The marker and its suite have none.
-- A run that failed or was cut short has a test case with a `<failure>` or an `<error>`. There's one marker if none of its tests failed or was unfinished, and no other run has one.
+- Each test and suite is written exactly once, inside its own suite, and every element that's opened is closed. Each suite, and the run's own suite, has its totals as its counts. Those on `<testsuites>` count all the test cases, including any marker.
+- Each test and suite, the run's own suite and `<testsuites>` have a `time` attribute just when the line report gives them a time. It's the same time, and is their last attribute. The marker and its suite have none.
+- A run that failed or was cut short has a test case with a `<failure>` or an `<error>`. If none of its tests failed or was unfinished, it has exactly one marker. No other run has a marker.
 - No two test cases, the marker among them, have the same `classname` and `name` once those are escaped.
 - A test has a `<failure>`, a `<skipped>` or an `<error>` just when that's its status. A `<flakyFailure>` is never under a test that failed or didn't finish, and a `<rerunFailure>` is never under one that passed or was skipped.
 - Only markup.stet can write to the document, and it's proved to leave no `<`, `>` or `"` in an attribute's value or an element's text.
