@@ -2,14 +2,10 @@
 """Follows README.md in a new project, and checks that its examples print what the README shows."""
 import re
 import subprocess
-import tempfile
-from pathlib import Path
 
-PACKAGE = Path.cwd()
-BLOCKS = re.findall(r"^```\w+\n(.*?)^```", Path("README.md").read_text(), re.M | re.S)
-EXAMPLE, GRANT, PRINTED, TIMED_EXAMPLE, TIMED_PRINTED = BLOCKS
+from importing import EXAMPLE, PRINTED, TIMED_EXAMPLE, TIMED_PRINTED, new_project
+
 TIME = re.compile(r"(\d+\.\d{6})s")
-LIMITS = "limits src/main.stet\n"
 
 # A deadline or Ctrl-C cancels a runner's task, and that's just when it calls `cut_short`.
 CANCELED_MAIN = """
@@ -47,13 +43,7 @@ def check_timed_program(project):
         assert float(found) >= float(shown), run.stdout
 
 
-with tempfile.TemporaryDirectory() as folder:
-    project = Path(folder) / "runner"
-    subprocess.run(["stet", "new", project, "tool", "empty"], check=True)
-    subprocess.run(["stet", "add", PACKAGE, "acme/testreport"], cwd=project, check=True)
-    manifest = project / "package.stet"
-    manifest.write_text(manifest.read_text().replace(LIMITS, LIMITS + GRANT))
-
+with new_project() as project:
     check_program(project, EXAMPLE)
     example = EXAMPLE.replace("fn main()", "fn example()")
     check_program(project, "import tasks\n" + example + CANCELED_MAIN)

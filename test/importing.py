@@ -1,0 +1,70 @@
+"""What the scripts need to use the package as README.md says, from a project of their own."""
+import os
+import re
+import subprocess
+import tempfile
+from contextlib import contextmanager
+from pathlib import Path
+
+PACKAGE = Path.cwd()
+README = Path("README.md").read_text()
+BLOCKS = re.findall(r"^```\w+\n(.*?)^```", README, re.M | re.S)
+EXAMPLE, GRANT, PRINTED, TIMED_EXAMPLE, TIMED_PRINTED = BLOCKS
+LIMITS = "limits src/main.stet\n"
+
+SHORTEST = """
+import acme/testreport { Report }
+
+fn main() {
+  var report = Report("nightly")
+  Stdout.write(report.finish().lines)
+}
+"""
+
+EVERY_CALL = """
+import acme/testreport { Report }
+
+fn main() {
+  var report = Report("nightly")
+  for id in ["db", "web", "math"] { report.start_suite(id) }
+  for id in ["a", "b"] { report.start_test(id, "math") }
+  report.add_output("a", "hello")
+  report.begin_attempt("a", 0s)
+  report.retry_at("a", "again", 1s)
+  report.retry("b", "again")
+  report.end_test_at("a", :passed, 2s)
+  report.end_test("b", :failed("no"))
+  report.end_suite("math")
+  report.cut_suite_short("db", "killed")
+  report.cut_suite_short_at("web", "killed", 3s)
+  Stdout.write(report.take_lines())
+  summary = match Env.args().size {
+    0 => report.finish()
+    1 => report.finish_at(4s)
+    2 => report.cut_short("deadline")
+    else => report.cut_short_at("deadline", 4s)
+  }
+
+  Stdout.write("{summary.lines}{summary.xml}{summary.totals} {summary.status}")
+}
+"""
+
+
+@contextmanager
+def new_project():
+    with tempfile.TemporaryDirectory() as folder:
+        project = Path(folder) / "runner"
+        subprocess.run(["stet", "new", project, "tool", "empty"], check=True)
+        subprocess.run(["stet", "add", PACKAGE, "acme/testreport"], cwd=project, check=True)
+        manifest = project / "package.stet"
+        manifest.write_text(manifest.read_text().replace(LIMITS, LIMITS + GRANT))
+        yield project
+
+
+def release(source):
+    """Releases a new project with an empty cache, and returns the release's report."""
+    with new_project() as project:
+        (project / "src/main.stet").write_text(source.lstrip())
+        environment = {**os.environ, "STET_CACHE": str(project.parent / "cache")}
+        subprocess.run(["stet", "release"], cwd=project, env=environment, check=True)
+        return (project / "out/main.report").read_text()
