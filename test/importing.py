@@ -50,6 +50,11 @@ fn main() {
 """
 
 
+def replaced(source, old, new):
+    assert old in source, old
+    return source.replace(old, new)
+
+
 @contextmanager
 def new_project():
     with tempfile.TemporaryDirectory() as folder:

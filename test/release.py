@@ -1,16 +1,26 @@
 #!/usr/bin/env python3
 """Releases programs that import the package, as on a machine that has never proved it."""
+import re
 from pathlib import Path
 
-from importing import EVERY_CALL, EXAMPLE, SHORTEST, release
+from importing import EVERY_CALL, EXAMPLE, README, SHORTEST, release, replaced
+
+DEMO = Path("demo/main.stet").read_text()
 
 
-def replaced(source, old, new):
-    assert old in source, old
-    return source.replace(old, new)
+def check_release(source):
+    """An importer's search for a proof isn't the package's, and can fail where that passed. If a
+    program that makes every call needs no search, then nor does one that makes fewer."""
+    report = release(source)
+    assert "not proved here, because they all belong to packages" in report, report
 
 
-release(SHORTEST)
-release(replaced(EXAMPLE, 'cut_short("interrupted")', "finish()"))
-release(replaced(Path("demo/main.stet").read_text(), "import testreport", "import acme/testreport"))
-release(EVERY_CALL)
+calls = set(re.findall(r"^pub fn Report\.(\w+)", Path("testreport.stet").read_text(), re.M))
+listed = set(re.findall(r"`(\w+)\(", "".join(re.findall(r"^\| `.*? \|", README, re.M))))
+assert calls - {"new"} == listed == set(re.findall(r"\breport\.(\w+)\(", EVERY_CALL))
+
+check_release(EXAMPLE)
+check_release(replaced(EXAMPLE, 'cut_short("interrupted")', "finish()"))
+check_release(SHORTEST)
+check_release(replaced(DEMO, "import testreport", "import acme/testreport"))
+check_release(EVERY_CALL)

@@ -1,0 +1,20 @@
+#!/usr/bin/env python3
+"""Releases importers that ask for proofs of their own, which makes Stet prove the package's again.
+It takes some minutes. Run it from the top of the package, after any change to a claim or a proof."""
+import sys
+
+sys.path.append("test")
+from importing import EVERY_CALL, EXAMPLE, SHORTEST, release
+
+CLAIM = """
+fn doubled(number: u8) -> Int {
+  claim result >= number
+
+  2 * Int(number)
+}
+"""
+
+for source in [SHORTEST, EXAMPLE, EVERY_CALL]:
+    release(source + CLAIM)
+
+release("must not panic\nmust terminate\n" + SHORTEST)
