@@ -16,6 +16,7 @@ How should a suite look if it's cut short with no test left to mark, as when its
 10. Up to the limit of 1,000,000,000 seconds, the time shown for a suite or the run is exactly the sum of those shown for the tests inside it, and both reports show the same times.
 11. Times change nothing else. Without the `time` attributes and the `# time:` and `# slowest:` lines, both reports are byte for byte those of the same run without times. No event is refused for its time.
 12. When a suite is cut short, a test or a suite that was already complete keeps its result and its time, and no test outside the suite is ended or changed.
+13. A program that imports the package can be released, whichever calls it makes, with no proof work of its own. So a function that has a `proved require` is `internal` and never `pub`, which would make every importer's release prove the package again.
 
 ## Other rules
 - Totals count tests, and never suites or attempts. A test that passes on a retry counts as passed.

@@ -171,4 +171,4 @@ These hold for any events, in any order, wherever the run stops. Here a test is 
 - That a run's memory stays within a few times the size of its reports, for the shapes in tests/memory.tests.
 - The rest of the escaping: Unicode's line breaks, invalid UTF-8, `&` and control characters in the XML, and `#` in `# Subtest:` and `Bail out!` lines.
 
-tests/model.tests compares generated runs with a plain model, cuts suites short in them, and ends them both by `finish` and by `cut_short`. It also runs them without their times, and compares the reports. test/readers.py reads every name, reason and output of hostile runs back from both reports, and numbers their test cases by a slow, plain version of the rule. It has Python's XML parser read those runs and large and deep ones, and Perl's TAP parser read each suite of the hostile runs, whose lines have to follow TAP's grammar. It gives some of the hostile runs times, and checks those in each report against the other. test/million.py adds up the times of a million tests, and test/many_cuts.py cuts a million short in 100,000 suites. test/readme.py builds and runs both examples above in a new project, and the first again in a task that has been canceled.
+tests/model.tests compares generated runs with a plain model, cuts suites short in them, and ends them both by `finish` and by `cut_short`. It also runs them without their times, and compares the reports. test/readers.py reads every name, reason and output of hostile runs back from both reports, and numbers their test cases by a slow, plain version of the rule. It has Python's XML parser read those runs and large and deep ones, and Perl's TAP parser read each suite of the hostile runs, whose lines have to follow TAP's grammar. It gives some of the hostile runs times, and checks those in each report against the other. test/million.py adds up the times of a million tests, and test/many_cuts.py cuts a million short in 100,000 suites. test/readme.py builds and runs both examples above in a new project, and the first again in a task that has been canceled. test/release.py releases programs that import the package, one of which makes every call, each in a new project, and checks that none of them has to prove the package again.

@@ -16,7 +16,7 @@ type OpenSuite { node: Size, next_member: Size = 0 }
 const marker_counts = Totals { unfinished: 1 }
 
 // Members are written in the order that they started.
-pub fn summary(run: Ledger, all_details: [Details], run_status: Status) -> Text {
+internal fn summary(run: Ledger, all_details: [Details], run_status: Status) -> Text {
   proved require run.is_all_complete() and all_details.size == run.nodes.size
   proved require run_status is not :failed or run.nodes[root].has_bad_member
 

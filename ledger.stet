@@ -35,7 +35,7 @@ pub data Node {
   has_bad_member: Bool = false,
 }
 
-pub fn Node.final_status(self) -> Status {
+internal fn Node.final_status(self) -> Status {
   proved require @status is not none
 
   @status else panic("only complete nodes are reported")

@@ -90,7 +90,7 @@ pub fn Document.add_parent(edit self, tag: Tag, attributes: [Attribute], childre
   @close()
 }
 
-pub fn Document.close(edit self) {
+internal fn Document.close(edit self) {
   proved require not @open_tags.is_empty()
   claim @open_tags == (old @open_tags)[..old @open_tags.size - 1]
 
@@ -98,7 +98,7 @@ pub fn Document.close(edit self) {
   @add_line("</{tag.spelling}>")
 }
 
-pub fn Document.into_text(take self) -> Text {
+internal fn Document.into_text(take self) -> Text {
   proved require @open_tags.is_empty()
 
   @text

@@ -32,7 +32,7 @@ pub fn Order.new() -> Order {
 }
 
 // Queues all of the nodes that an event completed. `seen` is what has been written so far.
-pub fn Order.add(edit self, run: Ledger, completed: [Size], seen: ProofOnly<Outline>) {
+internal fn Order.add(edit self, run: Ledger, completed: [Size], seen: ProofOnly<Outline>) {
   proved require @is_tracking(run.nodes, seen, completed)
   claim @is_tracking(run.nodes, seen, [])
 
@@ -78,7 +78,7 @@ fn Order.queue(edit self, run: Ledger, node: Size, seen: ProofOnly<Outline>) {
 }
 
 // Returns the next part to write, or none if everything that's left would break the nesting.
-pub fn Order.next(edit self, run: Ledger, seen: ProofOnly<Outline>) -> Part? {
+internal fn Order.next(edit self, run: Ledger, seen: ProofOnly<Outline>) -> Part? {
   proved require @is_tracking(run.nodes, seen, [])
   claim if result is some(part) {
     part.fits(run.nodes, seen) and @is_tracking(run.nodes, part.added_to(seen), [])
@@ -113,7 +113,7 @@ pub fn Order.next(edit self, run: Ledger, seen: ProofOnly<Outline>) -> Part? {
 }
 
 // How many results have been written outside any suite.
-pub fn Order.top_level_count(self) -> Size {
+internal fn Order.top_level_count(self) -> Size {
   proved require @backlogs.has(root)
 
   @backlog(root).written_count

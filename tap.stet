@@ -45,7 +45,7 @@ pub fn Writer.take_ready(edit self) -> Text {
   replace(edit @ready, "")
 }
 
-pub fn Writer.write_part(edit self, part: Part, nodes: [Node], all_details: [Details]) {
+internal fn Writer.write_part(edit self, part: Part, nodes: [Node], all_details: [Details]) {
   proved require @ending is none and part.fits(nodes, @seen) and all_details.size == nodes.size
   proved require part.depth < nodes.size
   claim @seen == part.added_to(old @seen)
@@ -86,7 +86,7 @@ pub fn Writer.write_part(edit self, part: Part, nodes: [Node], all_details: [Det
 
 // Ends the report. Without `Bail out!`, a run that stopped between two suites would look whole. It
 // goes before the plan, since TAP only allows comments after that.
-pub fn Writer.write_ending(
+internal fn Writer.write_ending(
   edit self,
   run: Ledger,
   all_details: [Details],

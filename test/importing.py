@@ -66,10 +66,10 @@ def new_project():
         yield project
 
 
-def release(source):
-    """Releases a new project with an empty cache, and returns the release's report."""
+def release(source, cache=None):
+    """Releases a new project, by default with an empty cache, and returns the release's report."""
     with new_project() as project:
         (project / "src/main.stet").write_text(source.lstrip())
-        environment = {**os.environ, "STET_CACHE": str(project.parent / "cache")}
+        environment = {**os.environ, "STET_CACHE": str(cache or project.parent / "cache")}
         subprocess.run(["stet", "release"], cwd=project, env=environment, check=True)
         return (project / "out/main.report").read_text()

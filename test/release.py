@@ -1,6 +1,7 @@
 #!/usr/bin/env python3
 """Releases programs that import the package, as on a machine that has never proved it."""
 import re
+import tempfile
 from pathlib import Path
 
 from importing import EVERY_CALL, EXAMPLE, README, SHORTEST, release, replaced
@@ -8,10 +9,10 @@ from importing import EVERY_CALL, EXAMPLE, README, SHORTEST, release, replaced
 DEMO = Path("demo/main.stet").read_text()
 
 
-def check_release(source):
+def check_release(source, cache):
     """An importer's search for a proof isn't the package's, and can fail where that passed. If a
     program that makes every call needs no search, then nor does one that makes fewer."""
-    report = release(source)
+    report = release(source, cache)
     assert "not proved here, because they all belong to packages" in report, report
 
 
@@ -19,8 +20,10 @@ calls = set(re.findall(r"^pub fn Report\.(\w+)", Path("testreport.stet").read_te
 listed = set(re.findall(r"`(\w+)\(", "".join(re.findall(r"^\| `.*? \|", README, re.M))))
 assert calls - {"new"} == listed == set(re.findall(r"\breport\.(\w+)\(", EVERY_CALL))
 
-check_release(EXAMPLE)
-check_release(replaced(EXAMPLE, 'cut_short("interrupted")', "finish()"))
-check_release(SHORTEST)
-check_release(replaced(DEMO, "import testreport", "import acme/testreport"))
-check_release(EVERY_CALL)
+# They can share a cache that starts empty, since none of them puts a claim's proof in it.
+with tempfile.TemporaryDirectory() as cache:
+    check_release(EXAMPLE, cache)
+    check_release(replaced(EXAMPLE, 'cut_short("interrupted")', "finish()"), cache)
+    check_release(SHORTEST, cache)
+    check_release(replaced(DEMO, "import testreport", "import acme/testreport"), cache)
+    check_release(EVERY_CALL, cache)
