@@ -137,7 +137,7 @@ These hold for any events, in any order, wherever the run stops. Here a test is 
 - Cutting a suite short ends each running test in it as unfinished, at any depth, and closes it and each open suite in it. Each of those suites fails if it has a failed or unfinished test, and is otherwise unfinished.
 - That cut leaves every other test, and every complete suite, with the same status and time. No other suite closes unless you had already ended it.
 - An event is refused just when it doesn't fit the earlier ones, and then it changes nothing. One that's accepted starts or ends only what it names, or what's inside the suite that it cuts short.
-- No call of a `Report` panics or loops forever, unless memory runs out. (`stet add` still lists some panics, guards and loops, since it doesn't run these proofs.)
+- No call of a `Report` panics or loops forever, unless memory runs out. (`stet add` still lists some panics, guards and loops, since it doesn't run these proofs. Nor can your own `must not panic` rely on them, so write `must only panic explicitly`.)
 
 **Times**
 - A test starts with no time. Its time only changes when an attempt ends, by a retry, an outcome, its suite being cut short or the run's first ending. If that attempt began and its end has a time, the test gains exactly what passed between them, or 0 if that's negative, up to the limit.
@@ -171,4 +171,4 @@ These hold for any events, in any order, wherever the run stops. Here a test is 
 - That a run's memory stays within a few times the size of its reports, for the shapes in tests/memory.tests.
 - The rest of the escaping: Unicode's line breaks, invalid UTF-8, `&` and control characters in the XML, and `#` in `# Subtest:` and `Bail out!` lines.
 
-tests/model.tests compares generated runs with a plain model, cuts suites short in them, and ends them both by `finish` and by `cut_short`. It also runs them without their times, and compares the reports. test/readers.py reads every name, reason and output of hostile runs back from both reports, and numbers their test cases by a slow, plain version of the rule. It has Python's XML parser read those runs and large and deep ones, and Perl's TAP parser read each suite of the hostile runs, whose lines have to follow TAP's grammar. It gives some of the hostile runs times, and checks those in each report against the other. test/million.py adds up the times of a million tests, and test/many_cuts.py cuts a million short in 100,000 suites. test/readme.py builds and runs both examples above in a new project, and the first again in a task that has been canceled. test/release.py releases programs that import the package, one of which makes every call, each in a new project, and checks that none of them has to prove the package again.
+tests/model.tests compares generated runs with a plain model, cuts suites short in them, and ends them both by `finish` and by `cut_short`. It also runs them without their times, and compares the reports. test/readers.py reads every name, reason and output of hostile runs back from both reports, and numbers their test cases by a slow, plain version of the rule. It has Python's XML parser read those runs and large and deep ones, and Perl's TAP parser read each suite of the hostile runs, whose lines have to follow TAP's grammar. It gives some of the hostile runs times, and checks those in each report against the other. test/million.py adds up the times of a million tests, and test/many_cuts.py cuts a million short in 100,000 suites. test/readme.py builds and runs both examples above in a new project, and the first again in a task that has been canceled. test/release.py releases programs that import the package, one of which makes every call, each in a new project, and checks that none of them has to prove the package again. A program that has claims of its own does, which takes a minute or two the first time. slow/release_with_proofs.py releases some of those, and is run by hand.

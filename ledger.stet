@@ -573,6 +573,25 @@ pub proof fn root_counts_every_test(run: Ledger) {
 // A node that isn't complete keeps each suite around it from being complete.
 pub proof fn root_waits_for_all(run: Ledger) {
   claim (run.nodes[root].incomplete_members == 0) == run.is_all_complete()
+
+  // The prover can find this by itself here, but not in an importer.
+  prove every at in 1..run.nodes.size {
+    run.nodes[root].incomplete_members > 0 or run.nodes[at].status is not none
+  } by {
+    root_waits_for(run, at)
+  }
+}
+
+proof fn root_waits_for(run: Ledger, at: Size) {
+  require root < at < run.nodes.size
+  claim run.nodes[root].incomplete_members > 0 or run.nodes[at].status is not none
+  decreases at
+
+  // Each suite on the way up counts the node below it.
+  if run.nodes[at].parent is some(parent) {
+    member_is_counted(run.nodes, parent, at)
+    if parent != root { root_waits_for(run, parent) }
+  }
 }
 
 // A bad result anywhere reaches the root, through each suite around it.
@@ -593,9 +612,18 @@ proof fn bad_result_reaches_root(run: Ledger, at: Size) {
   claim run.nodes[root].has_bad_member or run.nodes[at].status is some(:passed | :skipped)
   decreases at
 
-  if run.nodes[at].parent is some(parent) and parent != root {
-    bad_result_reaches_root(run, parent)
+  // Each suite on the way up counts the node below it.
+  if run.nodes[at].parent is some(parent) {
+    member_is_counted(run.nodes, parent, at)
+    if parent != root { bad_result_reaches_root(run, parent) }
   }
+}
+
+// This takes just the nodes, since a Ledger's many claims would make the search long.
+proof fn member_is_counted(nodes: [Node], suite: Size, member: Size) {
+  require member < nodes.size and nodes[member].parent == suite
+  claim if nodes[member].status is none { incomplete_in(nodes, suite) > 0 }
+  claim if nodes[member].status is some(:failed | :unfinished) { bad_members(nodes, suite) > 0 }
 }
 
 proof fn totals_are_limited(run: Ledger, at: Size) {

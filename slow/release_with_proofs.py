@@ -17,4 +17,4 @@ fn doubled(number: u8) -> Int {
 for source in [SHORTEST, EXAMPLE, EVERY_CALL]:
     release(source + CLAIM)
 
-release("must not panic\nmust terminate\n" + SHORTEST)
+release("must only panic explicitly\n" + SHORTEST)
