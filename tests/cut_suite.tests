@@ -258,6 +258,97 @@ test "an open suite doesn't pass when the one around it is cut short, even if al
   expect summary.lines.contains("\nnot ok 1 - db\n") and summary.xml.count("<testcase ") == 2
 }
 
+test "a suite whose worker died after a test went wrong says so" {
+  var report = Report("nightly")
+  report.start_suite("db")
+  report.start_test("a", "db")
+  report.end_test("a", :failed("no"))
+  report.cut_suite_short("db", "segfault")
+  summary = report.finish()
+  expect summary.status == :failed
+  expect summary.lines == """
+    TAP version 13
+    # Subtest: db
+        not ok 1 - a
+        # failed: no
+        1..1
+    not ok 1 - db # unfinished
+    # unfinished: segfault
+    # totals: 1 test: 0 passed, 1 failed, 0 skipped, 0 unfinished
+    1..1
+    # totals: 1 test: 0 passed, 1 failed, 0 skipped, 0 unfinished
+
+    """
+
+  expect summary.xml == """
+    <?xml version="1.0" encoding="UTF-8"?>
+    <testsuites name="nightly" tests="1" failures="1" errors="0" skipped="0">
+      <testsuite name="nightly" tests="1" failures="1" errors="0" skipped="0">
+        <testsuite name="db" tests="1" failures="1" errors="0" skipped="0">
+          <properties><property name="unfinished" value="segfault"/></properties>
+          <testcase name="a" classname="nightly.db">
+            <failure message="no">no</failure>
+          </testcase>
+        </testsuite>
+      </testsuite>
+    </testsuites>
+
+    """
+}
+
+// The reason in the `unfinished` property of the suite that has this name, if it has one.
+fn mark_on(xml: Str, suite: Str) -> Text? {
+  rest = xml.cut_text("<testsuite name=\"{suite}\" ").1 else panic("there's no such suite")
+  line = rest.lines()[1].trim()
+  (try line.strip_prefix(`<properties><property name="unfinished" value="`)).cut('"').0
+}
+
+test "a test that was already unfinished keeps its reason, and its suite gives the cut's" {
+  var report = Report("nightly")
+  report.start_suite("db")
+  report.start_test("a", "db")
+  report.end_test("a", :unfinished("hung"))
+  report.cut_suite_short("db", "segfault")
+  summary = report.finish()
+  expect summary.lines.contains("\n    not ok 1 - a # unfinished\n    # unfinished: hung\n")
+  expect summary.lines.contains("\nnot ok 1 - db # unfinished\n# unfinished: segfault\n")
+  expect mark_on(summary.xml, "db") == "segfault"
+  expect summary.xml.contains(`message="hung"`) and summary.xml.count("<testcase ") == 1
+}
+
+test "a cut marks each open suite in which it ended no test" {
+  var report = Report("nightly")
+  report.start_suite("all")
+  report.start_suite("inner", "all")
+  for (id, parent) in [("y", "all"), ("x", "inner")] { report.start_test(id, parent) }
+  report.end_test("x", :failed("no"))
+  is_inner_open = each(true, false)
+  if not is_inner_open { report.end_suite("inner") }
+  report.cut_suite_short("all", "killed")
+  summary = report.finish()
+  mark = if is_inner_open { " # unfinished\n    # unfinished: killed" } else { "" }
+  expect summary.lines.contains("\n    not ok 1 - inner{mark}\n    # totals: ")
+  expect mark_on(summary.xml, "inner") == if is_inner_open { "killed" } else { none }
+  expect summary.lines.contains("\n    not ok 2 - y # unfinished\n    # unfinished: killed\n")
+  expect summary.lines.contains("\nnot ok 1 - all\n# totals: ")
+  expect mark_on(summary.xml, "all") is none
+}
+
+test "a test that an earlier cut ended doesn't stand for a later one" {
+  var report = Report("nightly")
+  report.start_suite("all")
+  report.start_suite("inner", "all")
+  report.start_test("x", "inner")
+  report.cut_suite_short("inner", "killed")
+  report.cut_suite_short("all", "host lost")
+  summary = report.finish()
+  expect summary.lines.contains("not ok 1 - x # unfinished\n        # unfinished: killed\n")
+  expect summary.lines.contains("\n    not ok 1 - inner\n    # totals: ")
+  expect summary.lines.contains("\nnot ok 1 - all # unfinished\n# unfinished: host lost\n")
+  expect mark_on(summary.xml, "inner") is none and mark_on(summary.xml, "all") == "host lost"
+  expect "{summary.totals}" == "1 test: 0 passed, 0 failed, 0 skipped, 1 unfinished"
+}
+
 test "there's one marker, with the run's reason or else that of the first suite to start" {
   var report = Report("nightly")
   for id in ["db", "web"] { report.start_suite(id) }
