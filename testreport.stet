@@ -277,6 +277,7 @@ pub fn Report.end_suite(edit self, id: Str) fails Refused {
 pub fn Report.cut_suite_short(edit self, id: Str, reason: Str) fails Refused {
   claim succeeds == (old self).is_open_suite(id)
   claim if fails { identical(self, old self) } else { @has_cut_short(id, none, old self) }
+  claim if succeeds { @gives_reason(id, reason, old self) }
 
   @cut_suite_short_at(id, reason, none)
 }
@@ -285,6 +286,7 @@ pub fn Report.cut_suite_short(edit self, id: Str, reason: Str) fails Refused {
 pub fn Report.cut_suite_short_at(edit self, id: Str, reason: Str, now: Duration?) fails Refused {
   claim succeeds == (old self).is_open_suite(id)
   claim if fails { identical(self, old self) } else { @has_cut_short(id, now, old self) }
+  claim if succeeds { @gives_reason(id, reason, old self) }
 
   suite = @find(id)
   if @run.nodes[suite].kind is :test { fail Refused { id, reason: :not_a_suite } }
@@ -487,6 +489,16 @@ spec fn Report.has_ended_attempt(self, id: Str, now: Duration?, earlier: Report)
 spec fn Report.has_cut_short(self, id: Str, now: Duration?, earlier: Report) -> Bool {
   @nodes_by_id.get(id) is some(suite)
     and ledger.is_cut_short(suite, earlier.run.nodes, @run.nodes, now)
+}
+
+// That suite or a test in it has just become unfinished for this reason, so the cut can't vanish.
+spec fn Report.gives_reason(self, id: Str, reason: Str, earlier: Report) -> Bool {
+  @nodes_by_id.get(id) is some(suite) and any at, node in earlier.run.nodes {
+    (at == suite or (node.kind is :test and ledger.is_within(earlier.run.nodes, at, suite)))
+      and node.status is none
+      and @run.nodes.get(at)?.status == :unfinished
+      and @details.get(at)?.reason == reason
+  }
 }
 
 // Whatever was running is unfinished and stopped at `now`, and the summary has all of the run.

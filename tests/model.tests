@@ -409,6 +409,15 @@ fn expect_xml(model: Model, xml: Str) {
     == `<?xml version="1.0" encoding="UTF-8"?>` + run + "</testsuites>"
 }
 
+// No cut vanishes, whatever the rule for marking suites is. Each cut has a reason of its own.
+fn expect_every_cut(model: Model, lines: Str, xml: Str) {
+  for reason in model.items.filter_map(item => item.cut_reason) {
+    expect lines.contains("# unfinished: {reason}\n")
+    expect xml.contains("\"unfinished\" value=\"{reason}\"")
+      or xml.contains("\"unfinished\" message=\"{reason}\"")
+  }
+}
+
 // Returns the lines that were ready after each event, and then the last lines and the XML.
 fn check_run(events: [Event], ending: Ending, now: Duration?) -> List<Text> {
   var report = Report(), model = Model {}, reader = Reader {}, written = List<Text>()
@@ -444,6 +453,7 @@ fn check_run(events: [Event], ending: Ending, now: Duration?) -> List<Text> {
   reader.read(model, rest.lines())
   expect reader.open.is_empty() and reader.reported.size == model.items.size
   expect_xml(model, summary.xml)
+  expect_every_cut(model, written.join("") + summary.lines, summary.xml)
 
   // Ending it again, either way, changes nothing and prints nothing.
   expect report.cut_short("too late") == Summary { ..summary, lines: "" }
