@@ -1,7 +1,7 @@
 # Notes
 
 ## Open questions about the spec
-How should a suite look if it's cut short with no test left to mark, as when its worker dies in set-up or between tests? The ticket doesn't say. Ended by hand it would pass, which rule 3 forbids. So for now it's unfinished, it fails the suites around it and the run, and the XML gets a marker if it would otherwise look green.
+None.
 
 ## Rules that must always hold
 1. Each test is counted exactly once, however often it was retried.
@@ -17,6 +17,7 @@ How should a suite look if it's cut short with no test left to mark, as when its
 11. Times change nothing else. Without the `time` attributes and the `# time:` and `# slowest:` lines, both reports are byte for byte those of the same run without times. No event is refused for its time.
 12. When a suite is cut short, a test or a suite that was already complete keeps its result and its time, and no test outside the suite is ended or changed.
 13. A program that imports the package can be released, whichever calls it makes, with no proof work of its own. So a function that has a `proved require` is `internal` and never `pub`, which would make every importer's release prove the package again.
+14. When a suite is cut short, both reports give the reason, on that suite or on a test inside it.
 
 ## Other rules
 - Totals count tests, and never suites or attempts. A test that passes on a retry counts as passed.
@@ -27,7 +28,9 @@ How should a suite look if it's cut short with no test left to mark, as when its
 - A running test's output is held until the test ends.
 - A suite has no outcome of its own, so a runner has to report a crash in its set-up as a test.
 - A suite is `not ok` if a test or a suite in it is, if it was cut short, or if the run stopped before the suite closed. Otherwise it passes, even if it's empty, and so does an empty run.
-- Cutting a suite short also cuts short each suite in it that hadn't closed. One that then has a failed or unfinished test, at any depth, is a plain `not ok`, as if it had been ended by hand. Any other is marked `# unfinished`, with the reason in a comment after its output, and in the XML's `unfinished` property.
+- Cutting a suite short also cuts short each suite in it that hadn't closed. One that holds a test which this same cut ended, at any depth, is a plain `not ok`, as if it had been ended by hand. Any other is marked `# unfinished`, with the reason in a comment after its output, and in the XML's `unfinished` property. Tests that had failed or were unfinished before the cut make no difference.
+- A suite around the one that's cut short isn't cut short itself. If it had been ended and was waiting for nothing else, it closes as a plain `not ok`.
+- A suite that's marked `# unfinished` gets no test case of its own when some test in the run failed or was unfinished.
 - When a suite is cut short, the members that this ends are written after those that were complete, and in the order that they started, whether they're tests or suites. A suite that the report is already inside closes first.
 - The time that it takes to cut a suite short depends on what's in that suite, and not on the size of the run.
 - A test that the caller ends as `:unfinished` fails its suite and the run, but doesn't cut the run short.

@@ -119,7 +119,7 @@ An event that doesn't fit, such as a second outcome or an unknown id, fails with
 - **Print the lines as you take them, by a call that can't be canceled,** such as `Stdout.write`. They're only handed out once, and after a deadline or Ctrl-C, `io.write_stdout` would drop them.
 - **Take your exit code from `summary.status`.** If a run is cut short between tests, Perl's `prove` exits with 255 but may still print "Result: PASS".
 - **A run that was cut short never looks green in the XML.** If none of its tests failed or was unfinished, the XML gets a marker. That's a second `<testsuite>`, after the run's own, named `cut short`. Its one test case, `the run was cut short`, has the report's name as its `classname` and an `<error type="unfinished">` with the run's reason. **A CI page will then show one more test** than you ran, and so do the counts on `<testsuites>`. The run's own suite, `summary.totals` and the line report don't count it.
-- **A suite that was cut short never passes,** even if its worker died in set-up or after its last test. If none of its tests failed or was unfinished, its line is `not ok 1 - db # unfinished`, with the reason in a comment. The suites around it fail, and so does the run, with no `Bail out!`. If no test in the whole run failed or was unfinished, the XML gets the marker too, with the suite's reason, and its test case is named `a suite was cut short`.
+- **A suite that was cut short never passes,** even if its worker died in set-up or after its last test. If the cut ended a test in it, at any depth, that test gives the reason, and the suite is a plain `not ok`. Otherwise its line is `not ok 1 - db # unfinished`, with the reason in a comment and in the XML's `unfinished` property, even if one of its tests had already failed. The suites around it fail, and so does the run, with no `Bail out!`. If no test in the whole run failed or was unfinished, the XML gets the marker too, with the suite's reason, and its test case is named `a suite was cut short`.
 - **No two test cases in the XML have the same `classname` and `name`.** Of tests that would, the first keeps its name, and later ones get a number, as in `adds (2)`. A number is passed over if another test has that name already. The line report has the names as you gave them.
 - **A TAP reader has to know the escape `\#`,** which is TAP 14's way to write a `#` in a name. Perl's parser does. To one that doesn't, a failed test named `x # TODO` looks excused.
 - **What's held back.** Once the report has entered a suite, results from outside it wait until it closes. It only enters a suite that has something to show.
@@ -134,7 +134,8 @@ These hold for any events, in any order, wherever the run stops. Here a test is 
 - A test only passes if you end it with `:passed`. Whatever wasn't complete when the run ended is unfinished.
 - A suite only passes if no test or suite in it failed or was unfinished, and only fails if one did. It's only unfinished if it, a suite around it or the run was cut short.
 - The summary's status is `:unfinished` if the run was cut short, or if anything hadn't ended. Otherwise it's `:failed` if a test failed or a test or a suite was unfinished, and `:passed` if not.
-- Cutting a suite short ends each running test in it as unfinished, at any depth, and closes it and each open suite in it. Each of those suites fails if it has a failed or unfinished test, and is otherwise unfinished.
+- Cutting a suite short ends each running test in it as unfinished, at any depth, and closes it and each open suite in it. Each of those suites fails if the cut ended a test in it, at any depth, and is otherwise unfinished.
+- That cut always leaves the suite, or a test in it, newly unfinished and holding the cut's reason. That both reports then show the reason is only tested.
 - That cut leaves every other test, and every complete suite, with the same status and time. No other suite closes unless you had already ended it.
 - An event is refused just when it doesn't fit the earlier ones, and then it changes nothing. One that's accepted starts or ends only what it names, or what's inside the suite that it cuts short.
 - No call of a `Report` panics or loops forever, unless memory runs out. (`stet add` still lists some panics, guards and loops, since it doesn't run these proofs. Nor can your own `must not panic` rely on them, so write `must only panic explicitly`.)
@@ -171,4 +172,4 @@ These hold for any events, in any order, wherever the run stops. Here a test is 
 - That a run's memory stays within a few times the size of its reports, for the shapes in tests/memory.tests.
 - The rest of the escaping: Unicode's line breaks, invalid UTF-8, `&` and control characters in the XML, and `#` in `# Subtest:` and `Bail out!` lines.
 
-tests/model.tests compares generated runs with a plain model, cuts suites short in them, and ends them both by `finish` and by `cut_short`. It also runs them without their times, and compares the reports. test/readers.py reads every name, reason and output of hostile runs back from both reports, and numbers their test cases by a slow, plain version of the rule. It has Python's XML parser read those runs and large and deep ones, and Perl's TAP parser read each suite of the hostile runs, whose lines have to follow TAP's grammar. It gives some of the hostile runs times, and checks those in each report against the other. test/million.py adds up the times of a million tests, and test/many_cuts.py cuts a million short in 100,000 suites. test/readme.py builds and runs both examples above in a new project, and the first again in a task that has been canceled. test/release.py releases programs that import the package, one of which makes every call, each in a new project, and checks that none of them has to prove the package again. A program that has claims of its own does, which takes a minute or two the first time. slow/release_with_proofs.py releases some of those, and is run by hand.
+tests/model.tests compares generated runs with a plain model, cuts suites short in them, looks for each cut's reason in both reports, and ends them both by `finish` and by `cut_short`. It also runs them without their times, and compares the reports. test/readers.py reads every name, reason and output of hostile runs back from both reports, and numbers their test cases by a slow, plain version of the rule. It has Python's XML parser read those runs and large and deep ones, and Perl's TAP parser read each suite of the hostile runs, whose lines have to follow TAP's grammar. It gives some of the hostile runs times, and checks those in each report against the other. test/million.py adds up the times of a million tests, and test/many_cuts.py cuts a million short in 100,000 suites. test/readme.py builds and runs both examples above in a new project, and the first again in a task that has been canceled. test/release.py releases programs that import the package, one of which makes every call, each in a new project, and checks that none of them has to prove the package again. A program that has claims of its own does, which takes a minute or two the first time. slow/release_with_proofs.py releases some of those, and is run by hand.

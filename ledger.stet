@@ -206,6 +206,7 @@ pub fn Ledger.cut_short(edit self, suite: Size, now: Duration?) -> List<Size> {
   claim is_cut_short(suite, old @nodes, @nodes, now) and lists_completed(result, old @nodes, @nodes)
 
   inside = @incomplete_within(suite)
+  with_running_test = @suites_with_running_tests(suite, inside)
 
   // Going backward completes each suite's members before the suite.
   for position, at in reverse inside {
@@ -221,7 +222,12 @@ pub fn Ledger.cut_short(edit self, suite: Size, now: Duration?) -> List<Size> {
     proof members_come_later(old self, suite, inside, position)
     prove @nodes[at].status is none
     prove every node in @nodes { node.parent != at or node.status is not none }
-    @cut_one(at, now)
+    prove if with_running_test.has(at) { @nodes[at].has_bad_member } by {
+      cut_members_are_bad(old self, self, at)
+    }
+
+    // A suite that's cut short mustn't pass, and has to give the reason if no test in it will.
+    @cut_one(at, if with_running_test.has(at) { :failed } else { :unfinished }, now)
   }
 
   prove inside[0..] == inside
@@ -251,10 +257,12 @@ pub fn Ledger.abandon_incomplete(edit self, now: Duration?) -> List<Size> {
   abandoned.reversed()
 }
 
-fn Ledger.cut_one(edit self, at: Size, now: Duration?) {
+fn Ledger.cut_one(edit self, at: Size, status: Status, now: Duration?) {
   require root < at < @nodes.size and @nodes[at].status is none
   require @nodes[at].incomplete_members == 0
-  claim @nodes.size == old @nodes.size and @nodes[at].is_cut_from((old @nodes)[at], now)
+  proved require status is :unfinished or (status is :failed and @nodes[at].has_bad_member)
+  claim @nodes.size == old @nodes.size and @nodes[at].status == status
+  claim if (old @nodes)[at].kind is :test { @nodes[at].has_ended_attempt((old @nodes)[at], now) }
   claim every other, node in old @nodes {
     other == at
       or @nodes[other] == node
@@ -264,10 +272,33 @@ fn Ledger.cut_one(edit self, at: Size, now: Duration?) {
   }
 
   if @nodes[at].kind is :test { @end_attempt(at, now) }
+  _ = @complete(at, status)
+}
 
-  // A suite that was cut short mustn't pass, even if no test in it is to blame. A running test's
-  // totals are empty, so it's always unfinished.
-  _ = @complete(at, if @nodes[at].totals.is_ok() { :unfinished } else { :failed })
+// Says which of the suites that are left in `suite` hold a running test, at any depth.
+fn Ledger.suites_with_running_tests(self, suite: Size, inside: [Size]) -> Set<Size> {
+  proved require root < suite and inside.is_sorted()
+  proved require every at: Size { inside.count_of(at) == Int(is_left_in(@nodes, at, suite)) }
+  claim every at in result { is_suite_with_running_test(@nodes, at) }
+  claim every at in inside {
+    @nodes[at].kind is :test or result.has(at) or not holds_running_test(@nodes, at)
+  }
+
+  var found = Set<Size>()
+
+  // Going backward meets each suite's members before the suite.
+  for position, at in reverse inside {
+    invariant every each in found { is_suite_with_running_test(@nodes, each) }
+    invariant is_passed_up(@nodes, inside[position..], found)
+
+    prove is_left_in(@nodes, at, suite) and every later in inside[position + 1..] { at <= later }
+    proof running_test_is_in_parent(self, at)
+    if @nodes[at].kind is :test or found.has(at) { found.add(@parent_of(at)) }
+  }
+
+  prove is_passed_up(@nodes, inside, found)
+  proof no_holder_is_missed(self, suite, inside, found)
+  found
 }
 
 // Returns the suite and whatever isn't complete inside it, at any depth, in starting order.
@@ -473,18 +504,31 @@ pub spec fn is_stopped_from(first: Int, before: [Node], after: [Node], now: Dura
 pub spec fn is_cut_short(suite: Size, before: [Node], after: [Node], now: Duration?) -> Bool {
   after.size == before.size and every at, node in before {
     if is_left_in(before, at, suite) {
-      after[at].is_cut_from(node, now)
+      after[at].is_cut_from(node, holds_running_test(before, at), now)
     } else {
       after[at].is_spared_from(node)
     }
   }
 }
 
-// A test is unfinished. A suite fails if it has a failed or unfinished test, and never passes.
-spec fn Node.is_cut_from(self, before: Node, now: Duration?) -> Bool {
+// The node is the suite or a test in it, and has just become unfinished.
+pub spec fn marks_cut(at: Size, suite: Size, before: [Node], after: [Node]) -> Bool {
+  is_left_in(before, at, suite)
+    and (at == suite or before[at].kind is :test)
+    and at < after.size
+    and after[at].status == :unfinished
+}
+
+// Whether the node is a running test, or has one inside it at any depth.
+spec fn holds_running_test(nodes: [Node], node: Size) -> Bool {
+  any at, each in nodes { each.kind is :test and is_left_in(nodes, at, node) }
+}
+
+// A test is unfinished. So is a suite, unless the cut ended a test in it, and then it fails.
+spec fn Node.is_cut_from(self, before: Node, had_running_test: Bool, now: Duration?) -> Bool {
   match before.kind {
     :test => @status == :unfinished and @has_ended_attempt(before, now)
-    :suite => @status == if @totals.failed + @totals.unfinished > 0 { :failed } else { :unfinished }
+    :suite => @status == if had_running_test { :failed } else { :unfinished }
   }
 }
 

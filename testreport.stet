@@ -273,7 +273,8 @@ pub fn Report.end_suite(edit self, id: Str) fails Refused {
 }
 
 // Closes a suite whose worker died, and the suites in it, while the run goes on. Each test in them
-// that hasn't ended is ended as unfinished. None of those suites passes, even if all its tests did.
+// that hasn't ended is ended as unfinished. None of those suites passes, even if all its tests did,
+// and one in which this ends no test is itself marked as unfinished, with the reason.
 pub fn Report.cut_suite_short(edit self, id: Str, reason: Str) fails Refused {
   claim succeeds == (old self).is_open_suite(id)
   claim if fails { identical(self, old self) } else { @has_cut_short(id, none, old self) }
@@ -293,8 +294,18 @@ pub fn Report.cut_suite_short_at(edit self, id: Str, reason: Str, now: Duration?
   if @run.nodes[suite].status is not none { fail Refused { id, reason: :already_ended } }
 
   completed = @run.cut_short(suite, now)
-  for node in completed {
+  for at, node in completed {
+    invariant every each in completed[..at] {
+      @run.nodes[each].status != :unfinished or @details[each].reason == reason
+    }
+
     if @run.nodes[node].status == :unfinished { @details[node].reason = reason }
+  }
+
+  // Without these two steps, the search for `gives_reason` is long.
+  proof ledger.cut_leaves_a_mark(suite, old @run.nodes, @run.nodes, now)
+  prove every at, node in old @run.nodes {
+    node.status is not none or @run.nodes[at].status != :unfinished or @details[at].reason == reason
   }
 
   proof order.growth_keeps_tracking(@order, @line_report.seen, old @run, @run, completed)
@@ -426,7 +437,9 @@ fn write(
   claim out.ending is none
     and out.taken == old out.taken
     and all_details.size == old all_details.size
-  claim every at, about in old all_details { all_details[at].name == about.name }
+  claim every at, about in old all_details {
+    all_details[at].name == about.name and all_details[at].reason == about.reason
+  }
 
   queues.add(run, completed, out.seen)
   while queues.next(run, out.seen) is some(part) {
@@ -493,11 +506,8 @@ spec fn Report.has_cut_short(self, id: Str, now: Duration?, earlier: Report) -> 
 
 // That suite or a test in it has just become unfinished for this reason, so the cut can't vanish.
 spec fn Report.gives_reason(self, id: Str, reason: Str, earlier: Report) -> Bool {
-  @nodes_by_id.get(id) is some(suite) and any at, node in earlier.run.nodes {
-    (at == suite or (node.kind is :test and ledger.is_within(earlier.run.nodes, at, suite)))
-      and node.status is none
-      and @run.nodes.get(at)?.status == :unfinished
-      and @details.get(at)?.reason == reason
+  @nodes_by_id.get(id) is some(suite) and any at, about in @details {
+    ledger.marks_cut(at, suite, earlier.run.nodes, @run.nodes) and about.reason == reason
   }
 }
 

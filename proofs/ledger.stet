@@ -13,11 +13,124 @@ spec fn is_left_under(nodes: [Node], at: Size, suites: [Size]) -> Bool {
 spec fn is_cut_at(listed: [Size], before: [Node], after: [Node], now: Duration?) -> Bool {
   after.size == before.size and every at, node in before {
     if listed.count_of(at) > 0 {
-      after[at].is_cut_from(node, now)
+      after[at].is_cut_from(node, holds_running_test(before, at), now)
     } else {
       after[at].is_spared_from(node)
     }
   }
+}
+
+spec fn is_suite_with_running_test(nodes: [Node], at: Size) -> Bool {
+  at < nodes.size
+    and nodes[at].kind is :suite
+    and nodes[at].incomplete_members > 0
+    and holds_running_test(nodes, at)
+}
+
+// If a listed node is a test or has been found, then the suite that it's in has been found.
+spec fn is_passed_up(nodes: [Node], listed: [Size], found: Set<Size>) -> Bool {
+  every at in listed {
+    at < nodes.size
+      and nodes[at].parent is some(parent)
+      and (found.has(parent) or (nodes[at].kind is :suite and not found.has(at)))
+  }
+}
+
+proof fn running_test_is_in_parent(run: Ledger, node: Size) {
+  require root < node < run.nodes.size and run.nodes[node].status is none
+  claim if run.nodes[node].kind is :test or holds_running_test(run.nodes, node) {
+    run.nodes[node].parent is some(parent) and is_suite_with_running_test(run.nodes, parent)
+  }
+
+  if run.nodes[node].parent is some(parent) {
+    member_is_counted(run.nodes, parent, node)
+    prove is_left_in(run.nodes, node, parent)
+    prove every at in 0..run.nodes.size {
+      if is_within(run.nodes, at, node) { is_within(run.nodes, at, parent) }
+    } by {
+      within_is_transitive(run.nodes, at, node, parent)
+    }
+  }
+}
+
+proof fn within_is_transitive(nodes: [Node], at: Size, inner: Size, outer: Size) {
+  claim if is_within(nodes, at, inner) and is_within(nodes, inner, outer) {
+    is_within(nodes, at, outer)
+  }
+
+  decreases at
+
+  if at < nodes.size and nodes[at].parent is some(parent) and parent < at {
+    within_is_transitive(nodes, parent, inner, outer)
+  }
+}
+
+proof fn no_holder_is_missed(run: Ledger, suite: Size, inside: [Size], found: Set<Size>) {
+  require every each: Size {
+    inside.count_of(each) == Int(is_left_in(run.nodes, each, suite))
+  }
+
+  require is_passed_up(run.nodes, inside, found)
+  claim every holder in inside {
+    every at, node in run.nodes {
+      if node.kind is :test and is_left_in(run.nodes, at, holder) {
+        at == holder or found.has(holder)
+      }
+    }
+  } by {
+    passing_up_reaches(run, suite, inside, found, holder, at)
+  }
+}
+
+// What's passed up from each node to its suite gets to every suite around it.
+proof fn passing_up_reaches(
+  run: Ledger,
+  suite: Size,
+  inside: [Size],
+  found: Set<Size>,
+  holder: Size,
+  at: Size,
+) {
+  require every each: Size {
+    inside.count_of(each) == Int(is_left_in(run.nodes, each, suite))
+  }
+
+  require is_passed_up(run.nodes, inside, found) and is_within(run.nodes, holder, suite)
+  claim if is_left_in(run.nodes, at, holder) and (run.nodes[at].kind is :test or found.has(at)) {
+    at == holder or found.has(holder)
+  }
+
+  decreases at
+
+  if at != holder and is_left_in(run.nodes, at, holder) and run.nodes[at].parent is some(parent) {
+    within_is_transitive(run.nodes, at, holder, suite)
+    member_is_counted(run.nodes, parent, at)
+    prove inside.has(at) and is_left_in(run.nodes, parent, holder)
+    passing_up_reaches(run, suite, inside, found, holder, parent)
+  }
+}
+
+// A suite that was waiting for members has a bad one, once each of those has been cut short.
+proof fn cut_members_are_bad(before: Ledger, after: Ledger, suite: Size) {
+  require suite < before.nodes.size == after.nodes.size
+    and before.nodes[suite].incomplete_members > 0
+  require every at, node in before.nodes {
+    if node.parent == suite and node.status is none {
+      after.nodes[at].parent == suite and after.nodes[at].status is some(:failed | :unfinished)
+    }
+  }
+
+  claim after.nodes[suite].has_bad_member
+
+  spec waited_for = before.nodes.find_where(node => node.parent == suite and node.status is none)
+  if waited_for is some(member) { member_is_counted(after.nodes, suite, member) }
+}
+
+pub proof fn cut_leaves_a_mark(suite: Size, before: [Node], after: [Node], now: Duration?) {
+  require is_cut_short(suite, before, after, now) and is_left_in(before, suite, suite)
+  claim any at in 0..before.size { marks_cut(at, suite, before, after) }
+
+  prove holds_running_test(before, suite) or marks_cut(suite, suite, before, after)
 }
 
 // A search that follows the incomplete members of all that it finds misses nothing that's left.

@@ -65,7 +65,7 @@ class Item:
     output: bytes = b""
     attempts: list = field(default_factory=list)
     number: int = None  # Its place in the order of starting.
-    is_cut: bool = False  # Whether it ended because a suite was cut short.
+    cut_by: int = None  # The number of the suite whose cut ended it, if one did.
 
 
 def reports(events, name=b"tests", reason=None):
@@ -193,7 +193,7 @@ def marker_for(run):
     if run.status == "unfinished":
         name, cause = MARKER_NAME, run
     else:
-        cut = [item for item in all_inside(run) if item.is_cut]
+        cut = [item for item in all_inside(run) if item.cut_by is not None]
         name, cause = "a suite was cut short", min(cut, key=lambda item: item.number)
     return Item(name.encode(), status="unfinished", reason=cause.reason)
 
@@ -231,7 +231,7 @@ def check_tap_texts(tap, run):
             comments += [(f"attempt {number} failed", why or b"no reason given")]
         if item.members is not None:
             expected["# Subtest:", shown(item.name)] += 1
-            if item.is_cut and item.status == "unfinished":
+            if item.cut_by is not None and item.status == "unfinished":
                 comments += [(item.status, item.reason)]
         elif not is_ok(item):
             comments += [(item.status, item.reason)]
@@ -281,7 +281,7 @@ def is_complete(item):
 
 def cut_short(suite, reason):
     for item in [each for each in [suite, *all_inside(suite)] if not is_complete(each)]:
-        item.status, item.reason, item.is_cut = "unfinished", reason, True
+        item.status, item.reason, item.cut_by = "unfinished", reason, suite.number
 
 
 def hostile_run(rng, is_nested, has_alike_names, has_cuts):
@@ -295,8 +295,8 @@ def hostile_run(rng, is_nested, has_alike_names, has_cuts):
             suite = rng.choice([key for key in waiting if not is_complete(items[key])])
             events.append(f"cut {suite} {text.hex()}")
             cut_short(items[suite], text)
-            suites = [key for key in suites if not items[key].is_cut]
-            running = [key for key in running if not items[key].is_cut]
+            suites = [key for key in suites if items[key].cut_by is None]
+            running = [key for key in running if items[key].cut_by is None]
         elif action == 2 and suites:
             suite = suites.pop(rng.randrange(len(suites)))
             events.append(f"end {suite}")
@@ -335,7 +335,8 @@ def settle(item, reason):
 
     if item.members is not None:
         item.status = "passed" if all(map(is_ok, item.members)) else "failed"
-        if item.is_cut and all(is_ok(each) for each in all_inside(item) if each.members is None):
+        tests = [each for each in all_inside(item) if each.members is None]
+        if item.cut_by is not None and all(test.cut_by != item.cut_by for test in tests):
             item.status = "unfinished"
     return True
 
@@ -408,7 +409,8 @@ def check_hostile_runs():
             run.status = None
         settle(run, b"the run ended early" if reason is None else reason)
         expected = Counter(item.status for item in all_inside(run) if item.members is None)
-        is_cut_short = run.status == "unfinished" or any(item.is_cut for item in all_inside(run))
+        has_cut_suite = any(item.cut_by is not None for item in all_inside(run))
+        is_cut_short = run.status == "unfinished" or has_cut_suite
         check_counts(tap, xml, expected, is_cut_short)
         check_tap_texts(tap, run)
         outermost, *markers = xml

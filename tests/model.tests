@@ -68,10 +68,15 @@ fn Model.totals(self, parent: Text?) -> Totals {
   }
 }
 
+// Each cut has a reason of its own.
+fn Model.holds_test_of_same_cut(self, suite: Item) -> Bool {
+  @all_inside(suite.id).any(item => not item.is_suite and item.cut_reason == suite.cut_reason)
+}
+
 fn Model.status(self, item: Item) -> Status {
   if not @is_complete(item) { return :unfinished }
   if item.outcome is some(outcome) { return outcome }
-  if item.cut_reason is not none and @totals(item.id).is_ok() { return :unfinished }
+  if item.cut_reason is not none and not @holds_test_of_same_cut(item) { return :unfinished }
   if @members(item.id).all(member => @status(member) is :passed | :skipped) {
     :passed
   } else {
