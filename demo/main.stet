@@ -3,8 +3,8 @@
 import tasks
 import testreport { Outcome, Report }
 
-// The workers share one report through this port.
-shared port Reporter = Report {
+// The workers share one report through this port. It's locked, so they may be on any cores.
+locked port Reporter = Report {
   start_suite,
   start_test,
   add_output,
