@@ -16,7 +16,7 @@ fn main() -> u8 {
   report.add_output("math/2", "ok 1 - not a result\n")
   report.retry("math/2", "timed out")
   report.end_test("math/2", :passed)
-  Stdout.write(report.take_lines())  // Do this after each event, or as often as you like.
+  Stdout.write(report.take_lines())  // Do this after any event. For workers, see Printing.
 
   summary = report.cut_short("interrupted")  // A run that got to its end calls `finish()`.
   Stdout.write(summary.lines)
@@ -49,7 +49,32 @@ Bail out! interrupted
 # totals: 2 tests: 1 passed, 0 failed, 0 skipped, 1 unfinished
 ```
 
-demo/main.stet shows parallel workers that share a report, give times and run into a deadline. Build it with `stet build demo/main.stet -o tmp/demo`, and run `tmp/demo`.
+## Printing
+Print the lines as you take them. If workers share a report, **take and print the lines in one `atomic` block,** which is right on any number of cores:
+
+```stet
+// List the calls that your runner makes. Through a port, you have to give all of their arguments.
+locked port Reporter = Report {
+  start_suite,
+  start_test,
+  end_test,
+  end_suite,
+  cut_suite_short,
+  take_lines,
+  finish,
+}
+
+// Each worker calls this after an outcome, or as often as it likes.
+fn print_ready_lines() {
+  atomic Reporter { Stdout.write(Reporter.take_lines()) }
+}
+```
+
+Start the workers inside `with Reporter = Report("nightly") { … }`. Without `atomic`, another core can print between the two calls, and a result then lands in the wrong suite.
+
+Print by a call that can't be canceled, such as `Stdout.write` or `Console.print`. The lines are only handed out once, and after a deadline or Ctrl-C, `io.write_stdout` would drop them.
+
+demo/main.stet shows parallel workers that share a report, print in this way, give times and run into a deadline. Build it with `stet build demo/main.stet -o tmp/demo`, and run `tmp/demo`.
 
 ## Times
 The package reads no clock, so you supply every time. It's a `Duration` since a zero of your own choosing, and may be negative. Here the times come from the monotonic clock, which never goes backward, and the zero is the start of the run:
@@ -109,14 +134,13 @@ The `# slowest:` lines name up to five tests, each after its suites, as in `netw
 | `end_test(id, outcome)` | Gives the final outcome: `:passed`, `:failed(why)`, `:skipped(why)`, or `:unfinished(why)`, as when its worker died. |
 | `end_suite(id)` | Says that nothing more will start in the suite. It closes once its members have ended too. |
 | `cut_suite_short(id, reason)` | Closes a suite whose worker died, and each suite in it, while the run goes on. Each test in them that hasn't ended is ended as `:unfinished(reason)`. It's accepted until the suite closes, even after `end_suite`. |
-| `take_lines()` | Returns the lines that have become ready since the last call. |
+| `take_lines()` | Returns the lines that have become ready since the last call. Print them as [Printing](#printing) shows. |
 | `finish()`, `cut_short(reason)` | Ends the run, and returns the remaining `lines`, the `xml`, the `totals` and the run's `status`. If anything hasn't ended, `finish` cuts the run short too. |
 | `retry_at(id, reason, now)`, `end_test_at(id, outcome, now)`, `cut_suite_short_at(id, reason, now)`, `finish_at(now)`, `cut_short_at(reason, now)` | Each does the same as the call without `_at`, and gives its time. That may be `none`. |
 
 An event that doesn't fit, such as a second outcome or an unknown id, fails with `Refused`, and the report can carry on.
 
 - **The report only knows of tests that were started.** To have queued tests marked as unfinished too, start them when you queue them. Starting a test doesn't begin its time. A running test holds nothing back.
-- **Print the lines as you take them, by a call that can't be canceled,** such as `Stdout.write`. They're only handed out once, and after a deadline or Ctrl-C, `io.write_stdout` would drop them.
 - **Take your exit code from `summary.status`.** If a run is cut short between tests, Perl's `prove` exits with 255 but may still print "Result: PASS".
 - **A run that was cut short never looks green in the XML.** If none of its tests failed or was unfinished, the XML gets a marker. That's a second `<testsuite>`, after the run's own, named `cut short`. Its one test case, `the run was cut short`, has the report's name as its `classname` and an `<error type="unfinished">` with the run's reason. **A CI page will then show one more test** than you ran, and so do the counts on `<testsuites>`. The run's own suite, `summary.totals` and the line report don't count it.
 - **A suite that was cut short never passes,** even if its worker died in set-up or after its last test. If the cut ended a test in it, at any depth, that test gives the reason, and the suite is a plain `not ok`. Otherwise its line is `not ok 1 - db # unfinished`, with the reason in a comment and in the XML's `unfinished` property, even if one of its tests had already failed. The suites around it fail, and so does the run, with no `Bail out!`. If no test in the whole run failed or was unfinished, the XML gets the marker too, with the suite's reason, and its test case is named `a suite was cut short`.
@@ -146,7 +170,7 @@ These hold for any events, in any order, wherever the run stops. Here a test is 
 - The slowest are the five tests with the longest times, or as many as have one, longest first. A tie goes to the test that was started first.
 - No event is refused for its time.
 
-**The line report.** These proofs go as far as the text that's returned, which has each line once and in order, however often `take_lines` is called. Printing it in that order is up to you. If workers on several cores share a report, take and print the lines in one `atomic` block, or a result can land in the wrong suite.
+**The line report.** These proofs go as far as the text that's returned, which has each line once and in order, however often `take_lines` is called. That the advice under Printing keeps them in order is only tested.
 - By the end, each test and suite has exactly one result line, inside the suite that it was started in, with the right indentation and number. Every `# Subtest:` is closed by a plan, such as `1..3`, that counts its results.
 - A result line begins with `not ok` just when the test or suite failed or didn't finish. Each `# totals:` line has the totals of its suite or of the run. The report has a `Bail out!` line just when the run was cut short.
 - Each test and suite, and the run, has a `# time:` line just when it has a time, and that line shows it in seconds with six decimals. Each of the slowest tests has a `# slowest:` line with its time and status.
@@ -172,4 +196,4 @@ These hold for any events, in any order, wherever the run stops. Here a test is 
 - That a run's memory stays within a few times the size of its reports, for the shapes in tests/memory.tests.
 - The rest of the escaping: Unicode's line breaks, invalid UTF-8, `&` and control characters in the XML, and `#` in `# Subtest:` and `Bail out!` lines.
 
-tests/model.tests compares generated runs with a plain model, cuts suites short in them, looks for each cut's reason in both reports, and ends them both by `finish` and by `cut_short`. It also runs them without their times, and compares the reports. test/readers.py reads every name, reason and output of hostile runs back from both reports, and numbers their test cases by a slow, plain version of the rule. It has Python's XML parser read those runs and large and deep ones, and Perl's TAP parser read each suite of the hostile runs, whose lines have to follow TAP's grammar. It gives some of the hostile runs times, and checks those in each report against the other. test/million.py adds up the times of a million tests, and test/many_cuts.py cuts a million short in 100,000 suites. test/readme.py builds and runs both examples above in a new project, and the first again in a task that has been canceled. test/release.py releases programs that import the package, one of which makes every call, each in a new project, and checks that none of them has to prove the package again. A program that has claims of its own does, which takes a minute or two the first time. slow/release_with_proofs.py releases some of those, and is run by hand.
+tests/model.tests compares generated runs with a plain model, cuts suites short in them, looks for each cut's reason in both reports, and ends them both by `finish` and by `cut_short`. It also runs them without their times, and compares the reports. test/readers.py reads every name, reason and output of hostile runs back from both reports, and numbers their test cases by a slow, plain version of the rule. It has Python's XML parser read those runs and large and deep ones, and Perl's TAP parser read each suite of the hostile runs, whose lines have to follow TAP's grammar. It gives some of the hostile runs times, and checks those in each report against the other. test/million.py adds up the times of a million tests, and test/many_cuts.py cuts a million short in 100,000 suites. test/workers.py has 200 workers on several cores print as advised above, and demo/main.tests simulates races between the demo's. test/readme.py builds and runs both programs above in a new project, and the first again in a task that has been canceled. test/release.py releases programs that import the package, one of which makes every call, each in a new project, and checks that none of them has to prove the package again. A program that has claims of its own does, which takes a minute or two the first time. slow/release_with_proofs.py releases some of those, and is run by hand.

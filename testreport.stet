@@ -3,7 +3,7 @@
 // Tell a Report when each suite and test starts and ends, in whatever order that happens, and print
 // what `take_lines` returns. Then call `finish`, or `cut_short` if the run was interrupted. You
 // choose the ids, which have to be unique within the run. If just one suite's worker dies, call
-// `cut_suite_short`, and carry on.
+// `cut_suite_short`, and carry on. If workers share a report, print as `take_lines` says.
 //
 // To get times in the reports, call `begin_attempt` when a test really begins, and use the calls
 // that end in `_at`. Their `now` is the time since a zero of your own choosing. They're separate
@@ -312,7 +312,9 @@ pub fn Report.cut_suite_short_at(edit self, id: Str, reason: Str, now: Duration?
   write(completed, @run, edit @order, edit @line_report, edit @details)
 }
 
-// Returns the whole lines that have become ready since the last call, which may be none.
+// Returns the whole lines that have become ready since the last call, which may be none. If workers
+// share the report through a port, take and print the lines in one step, or another core may print
+// later ones first: `atomic Reporter { Stdout.write(Reporter.take_lines()) }`.
 pub fn Report.take_lines(edit self) -> Text {
   claim @has_returned_all(old @line_report.taken + result)
 

@@ -60,12 +60,17 @@ fn run_suite(suite: PretendSuite, zero: MonotonicTime) {
   Reporter.start_suite(suite.name, none, none)
   _ = tasks.map(suite.tests, test => {
     run_test(suite.name, test, zero)
-    print_lines(Reporter.take_lines())
+    print_ready_lines()
   })
 
   // After an interruption the suite may have had more to run, so it's left open.
   if not tasks.is_canceled() { Reporter.end_suite(suite.name) }
-  print_lines(Reporter.take_lines())
+  print_ready_lines()
+}
+
+// Without `atomic`, a worker on another core could print later lines before these.
+fn print_ready_lines() {
+  atomic Reporter { print_lines(Reporter.take_lines()) }
 }
 
 fn print_lines(text: Str) {

@@ -9,7 +9,7 @@ from pathlib import Path
 PACKAGE = Path.cwd()
 README = Path("README.md").read_text()
 BLOCKS = re.findall(r"^```\w+\n(.*?)^```", README, re.M | re.S)
-EXAMPLE, GRANT, PRINTED, TIMED_EXAMPLE, TIMED_PRINTED = BLOCKS
+EXAMPLE, GRANT, PRINTED, PRINTING_ADVICE, TIMED_EXAMPLE, TIMED_PRINTED = BLOCKS
 LIMITS = "limits src/main.stet\n"
 
 SHORTEST = """

@@ -2,24 +2,12 @@
 """Has 200 workers on several cores share a report, and print it as README.md advises."""
 import subprocess
 
-from importing import new_project
-
-ADVICE = """
-locked port Reporter = Report {
-  start_suite,
-  start_test,
-  end_test,
-  cut_suite_short,
-  take_lines,
-  finish,
-}
-
-fn print_ready_lines() { Stdout.write(Reporter.take_lines()) }
-"""
+from importing import PRINTING_ADVICE, new_project
 
 PROGRAM = """import acme/testreport { Report }
 import cores
-""" + ADVICE + """
+
+""" + PRINTING_ADVICE + """
 fn run_worker(suite: Str) {
   Reporter.start_suite(suite, none, none)
   for number in 1..=10 { Reporter.start_test("{suite}/{number}", suite, none) }
@@ -68,6 +56,7 @@ def is_right(printed):
 with new_project() as project:
     (project / "src/main.stet").write_text(PROGRAM)
     subprocess.run(["stet", "build", "-o", "tmp/runner"], cwd=project, check=True)
-    runs = [subprocess.check_output(project / "tmp/runner", text=True, timeout=30) for _ in range(100)]
+    runner = project / "tmp/runner"
+    runs = [subprocess.check_output(runner, text=True, timeout=30) for _ in range(100)]
     garbled = [printed for printed in runs if not is_right(printed)]
     assert not garbled, f"{len(garbled)} of 100 runs were garbled, such as:\n{garbled[0]}"
