@@ -17,18 +17,30 @@ fn main() -> u8 {
 }
 """
 
+# A cleanup only has 5 s after a deadline, and a slow test can overrun by more than that.
+OVERRUN_MAIN = """
+fn main() -> u8 {
+  tasks.limit_waits(100ms, () => {
+    start = Clock.monotonic()
+    while Clock.monotonic() - start < 6s {}
+    example()
+  })
+}
+"""
+
 
 def run_program(project, source):
     (project / "src/main.stet").write_text(source)
-    (project / "report.xml").unlink(missing_ok=True)
+    (project / "report.xml").write_text("yesterday's results")
     subprocess.run(["stet", "build", "-o", "tmp/runner"], cwd=project, check=True)
 
-    return subprocess.run([project / "tmp/runner"], cwd=project, stdout=subprocess.PIPE, text=True)
+    return subprocess.run([project / "tmp/runner"], cwd=project, capture_output=True, text=True)
 
 
 def check_program(project, source):
     run = run_program(project, source)
     assert run.stdout == PRINTED, run.stdout
+    assert run.stderr == "", run.stderr
     assert run.returncode == 1
     xml = (project / "report.xml").read_text()
     assert xml.endswith("</testsuites>\n") and "cut short" not in xml
@@ -46,5 +58,6 @@ def check_timed_program(project):
 with new_project() as project:
     check_program(project, EXAMPLE)
     example = EXAMPLE.replace("fn main()", "fn example()")
-    check_program(project, "import tasks\n" + example + CANCELED_MAIN)
+    for main in CANCELED_MAIN, OVERRUN_MAIN:
+        check_program(project, "import tasks\n" + example + main)
     check_timed_program(project)
