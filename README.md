@@ -6,6 +6,7 @@ Add it with `stet add PATH_TO_THIS_FOLDER acme/testreport`, and then:
 ```stet
 import acme/testreport { Report }
 import io
+import tasks
 
 fn main() -> u8 {
   var report = Report("nightly")
@@ -20,7 +21,9 @@ fn main() -> u8 {
 
   summary = report.cut_short("interrupted")  // A run that got to its end calls `finish()`.
   Stdout.write(summary.lines)
-  as_cleanup(() => io.save("report.xml", summary.xml))  // This works in a canceled task too.
+
+  // This saves it even in a canceled task, however long ago its deadline passed.
+  tasks.uncanceled(forever, () => io.save("report.xml", summary.xml))
   if summary.status is :passed { 0 } else { 1 }
 }
 ```
@@ -196,4 +199,4 @@ These hold for any events, in any order, wherever the run stops. Here a test is 
 - That a run's memory stays within a few times the size of its reports, for the shapes in tests/memory.tests.
 - The rest of the escaping: Unicode's line breaks, invalid UTF-8, `&` and control characters in the XML, and `#` in `# Subtest:` and `Bail out!` lines.
 
-tests/model.tests compares generated runs with a plain model, cuts suites short in them, looks for each cut's reason in both reports, and ends them both by `finish` and by `cut_short`. It also runs them without their times, and compares the reports. test/readers.py reads every name, reason and output of hostile runs back from both reports, and numbers their test cases by a slow, plain version of the rule. It has Python's XML parser read those runs and large and deep ones, and Perl's TAP parser read each suite of the hostile runs, whose lines have to follow TAP's grammar. It gives some of the hostile runs times, and checks those in each report against the other. test/million.py adds up the times of a million tests, and test/many_cuts.py cuts a million short in 100,000 suites. test/workers.py has 200 workers on several cores print as advised above, and demo/main.tests simulates races between the demo's. test/readme.py builds and runs both programs above in a new project, and the first again in a task that has been canceled. test/release.py releases programs that import the package, one of which makes every call, each in a new project, and checks that none of them has to prove the package again. A program that has claims of its own does, which takes a minute or two the first time. slow/release_with_proofs.py releases some of those, and is run by hand.
+tests/model.tests compares generated runs with a plain model, cuts suites short in them, looks for each cut's reason in both reports, and ends them both by `finish` and by `cut_short`. It also runs them without their times, and compares the reports. test/readers.py reads every name, reason and output of hostile runs back from both reports, and numbers their test cases by a slow, plain version of the rule. It has Python's XML parser read those runs and large and deep ones, and Perl's TAP parser read each suite of the hostile runs, whose lines have to follow TAP's grammar. It gives some of the hostile runs times, and checks those in each report against the other. test/million.py adds up the times of a million tests, and test/many_cuts.py cuts a million short in 100,000 suites. test/workers.py has 200 workers on several cores print as advised above, and demo/main.tests simulates races between the demo's. test/readme.py builds and runs both programs above in a new project, and the first again in a task that has been canceled, and 6 s after a deadline. test/release.py releases programs that import the package, one of which makes every call, each in a new project, and checks that none of them has to prove the package again. A program that has claims of its own does, which takes a minute or two the first time. slow/release_with_proofs.py releases some of those, and is run by hand.

@@ -59,5 +59,5 @@ with new_project() as project:
     check_program(project, EXAMPLE)
     example = EXAMPLE.replace("fn main()", "fn example()")
     for main in CANCELED_MAIN, OVERRUN_MAIN:
-        check_program(project, "import tasks\n" + example + main)
+        check_program(project, example + main)
     check_timed_program(project)
