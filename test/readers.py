@@ -158,7 +158,7 @@ def check_xml_texts(element, item):
         return "\n".join(shown_lines(raw))
 
     def message(reason):
-        return {"message": lines(reason).split("\n")[0]}
+        return {"message": next((line for line in shown_lines(reason) if line.strip(" \t")), "")}
 
     def output(raw):
         return [("system-out", {}, lines(raw))] if raw and not is_ok(item) else []
