@@ -40,6 +40,7 @@ None.
 - Output for a test is refused once the test has ended, and for a suite once it has closed.
 - In output and failure messages, LF, CR LF and a lone CR each end a line. Other control characters (color codes too, but not tabs), Unicode line separators and direction marks, and invalid UTF-8 are shown byte by byte, as in `\x1b`. So are line breaks in anything that goes on a result line or in `Bail out!`, where `\` and `#` also get a backslash.
 - In the XML, an unfinished test is an `<error type="unfinished">`. An earlier attempt is a `<flakyFailure>` if the test then passed or was skipped, and otherwise a `<rerunFailure>`. Only tests and suites that failed or didn't finish have their output there.
+- Each `message` in the XML is the reason's first line that holds something other than spaces and tabs, untrimmed. It's empty if there's no such line. The whole reason is in the element's text.
 - The XML wraps the run in one `<testsuite>` with the report's name. A test's `classname` is that name and its suites' names, joined by dots.
 - If test cases would have the same `classname` and `name`, the first in the XML keeps its name. Each later one gets the smallest number from 2 up, as in `adds (2)`, that gives a pair that no earlier test case was given and that none has by its own name, even a later one. The marker comes last, and follows this rule too. The line report has the names as they were given.
 - The marker's suite has no `unfinished` property. If the run was cut short, its own suite has one, and so does each suite that was still open.

@@ -194,7 +194,7 @@ These hold for any events, in any order, wherever the run stops. Here a test is 
 - That the reports show the right names, reasons, retries and output, and all of them. That includes the names on `# slowest:` lines.
 - That cutting a suite short gives its reason to just what it ends, writes each suite's tests in the order that they started, works through a shared port, and isn't slow in a large run.
 - That times change nothing else in either report, that a `# time:` line comes before a result's other comments, and that a million tests with times don't make a run slow.
-- The XML's text: how its tags and values are spelled, the `unfinished` property, the marker's name and reason, and each `classname`.
+- The XML's text: how its tags and values are spelled, the `unfinished` property, the marker's name and reason, which line of a reason is its `message`, and each `classname`.
 - Which test case keeps its name, which number each of the others gets, and that 200,000 tests with one name don't make a run slow.
 - That a run's memory stays within a few times the size of its reports, for the shapes in tests/memory.tests.
 - The rest of the escaping: Unicode's line breaks, invalid UTF-8, `&` and control characters in the XML, and `#` in `# Subtest:` and `Bail out!` lines.

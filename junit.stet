@@ -381,8 +381,11 @@ fn output_elements(output: [u8]) -> List<Element> {
   if output.is_empty() { [] } else { [markup.text_element(:system_out, [], output)] }
 }
 
-// The message is the first line of the reason.
-fn message(reason: Str) -> Attribute { attribute(:message, escape.lines(reason).first() else "") }
+// The message is the reason's first line that holds something other than spaces and tabs.
+fn message(reason: Str) -> Attribute {
+  first = escape.lines(reason).first_where(line => line.bytes.any(byte => byte is not ' ' | '\t'))
+  attribute(:message, first else "")
+}
 
 // A reader of a test's elements sees its status, and no sign of another. A <flakyFailure> says that
 // the test didn't fail in the end, and a <rerunFailure> that it did.
