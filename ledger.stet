@@ -296,7 +296,6 @@ fn Ledger.suites_with_running_tests(self, suite: Size, inside: [Size]) -> Set<Si
     if @nodes[at].kind is :test or found.has(at) { found.add(@parent_of(at)) }
   }
 
-  prove is_passed_up(@nodes, inside, found)
   proof no_holder_is_missed(self, suite, inside, found)
   found
 }

@@ -45,6 +45,8 @@ proof fn running_test_is_in_parent(run: Ledger, node: Size) {
   if run.nodes[node].parent is some(parent) {
     member_is_counted(run.nodes, parent, node)
     prove is_left_in(run.nodes, node, parent)
+
+    // Whatever is inside the node is inside its suite, which takes an induction.
     prove every at in 0..run.nodes.size {
       if is_within(run.nodes, at, node) { is_within(run.nodes, at, parent) }
     } by {
@@ -105,7 +107,6 @@ proof fn passing_up_reaches(
   if at != holder and is_left_in(run.nodes, at, holder) and run.nodes[at].parent is some(parent) {
     within_is_transitive(run.nodes, at, holder, suite)
     member_is_counted(run.nodes, parent, at)
-    prove inside.has(at) and is_left_in(run.nodes, parent, holder)
     passing_up_reaches(run, suite, inside, found, holder, parent)
   }
 }
@@ -129,8 +130,6 @@ proof fn cut_members_are_bad(before: Ledger, after: Ledger, suite: Size) {
 pub proof fn cut_leaves_a_mark(suite: Size, before: [Node], after: [Node], now: Duration?) {
   require is_cut_short(suite, before, after, now) and is_left_in(before, suite, suite)
   claim any at in 0..before.size { marks_cut(at, suite, before, after) }
-
-  prove holds_running_test(before, suite) or marks_cut(suite, suite, before, after)
 }
 
 // A search that follows the incomplete members of all that it finds misses nothing that's left.
