@@ -261,98 +261,6 @@ test "an earlier attempt is only called flaky if the test then passed or was ski
   }
 }
 
-// Most readers ignore the `unfinished` property, and only look at test cases.
-test "a run that's cut short while a suite sets up has an error in its XML" {
-  var report = Report("nightly")
-  report.start_suite("math")
-  report.start_test("adds", "math")
-  report.end_test("adds", :passed)
-  report.end_suite("math")
-  report.start_suite("db")
-  summary = report.cut_short("deadline")
-  expect summary.xml == """
-    <?xml version="1.0" encoding="UTF-8"?>
-    <testsuites name="nightly" tests="2" failures="0" errors="1" skipped="0">
-      <testsuite name="nightly" tests="1" failures="0" errors="0" skipped="0">
-        <properties><property name="unfinished" value="deadline"/></properties>
-        <testsuite name="math" tests="1" failures="0" errors="0" skipped="0">
-          <testcase name="adds" classname="nightly.math"/>
-        </testsuite>
-        <testsuite name="db" tests="0" failures="0" errors="0" skipped="0">
-          <properties><property name="unfinished" value="deadline"/></properties>
-        </testsuite>
-      </testsuite>
-      <testsuite name="cut short" tests="1" failures="0" errors="1" skipped="0">
-        <testcase name="the run was cut short" classname="nightly">
-          <error type="unfinished" message="deadline">deadline</error>
-        </testcase>
-      </testsuite>
-    </testsuites>
-
-    """
-
-  expect summary.status == :unfinished and summary.totals == Totals { passed: 1 }
-  expect summary.lines == """
-    TAP version 13
-    # Subtest: math
-        ok 1 - adds
-        1..1
-    ok 1 - math
-    # totals: 1 test: 1 passed, 0 failed, 0 skipped, 0 unfinished
-    # Subtest: db
-        1..0
-    not ok 2 - db # unfinished
-    # totals: 0 tests: 0 passed, 0 failed, 0 skipped, 0 unfinished
-    Bail out! deadline
-    1..2
-    # totals: 1 test: 1 passed, 0 failed, 0 skipped, 0 unfinished
-
-    """
-}
-
-test "the marker of an empty run has the whole reason, and keeps it" {
-  var report = Report("nightly")
-  xml = report.cut_short("killed\nby signal 15").xml
-  expect xml.contains(`<testsuites name="nightly" tests="1" failures="0" errors="1" skipped="0">`)
-  expect xml.contains(`<testsuite name="nightly" tests="0" failures="0" errors="0" skipped="0">`)
-  expect xml.contains(`<error type="unfinished" message="killed">` + "killed\nby signal 15</error>")
-  expect report.finish().xml == xml
-}
-
-test "finishing with a suite still open gives a marker" {
-  var report = Report("nightly")
-  report.start_suite("db")
-  report.start_test("a", "db")
-  report.end_test("a", :skipped(""))
-  xml = report.finish().xml
-  expect xml.contains(`<testsuites name="nightly" tests="2" failures="0" errors="1" skipped="1">`)
-  expect xml.contains(`<error type="unfinished" message="the run ended early">`)
-}
-
-test "a run that's cut short has no marker if a test failed or was unfinished" {
-  var report = Report("nightly")
-  report.start_test("a")
-  if each(none, some(Outcome.failed("")), some(Outcome.unfinished(""))) is some(outcome) {
-    report.end_test("a", outcome)
-  }
-
-  xml = report.cut_short("deadline").xml
-  expect xml.count("<testsuite ") == 1 and xml.count("<testcase ") == 1
-}
-
-test "a run that got to its end has no marker, even if it's then cut short" {
-  var report = Report("nightly")
-  test_count = each(0, 1)
-  if test_count == 1 {
-    report.start_test("a")
-    report.end_test("a", :passed)
-  }
-
-  xml = report.finish().xml
-  expect xml.count("<testsuite ") == 1 and xml.count("<testcase ") == test_count
-  expect report.cut_short("too late").xml == xml
-}
-
 test "each number in the totals is plain digits" {
   var report = Report()
   for at in 0..1_200 {
@@ -399,12 +307,4 @@ test "each message passes over blank lines, which the element's text and the lin
     "# attempt 1 failed:   boom",
     "# attempt 1 failed: more",
   ]
-}
-
-test "the marker's message passes over blank lines" {
-  var report = Report("nightly")
-  report.start_test("a")
-  report.end_test("a", :passed)
-  xml = report.cut_short("\ndeadline").xml
-  expect xml.contains("<error type=\"unfinished\" message=\"deadline\">\ndeadline</error>")
 }

@@ -1,6 +1,7 @@
 // Cutting one suite short, while the rest of the run goes on.
 import tasks
 import testreport { Refused, Report, Totals }
+import ./read_xml { mark_on }
 
 fn run_with_db() -> Report {
   var report = Report("nightly")
@@ -193,59 +194,6 @@ test "a suite that was cut short keeps its reason and times when the run is cut 
   expect summary.xml.count(`message="deadline"`) == 1
 }
 
-test "a suite whose worker died between tests says why, and neither report looks green" {
-  var report = Report("nightly")
-  report.start_suite("all")
-  report.start_suite("db", "all")
-  report.start_test("reads", "db")
-  report.end_test("reads", :passed)
-  report.add_output("db", "connecting")
-  report.end_suite("all")
-  report.cut_suite_short("db", "worker died\nok 2")
-  summary = report.finish()
-  expect summary.status == :failed and summary.totals == Totals { passed: 1 }
-  expect summary.lines == """
-    TAP version 13
-    # Subtest: all
-        # Subtest: db
-            ok 1 - reads
-            1..1
-        not ok 1 - db # unfinished
-        # output: connecting
-        # unfinished: worker died
-        # unfinished: ok 2
-        # totals: 1 test: 1 passed, 0 failed, 0 skipped, 0 unfinished
-        1..1
-    not ok 1 - all
-    # totals: 1 test: 1 passed, 0 failed, 0 skipped, 0 unfinished
-    1..1
-    # totals: 1 test: 1 passed, 0 failed, 0 skipped, 0 unfinished
-
-    """
-
-  expect summary.xml == """
-    <?xml version="1.0" encoding="UTF-8"?>
-    <testsuites name="nightly" tests="2" failures="0" errors="1" skipped="0">
-      <testsuite name="nightly" tests="1" failures="0" errors="0" skipped="0">
-        <testsuite name="all" tests="1" failures="0" errors="0" skipped="0">
-          <testsuite name="db" tests="1" failures="0" errors="0" skipped="0">
-            <properties><property name="unfinished" value="worker died\\x0aok 2"/></properties>
-            <testcase name="reads" classname="nightly.all.db"/>
-            <system-out>connecting</system-out>
-          </testsuite>
-        </testsuite>
-      </testsuite>
-      <testsuite name="cut short" tests="1" failures="0" errors="1" skipped="0">
-        <testcase name="a suite was cut short" classname="nightly">
-          <error type="unfinished" message="worker died">worker died
-    ok 2</error>
-        </testcase>
-      </testsuite>
-    </testsuites>
-
-    """
-}
-
 test "an open suite doesn't pass when the one around it is cut short, even if all its tests did" {
   var report = Report("nightly")
   report.start_suite("db")
@@ -296,13 +244,6 @@ test "a suite whose worker died after a test went wrong says so" {
     """
 }
 
-// The reason in the `unfinished` property of the suite that has this name, if it has one.
-fn mark_on(xml: Str, suite: Str) -> Text? {
-  rest = xml.cut_text("<testsuite name=\"{suite}\" ").1 else panic("there's no such suite")
-  line = rest.lines()[1].trim()
-  (try line.strip_prefix(`<properties><property name="unfinished" value="`)).cut('"').0
-}
-
 test "a test that was already unfinished keeps its reason, and its suite gives the cut's" {
   var report = Report("nightly")
   report.start_suite("db")
@@ -347,18 +288,6 @@ test "a test that an earlier cut ended doesn't stand for a later one" {
   expect summary.lines.contains("\nnot ok 1 - all # unfinished\n# unfinished: host lost\n")
   expect mark_on(summary.xml, "inner") is none and mark_on(summary.xml, "all") == "host lost"
   expect "{summary.totals}" == "1 test: 0 passed, 0 failed, 0 skipped, 1 unfinished"
-}
-
-test "there's one marker, with the run's reason or else that of the first suite to start" {
-  var report = Report("nightly")
-  for id in ["db", "web"] { report.start_suite(id) }
-  for id in ["web", "db"] { report.cut_suite_short(id, "{id} died") }
-  is_run_cut_short = each(false, true)
-  xml = if is_run_cut_short { report.cut_short("deadline").xml } else { report.finish().xml }
-  reason = if is_run_cut_short { "deadline" } else { "db died" }
-  expect xml.count("<testcase ") == 1 and xml.contains(">{reason}</error>")
-  expect xml.contains(`"the run was cut short"`) == is_run_cut_short
-  expect xml.contains(`value="db died"`) and xml.contains(`value="web died"`)
 }
 
 test "each of 1,000 suites can be cut short, with all of their tests started" {

@@ -1,13 +1,6 @@
 // Test cases that would look like one in the XML get different names.
 import testreport { Report }
-
-// Returns each test case's classname and name as they're written, as in `nightly.math: adds`.
-fn cases_in(xml: Str) -> List<Text> {
-  xml.lines().filter(line => line.contains("<testcase ")).map(line => {
-    parts = line.split('"').list()
-    "{parts[3]}: {parts[1]}"
-  })
-}
+import ./read_xml { cases_in }
 
 test "tests with one name are numbered in the order that they started, around a later name" {
   var report = Report("nightly")
@@ -44,24 +37,4 @@ test "names are compared after they're escaped" {
   report.start_test("\u{1b}")
   report.start_test(`\x1b`)
   expect cases_in(report.finish().xml) == [`nightly: \x1b`, `nightly: \x1b (2)`]
-}
-
-test "the marker is numbered if a test has its name" {
-  var report = Report("nightly")
-  report.start_test("the run was cut short")
-  report.end_test("the run was cut short", :passed)
-  expect cases_in(report.cut_short("deadline").xml)
-    == ["nightly: the run was cut short", "nightly: the run was cut short (2)"]
-}
-
-test "the marker passes over a number that a test was given or has as its own" {
-  name = "the run was cut short"
-  var report = Report("nightly")
-  for at, own in [name[..], name, "{name} (3)"] {
-    report.start_test("{at}", name: own)
-    report.end_test("{at}", :passed)
-  }
-
-  expect cases_in(report.cut_short("deadline").xml)
-    == ["", " (2)", " (3)", " (4)"].map(number => "nightly: {name}{number}")
 }

@@ -1,6 +1,7 @@
 // How long tests, suites and runs took.
 import tasks
 import testreport { Refused, Report }
+import ./read_xml { times_in_xml }
 
 fn times_in(lines: Str) -> List<Text> {
   lines.lines().filter_map(line => Text(try line.trim().strip_prefix("# time: ")))
@@ -8,16 +9,6 @@ fn times_in(lines: Str) -> List<Text> {
 
 fn slowest_in(lines: Str) -> List<Text> {
   lines.lines().filter_map(line => Text(try line.strip_prefix("# slowest: ")))
-}
-
-// Describes each element that has a time, as in `testcase adds 0.250000`. It has to come last.
-fn times_in_xml(xml: Str) -> List<Text> {
-  xml.lines().filter(line => line.contains(" time=")).map(line => {
-    (start, rest) = line.trim().cut_text(` time="`)
-    (time, end) = (rest else "").cut('"')
-    expect end == ">" or end == "/>"
-    "{start[1..].cut(' ').0} {start.split('"').get(1) else ""} {time}"
-  })
 }
 
 fn run_with_retry() -> Report {
@@ -128,26 +119,6 @@ test "an ending with no time gives none to a test that hung" {
   expect times_in_xml(summary.xml)
     == ["testsuites nightly 2.000000", "testsuite nightly 2.000000", "testcase a 2.000000"]
   expect report.cut_short_at("late", 99s).xml == summary.xml
-}
-
-test "the marker has no time, and nor has a suite in which nothing began" {
-  var report = Report("nightly")
-  for suite in ["db", "idle"] {
-    report.start_suite(suite)
-    report.start_test("{suite}/t", suite)
-  }
-
-  report.begin_attempt("db/t", 0s)
-  report.end_test_at("db/t", :passed, 1us)
-  report.end_test_at("idle/t", :passed, 7s)
-  xml = report.cut_short_at("deadline", 10s).xml
-  expect xml.contains(`<testsuite name="cut short" `)
-  expect times_in_xml(xml) == [
-    "testsuites nightly 0.000001",
-    "testsuite nightly 0.000001",
-    "testsuite db 0.000001",
-    "testcase db/t 0.000001",
-  ]
 }
 
 test "times may be negative, go backward or be missing" {
