@@ -1,3 +1,6 @@
+// Streaming the line report: when its lines come, and how names and output are shown in them. Each
+// other topic has a file in tests/.
+
 test "interleaved suites come out nested, each line as soon as it can" {
   var report = Report()
   report.start_suite("math")
@@ -48,29 +51,6 @@ test "a reason to skip a test or stop the run can't add a directive or a line" {
   expect lines.lines()[2] == `Bail out! \# y\\x0d1..2`
 }
 
-test "a retried test has one result, followed by what happened in each attempt" {
-  var report = Report()
-  report.start_test("a")
-  report.add_output("a", "connecting")
-  report.retry("a", "refused")
-  report.retry("a", "")
-  report.add_output("a", "connected\n")
-  report.end_test("a", :passed)
-  expect report.retry("a", "late") fails Refused { id: "a", reason: :already_ended }
-  expect report.add_output("a", "late") fails Refused { id: "a", reason: :already_ended }
-  expect report.finish().lines == """
-    TAP version 13
-    ok 1 - a
-    # output: connecting
-    # attempt 1 failed: refused
-    # attempt 2 failed: no reason given
-    # output: connected
-    1..1
-    # totals: 1 test: 1 passed, 0 failed, 0 skipped, 0 unfinished
-
-    """
-}
-
 test "output that looks like a report stays in comments" {
   var report = Report()
   report.start_test("a")
@@ -108,43 +88,4 @@ test "a suite takes output until it closes" {
   expect report.take_lines().contains("\nok 1 - suite\n# output: set up\n# output: torn down\n")
   expect report.add_output("suite", "late") fails Refused { id: "suite", reason: :already_ended }
   expect report.details.all(each => each.output.is_empty())
-}
-
-test "the XML has each test once, with output only for what went wrong" {
-  var report = Report("ci")
-  report.start_suite("net")
-  report.add_output("net", "listening")
-  for id in ["flaky", "broken", "absent", "hung"] { report.start_test(id, "net") }
-  report.start_test("top", name: "<a href=\"&\">\t\u{0}")
-  report.end_test("top", :passed)
-  for id in ["flaky", "broken"] {
-    report.add_output(id, "first")
-    report.retry(id, "reset")
-    report.add_output(id, "]]></system-out>\u{1b}")
-  }
-
-  report.end_test("flaky", :passed)
-  report.end_test("broken", :failed("1 < 2\nat x"))
-  report.end_test("absent", :skipped("no IPv6"))
-  expect report.cut_short("killed").xml == golden_xml
-}
-
-const golden_xml: Str = embed "golden/cut_short.xml"
-
-// A reader takes a <flakyFailure> to mean that the test didn't fail in the end.
-test "an earlier attempt is only called flaky if the test then passed or was skipped" {
-  for (outcome, tag) in [
-    (some(Outcome.passed), "flakyFailure"),
-    (some(:skipped("")), "flakyFailure"),
-    (some(:failed("")), "rerunFailure"),
-    (some(:unfinished("")), "rerunFailure"),
-    (none, "rerunFailure"),
-  ] {
-    var report = Report()
-    report.start_test("a")
-    report.retry("a", "reset")
-    if outcome is some(last) { report.end_test("a", last) }
-    xml = report.finish().xml
-    expect xml.count("<{tag} ") == 1 and xml.count("Failure ") == 1
-  }
 }
