@@ -1,7 +1,7 @@
 // Cutting one suite short, while the rest of the run goes on.
 import tasks
 import testreport { Refused, Report, Totals }
-import ./read_xml { mark_on }
+import ./read_xml { cases_in, mark_on, times_in_xml }
 
 fn run_with_db() -> Report {
   var report = Report("nightly")
@@ -288,6 +288,63 @@ test "a test that an earlier cut ended doesn't stand for a later one" {
   expect summary.lines.contains("\nnot ok 1 - all # unfinished\n# unfinished: host lost\n")
   expect mark_on(summary.xml, "inner") is none and mark_on(summary.xml, "all") == "host lost"
   expect "{summary.totals}" == "1 test: 0 passed, 0 failed, 0 skipped, 1 unfinished"
+}
+
+test "a suite that's cut short with an empty reason is still marked" {
+  var report = Report("nightly")
+  report.start_suite("db")
+  report.cut_suite_short("db", "")
+  summary = report.finish()
+  expect summary.lines.contains("\nnot ok 1 - db # unfinished\n# totals: ")
+  expect summary.status == :failed and mark_on(summary.xml, "db") == ""
+  expect cases_in(summary.xml) == ["nightly: a suite was cut short"]
+  expect summary.xml.contains(`<error type="unfinished" message=""></error>`)
+}
+
+test "tests with one name each keep their own time when their suite is cut short" {
+  var report = Report("nightly")
+  report.start_suite("db")
+  for id in ["first", "second"] { report.start_test(id, "db", "row") }
+  report.begin_attempt("first", 1s)
+  report.begin_attempt("second", 0s)
+  report.cut_suite_short_at("db", "killed", 3s)
+  summary = report.finish()
+  expect times_in_xml(summary.xml)[2..]
+    == ["testsuite db 5.000000", "testcase row 2.000000", "testcase row (2) 3.000000"]
+  expect summary.lines.contains(
+    "\n# slowest: 3.000000s unfinished: db > row\n# slowest: 2.000000s unfinished: db > row\n"
+  )
+}
+
+test "a retried test that's cut short with no time keeps its earlier attempt's time and output" {
+  var report = Report("nightly")
+  report.start_suite("db")
+  report.start_test("a", "db")
+  report.begin_attempt("a", 0s)
+  report.add_output("a", "one")
+  report.retry_at("a", "reset", 2s)
+  report.begin_attempt("a", 3s)
+  report.add_output("a", "two")
+  report.cut_suite_short("db", "killed")
+  summary = report.finish_at(9s)
+  expect summary.lines.lines()[2..9].map(line => line.trim()) == [
+    "not ok 1 - a # unfinished",
+    "# time: 2.000000s",
+    "# output: one",
+    "# attempt 1 failed: reset",
+    "# output: two",
+    "# unfinished: killed",
+    "1..1",
+  ]
+
+  expect summary.xml.lines()[4..9].map(line => line.trim()) == [
+    `<testcase name="a" classname="nightly.db" time="2.000000">`,
+    `<error type="unfinished" message="killed">killed</error>`,
+    `<rerunFailure message="reset"><stackTrace>reset</stackTrace>`
+      + "<system-out>one</system-out></rerunFailure>",
+    "<system-out>two</system-out>",
+    "</testcase>",
+  ]
 }
 
 test "each of 1,000 suites can be cut short, with all of their tests started" {

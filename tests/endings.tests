@@ -1,5 +1,6 @@
 // Ending the run, by finishing it or by cutting it short.
 import testreport { Refused, Report, Summary, Totals }
+import ./read_xml { cases_in, mark_on }
 
 test "a run that's cut short closes its suites and marks what never finished" {
   var report = Report()
@@ -81,4 +82,37 @@ test "the first ending stands, and later events are refused" {
   expect report.cut_short("too late") == Summary { ..first, lines: "" }
   expect report.start_test("a") fails Refused { id: "a", reason: :run_is_over }
   expect report.end_test("a", :passed) fails Refused { id: "a", reason: :run_is_over }
+}
+
+// Both suites are written after the run is cut short, since `math` holds `db` back.
+test "only a suite that was itself cut short has its reason in a comment" {
+  var report = Report("nightly")
+  report.start_suite("math")
+  report.start_test("adds", "math")
+  report.end_test("adds", :passed)
+  report.start_suite("db")
+  report.cut_suite_short("db", "segfault")
+  summary = report.cut_short("deadline")
+  expect summary.lines == """
+    TAP version 13
+    # Subtest: math
+        ok 1 - adds
+        1..1
+    not ok 1 - math # unfinished
+    # totals: 1 test: 1 passed, 0 failed, 0 skipped, 0 unfinished
+    # Subtest: db
+        1..0
+    not ok 2 - db # unfinished
+    # unfinished: segfault
+    # totals: 0 tests: 0 passed, 0 failed, 0 skipped, 0 unfinished
+    Bail out! deadline
+    1..2
+    # totals: 1 test: 1 passed, 0 failed, 0 skipped, 0 unfinished
+
+    """
+
+  expect ["nightly", "math"].all(suite => mark_on(summary.xml, suite) == "deadline")
+  expect mark_on(summary.xml, "db") == "segfault"
+  expect cases_in(summary.xml) == ["nightly.math: adds", "nightly: the run was cut short"]
+  expect summary.xml.contains(`<error type="unfinished" message="deadline">deadline</error>`)
 }

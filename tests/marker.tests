@@ -176,6 +176,18 @@ test "the marker is numbered if a test has its name" {
     == ["nightly: the run was cut short", "nightly: the run was cut short (2)"]
 }
 
+test "a suite's marker is numbered too, and is counted at the top" {
+  var report = Report("nightly")
+  report.start_test("a suite was cut short")
+  report.end_test("a suite was cut short", :passed)
+  report.start_suite("db")
+  report.cut_suite_short("db", "killed")
+  xml = report.finish().xml
+  expect cases_in(xml) == ["nightly: a suite was cut short", "nightly: a suite was cut short (2)"]
+  expect xml.contains(`<testcase name="a suite was cut short" classname="nightly"/>`)
+  expect xml.contains(`<testsuites name="nightly" tests="2" failures="0" errors="1" skipped="0">`)
+}
+
 test "the marker passes over a number that a test was given or has as its own" {
   name = "the run was cut short"
   var report = Report("nightly")

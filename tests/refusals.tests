@@ -1,5 +1,5 @@
 // Events that don't fit the earlier ones.
-import testreport { Refused, Report, Totals }
+import testreport { Refusal, Refused, Report, Totals }
 
 test "an event that doesn't fit is refused" {
   var report = Report()
@@ -30,3 +30,14 @@ test "a name isn't an id, and needn't be unique" {
 }
 
 expect "{Refused { id: "a/b", reason: :unknown_id }}" == `"a/b" was never started`
+
+fn shown(reason: Refusal) -> Text { "{Refused { id: "x", reason }}" }
+
+test shown {
+  :duplicate_id  => `"x" has already been started`
+  :not_a_test    => `"x" is a suite, and not a test`
+  :not_a_suite   => `"x" is a test, and not a suite`
+  :already_ended => `"x" has already ended`
+  :run_is_over   => `"x" was reported after the run was over`
+  :already_begun => `"x" has already begun this attempt`
+}
