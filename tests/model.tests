@@ -15,12 +15,13 @@ type Event =
   | cut_suite(u8, Duration?)
 
 type Ending = finish | cut_short
+type Kind = test | suite
 
 // A test or a suite. Its comments are those that should follow its result line.
 data Item {
   id: Text,
   parent: Text?,
-  is_suite: Bool,
+  kind: Kind,
   has_ended: Bool = false,
   outcome: Status? = none,
   comments: List<Text> = [],
@@ -46,7 +47,9 @@ fn Item.end_attempt(edit self, now: Duration?) {
 // The reason is none unless the run was cut short.
 data Model { items: List<Item> = [], is_over: Bool = false, reason: Text? = none }
 
-fn Model.item(self, id: Str) -> edit Item? { @items.first_where(item => item.id == id) }
+fn Model.find(self, id: Str) -> edit Item? { @items.first_where(item => item.id == id) }
+
+fn Model.item(self, id: Str) -> edit Item { @find(id) else panic("the id was checked") }
 
 fn Model.members(self, parent: Text?) -> List<Item> { @items.filter(item => item.parent == parent) }
 
@@ -59,7 +62,7 @@ fn Model.all_inside(self, parent: Text?) -> List<Item> {
 }
 
 fn Model.totals(self, parent: Text?) -> Totals {
-  outcomes = @all_inside(parent).filter(item => not item.is_suite).map(item => @status(item))
+  outcomes = @all_inside(parent).filter(item => item.kind is :test).map(item => @status(item))
   Totals {
     passed: outcomes.count(status => status is :passed),
     failed: outcomes.count(status => status is :failed),
@@ -70,7 +73,7 @@ fn Model.totals(self, parent: Text?) -> Totals {
 
 // Each cut has a reason of its own.
 fn Model.holds_test_of_same_cut(self, suite: Item) -> Bool {
-  @all_inside(suite.id).any(item => not item.is_suite and item.cut_reason == suite.cut_reason)
+  @all_inside(suite.id).any(item => item.kind is :test and item.cut_reason == suite.cut_reason)
 }
 
 fn Model.status(self, item: Item) -> Status {
@@ -102,34 +105,32 @@ fn Model.time_lines(self, id: Text?) -> List<Text> {
 }
 
 fn Model.full_name(self, item: Item) -> Text {
-  if item.parent is some(id) { "{@full_name(@edit_item(id))} > {item.id}" } else { item.id }
+  if item.parent is some(id) { "{@full_name(@item(id))} > {item.id}" } else { item.id }
 }
 
 // The items are in the order that they started, and the sort is stable.
 fn Model.slowest_lines(self) -> List<Text> {
-  timed = @items.filter(item => not item.is_suite and @micros(item.id) is not none)
+  timed = @items.filter(item => item.kind is :test and @micros(item.id) is not none)
   timed.sorted_by(test => -(@micros(test.id) else 0)).first_items(5).map(test => {
     "# slowest: {@seconds(test.id) else ""}s {@status(test).name}: {@full_name(test)}"
   })
 }
 
 // Most numbers pick an id that suits the event, and the rest pick any id, or an unknown one.
-fn Model.pick(self, number: u8, is_suite: Bool) -> Text {
-  suitable = @items.filter(item => item.is_suite == is_suite and not item.has_ended)
+fn Model.pick(self, number: u8, kind: Kind) -> Text {
+  suitable = @items.filter(item => item.kind == kind and not item.has_ended)
   if number < 200 and not suitable.is_empty() { return suitable[number % suitable.size].id }
   "n{number % (@items.size + 1)}"
 }
 
-fn Model.refusal(self, id: Str, is_suite: Bool) -> Refusal? {
-  item = @item(id) else return :unknown_id
-  if item.is_suite != is_suite {
-    return if is_suite { :not_a_suite } else { :not_a_test }
+fn Model.refusal(self, id: Str, kind: Kind) -> Refusal? {
+  item = @find(id) else return :unknown_id
+  if item.kind != kind {
+    return if kind is :suite { :not_a_suite } else { :not_a_test }
   }
 
   if item.has_ended { :already_ended } else { none }
 }
-
-fn Model.edit_item(self, id: Str) -> edit Item { @item(id) else panic("the id was checked") }
 
 // Expects the call to be refused for the given reason or else to succeed, and says if it succeeded.
 fn is_accepted(expected: Refusal?, call: fn() fails testreport.Refused) -> Bool {
@@ -142,26 +143,105 @@ fn is_accepted(expected: Refusal?, call: fn() fails testreport.Refused) -> Bool 
   true
 }
 
-fn Model.start(edit self, edit report: Report, number: u8, is_suite: Bool) {
+// Gives the event to both the report and the model.
+fn Model.apply(edit self, edit report: Report, event: Event) {
+  match event {
+    :start_suite(number) => @start(edit report, number, :suite)
+    :start_test(number) => @start(edit report, number, :test)
+    :restart(number) => @restart(edit report, number)
+    :print(number) => @print(edit report, number)
+    :begin(number, now) => @begin(edit report, number, now)
+    :retry(number, now) => @retry(edit report, number, now)
+    :end_test(number, status, now) => @end_test(edit report, number, status, now)
+    :end_suite(number) => @end_suite(edit report, number)
+    :cut_suite(number, now) => @cut_suite(edit report, number, now)
+  }
+}
+
+fn Model.start(edit self, edit report: Report, number: u8, kind: Kind) {
   id = "n{@items.size}"
-  parent: Text? = if number % 4 == 0 { none } else { @pick(number, true) }
-  refusal = if parent is some(suite) { @refusal(suite, true) } else { none }
+  parent: Text? = if number % 4 == 0 { none } else { @pick(number, :suite) }
+  refusal = if parent is some(suite) { @refusal(suite, :suite) } else { none }
   is_started = is_accepted(refusal, () => {
-    if is_suite { report.start_suite(id, parent) } else { report.start_test(id, parent) }
+    if kind is :suite { report.start_suite(id, parent) } else { report.start_test(id, parent) }
   })
 
-  if is_started { @items.push(Item { id, parent, is_suite }) }
+  if is_started { @items.push(Item { id, parent, kind }) }
+}
+
+fn Model.restart(self, edit report: Report, number: u8) {
+  item = @find(@pick(number, :test)) else return
+  _ = is_accepted(:duplicate_id, () => report.start_test(item.id))
+}
+
+fn Model.print(edit self, edit report: Report, number: u8) {
+  id = @pick(number, if number % 3 == 0 { :suite } else { :test })
+  refusal: Refusal? = match @find(id) {
+    none => :unknown_id
+    some(item) => if @is_complete(item) { :already_ended } else { none }
+  }
+
+  if not is_accepted(refusal, () => report.add_output(id, "ok {number} - {id}\n")) { return }
+  edit item = @item(id)
+  item.comments.push("# output: ok {number} - {id}")
+  item.output.push("ok {number} - {id}")
+}
+
+fn Model.begin(edit self, edit report: Report, number: u8, now: Duration) {
+  id = @pick(number, :test)
+  var refusal = @refusal(id, :test)
+  if refusal is none and @item(id).began_at is not none { refusal = :already_begun }
+  if is_accepted(refusal, () => report.begin_attempt(id, now)) { @item(id).began_at = now }
+}
+
+fn Model.retry(edit self, edit report: Report, number: u8, now: Duration?) {
+  id = @pick(number, :test)
+  is_retried = is_accepted(@refusal(id, :test), () => {
+    if now is none { report.retry(id, "again") } else { report.retry_at(id, "again", now) }
+  })
+
+  if not is_retried { return }
+  edit item = @item(id)
+  item.end_attempt(now)
+  item.earlier_outputs.push(replace(edit item.output, []))
+  item.comments.push("# attempt {item.earlier_outputs.size} failed: again")
+}
+
+fn Model.end_test(edit self, edit report: Report, number: u8, status: Status, now: Duration?) {
+  id = @pick(number, :test)
+  outcome = outcome_for(status)
+  is_ended = is_accepted(@refusal(id, :test), () => {
+    if now is none { report.end_test(id, outcome) } else { report.end_test_at(id, outcome, now) }
+  })
+
+  if not is_ended { return }
+  edit item = @item(id)
+  item.end_attempt(now)
+  item.has_ended = true
+  item.outcome = status
+}
+
+table outcome_for(status: Status) -> Outcome {
+  :passed     => :passed
+  :failed     => :failed("")
+  :skipped    => :skipped("")
+  :unfinished => :unfinished("")
+}
+
+fn Model.end_suite(edit self, edit report: Report, number: u8) {
+  id = @pick(number, :suite)
+  if is_accepted(@refusal(id, :suite), () => report.end_suite(id)) { @item(id).has_ended = true }
 }
 
 fn Model.cut_suite(edit self, edit report: Report, number: u8, now: Duration?) {
-  open = @items.filter(item => item.is_suite and not @is_complete(item))
+  open = @items.filter(item => item.kind is :suite and not @is_complete(item))
   id: Text = if number < 150 and not open.is_empty() {
     open[number % open.size].id
   } else {
-    @pick(number, true)
+    @pick(number, :suite)
   }
 
-  refusal = if open.any(suite => suite.id == id) { none } else { @refusal(id, true) }
+  refusal = if open.any(suite => suite.id == id) { none } else { @refusal(id, :suite) }
   reason = "{id} died"
   is_cut = is_accepted(refusal, () => {
     if now is none {
@@ -172,84 +252,12 @@ fn Model.cut_suite(edit self, edit report: Report, number: u8, now: Duration?) {
   })
 
   if not is_cut { return }
-  for left in ([@edit_item(id)] + @all_inside(id)).filter(item => not @is_complete(item)) {
-    edit item = @edit_item(left.id)
+  for left in ([@item(id)] + @all_inside(id)).filter(item => not @is_complete(item)) {
+    edit item = @item(left.id)
     item.end_attempt(now)
     item.has_ended = true
     item.cut_reason = reason
-    if not item.is_suite { item.outcome = :unfinished }
-  }
-}
-
-table outcome_for(status: Status) -> Outcome {
-  :passed     => :passed
-  :failed     => :failed("")
-  :skipped    => :skipped("")
-  :unfinished => :unfinished("")
-}
-
-fn Model.apply(edit self, edit report: Report, event: Event) {
-  match event {
-    :start_suite(number) => @start(edit report, number, true)
-    :start_test(number) => @start(edit report, number, false)
-    :restart(number) => if @item(@pick(number, false)) is some(item) {
-      _ = is_accepted(:duplicate_id, () => report.start_test(item.id))
-    }
-    :print(number) => {
-      id = @pick(number, number % 3 == 0)
-      refusal: Refusal? = match @item(id) {
-        none => :unknown_id
-        some(item) => if @is_complete(item) { :already_ended } else { none }
-      }
-
-      if is_accepted(refusal, () => report.add_output(id, "ok {number} - {id}\n")) {
-        @edit_item(id).comments.push("# output: ok {number} - {id}")
-        @edit_item(id).output.push("ok {number} - {id}")
-      }
-    }
-    :begin(number, now) => {
-      id = @pick(number, false)
-      var refusal = @refusal(id, false)
-      if refusal is none and @edit_item(id).began_at is not none { refusal = :already_begun }
-      if is_accepted(refusal, () => report.begin_attempt(id, now)) { @edit_item(id).began_at = now }
-    }
-    :retry(number, now) => {
-      id = @pick(number, false)
-      is_retried = is_accepted(@refusal(id, false), () => {
-        if now is none { report.retry(id, "again") } else { report.retry_at(id, "again", now) }
-      })
-
-      if is_retried {
-        edit item = @edit_item(id)
-        item.end_attempt(now)
-        item.earlier_outputs.push(replace(edit item.output, []))
-        item.comments.push("# attempt {item.earlier_outputs.size} failed: again")
-      }
-    }
-    :end_test(number, status, now) => {
-      id = @pick(number, false)
-      outcome = outcome_for(status)
-      is_ended = is_accepted(@refusal(id, false), () => {
-        if now is none {
-          report.end_test(id, outcome)
-        } else {
-          report.end_test_at(id, outcome, now)
-        }
-      })
-
-      if is_ended {
-        @edit_item(id).end_attempt(now)
-        @edit_item(id).has_ended = true
-        @edit_item(id).outcome = status
-      }
-    }
-    :end_suite(number) => {
-      id = @pick(number, true)
-      if is_accepted(@refusal(id, true), () => report.end_suite(id)) {
-        @edit_item(id).has_ended = true
-      }
-    }
-    :cut_suite(number, now) => @cut_suite(edit report, number, now)
+    if item.kind is :test { item.outcome = :unfinished }
   }
 }
 
@@ -267,8 +275,8 @@ fn Model.result_lines(self, item: Item, number: Int) -> List<Text> {
     lines.push("# unfinished: {reason}")
   }
 
-  if item.is_suite { lines.push("# totals: {@totals(item.id)}") }
-  if not item.is_suite and not item.has_ended { lines.push("# unfinished: {@reason else ""}") }
+  if item.kind is :suite { lines.push("# totals: {@totals(item.id)}") }
+  if item.kind is :test and not item.has_ended { lines.push("# unfinished: {@reason else ""}") }
   lines
 }
 
@@ -287,7 +295,7 @@ fn Reader.read(edit self, model: Model, lines: [Str]) {
   while at < lines.size {
     line = lines[at].strip_prefix(@indent()) else panic("not indented: {lines[at]}")
     if line.strip_prefix("# Subtest: ") is some(id) {
-      expect model.item(id) is some(suite) and suite.is_suite and suite.parent == @open.last()
+      expect model.find(id) is some(suite) and suite.kind is :suite and suite.parent == @open.last()
       @open.push(id)
       at += 1
       continue
@@ -301,12 +309,14 @@ fn Reader.read(edit self, model: Model, lines: [Str]) {
       at += 1
     }
 
-    item = model.item(id) else panic("not a result: {line}")
-    expect item.is_suite == is_closing and item.parent == @open.last() and not @reported.has(id)
+    item = model.find(id) else panic("not a result: {line}")
+    expect (item.kind is :suite) == is_closing
+      and item.parent == @open.last()
+      and not @reported.has(id)
     expect model.is_over or model.is_complete(item)
-    if not item.is_suite and item.cut_reason is not none {
+    if item.kind is :test and item.cut_reason is not none {
       cut = model.members(item.parent)
-        .filter(each => not each.is_suite and each.cut_reason is not none)
+        .filter(each => each.kind is :test and each.cut_reason is not none)
       expect cut.first_where(each => not @reported.has(each.id))?.id == id
     }
 
@@ -324,13 +334,13 @@ fn Reader.expect_up_to_date(self, model: Model) {
   inside = model.all_inside(@open.last())
   expect inside.all(item => @reported.has(item.id) == model.is_complete(item))
   if @open.last() is some(id) {
-    expect not model.is_complete(model.edit_item(id)) and @result_count(model) > 0
+    expect not model.is_complete(model.item(id)) and @result_count(model) > 0
   }
 }
 
 fn Model.xml_counts(self, parent: Text?, markers: Int = 0) -> Text {
   counts = @totals(parent)
-  tests = @all_inside(parent).count(item => not item.is_suite) + markers
+  tests = @all_inside(parent).count(item => item.kind is :test) + markers
   problems = "failures=\"{counts.failed}\" errors=\"{counts.unfinished + markers}\""
   "tests=\"{tests}\" {problems} skipped=\"{counts.skipped}\"{@xml_time(parent)}"
 }
@@ -381,7 +391,7 @@ fn Model.xml_suite(self, suite: Item?, path: Str) -> Text {
   }
 
   for member in @members(suite?.id) {
-    xml += if member.is_suite {
+    xml += if member.kind is :suite {
       @xml_suite(member, "{path}.{member.id}")
     } else {
       @xml_test(member, path)
@@ -396,7 +406,7 @@ fn Model.xml_suite(self, suite: Item?, path: Str) -> Text {
 fn Model.xml_marker(self) -> Text? {
   reason = try (@reason else @items.filter_map(item => item.cut_reason).first())
   cause = if @reason is none { "a suite" } else { "the run" }
-  if @items.any(item => not item.is_suite and @status(item) is :failed | :unfinished) {
+  if @items.any(item => item.kind is :test and @status(item) is :failed | :unfinished) {
     return none
   }
 
