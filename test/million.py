@@ -1,23 +1,22 @@
 #!/usr/bin/env python3
 """Checks that the times of a million tests in 1,000 suites add up exactly, and soon."""
-import subprocess
-
-# Scripts run side by side, so this one has a build of its own.
-REPLAY = "tmp/replay_million"
+from support import replay
 
 
-def suite_events(suite):
-    yield f"suite s{suite} - {f's{suite}'.encode().hex()}\n"
-    for test in range(suite * 1_000, (suite + 1) * 1_000):
-        yield f"test {test} s{suite} {b't'.hex()}\n"
-        yield f"now {test}\nbegin {test}\nnow {test + 400}\npassed {test} \n"
-    yield f"end s{suite}\n"
+def suite_events(number):
+    suite = f"s{number}"
+    yield replay.start_suite(suite, None, suite.encode())
+    for test in range(number * 1_000, (number + 1) * 1_000):
+        yield replay.start_test(test, suite, b"t")
+        yield replay.set_time(test)
+        yield replay.begin_attempt(test)
+        yield replay.set_time(test + 400)
+        yield replay.end_test(test, "passed")
+    yield replay.end_suite(suite)
 
 
-subprocess.run(["stet", "build", "tests/replay.stet", "-o", REPLAY], check=True)
-sent = "".join(event for suite in range(1_000) for event in suite_events(suite))
-printed = subprocess.check_output([REPLAY, b"nightly".hex()], input=sent, text=True, timeout=60)
-tap, xml = printed.split("<?xml ")
+events = (event for number in range(1_000) for event in suite_events(number))
+tap, xml = replay.reports(events, b"nightly", timeout=60)
 
 assert tap.count("\n    # time: 0.000400s\n") == xml.count(' time="0.000400"/>') == 1_000_000
 assert tap.count("\n# time: 0.400000s\n") == xml.count(' time="0.400000">') == 1_000

@@ -9,7 +9,8 @@ from collections import Counter
 from dataclasses import dataclass, field
 from itertools import count, groupby
 
-REPLAY = "tmp/replay"
+from support import replay
+
 STATUSES = ["passed", "failed", "skipped", "unfinished"]
 XML_STATUS = {"failure": "failed", "skipped": "skipped", "error": "unfinished"}
 HOSTILE = [
@@ -68,16 +69,8 @@ class Item:
     cut_by: int = None  # The number of the suite whose cut ended it, if one did.
 
 
-def reports(events, name=b"tests", reason=None):
-    sent = "".join(f"{event}\n" for event in events).encode()
-    command = [REPLAY, name.hex()] + ([] if reason is None else [reason.hex()])
-    printed = subprocess.check_output(command, input=sent, timeout=30)
-    tap, start, xml = printed.decode().partition("<?xml ")
-    return tap, start + xml
-
-
-def replay(events, name=b"tests", reason=None):
-    tap, xml = reports(events, name, reason)
+def parsed_reports(events, name=b"tests", cut_reason=None):
+    tap, xml = replay.reports(events, name, cut_reason)
     return tap, ElementTree.fromstring(xml.encode())
 
 
@@ -287,41 +280,42 @@ def cut_short(suite, reason):
 def hostile_run(rng, is_nested, has_alike_names, has_cuts):
     """Returns some events, which may stop anywhere, and the tree that they describe."""
     run = Item(hostile_text(rng), members=[], status="ended")
-    items, events, suites, running = {"-": run}, [], [], []
+    items, events, suites, running = {None: run}, [], [], []
     for number in range(rng.randrange(300)):
-        action, parent, text = rng.randrange(10), rng.choice(suites + ["-"]), hostile_text(rng)
+        action, parent, text = rng.randrange(10), rng.choice(suites + [None]), hostile_text(rng)
         if action == 2 and suites and has_cuts and rng.randrange(2) == 0:
-            waiting = [key for key in items if key != "-" and items[key].members is not None]
+            waiting = [key for key in items if key is not None and items[key].members is not None]
             suite = rng.choice([key for key in waiting if not is_complete(items[key])])
-            events.append(f"cut {suite} {text.hex()}")
+            events.append(replay.cut_suite(suite, text))
             cut_short(items[suite], text)
             suites = [key for key in suites if items[key].cut_by is None]
             running = [key for key in running if items[key].cut_by is None]
         elif action == 2 and suites:
             suite = suites.pop(rng.randrange(len(suites)))
-            events.append(f"end {suite}")
+            events.append(replay.end_suite(suite))
             items[suite].status = "ended"
         elif action < 5 or not running:
             is_suite = action < 2 and is_nested
             if has_alike_names:
                 text = rng.choice(ALIKE_SUITES if is_suite else ALIKE_TESTS).encode()
-            events.append(f"{'suite' if is_suite else 'test'} {number} {parent} {text.hex()}")
+            start = replay.start_suite if is_suite else replay.start_test
+            events.append(start(number, parent, text))
             (suites if is_suite else running).append(number)
             items[number] = Item(text, members=[] if is_suite else None, number=number)
             items[parent].members.append(items[number])
         elif action < 7:
             printer = rng.choice(running + suites)
             text += rng.choice(INVALID_UTF8 + [rng.randbytes(2)]) + hostile_text(rng)
-            events.append(f"output {printer} {text.hex()}")
+            events.append(replay.add_output(printer, text))
             items[printer].output += text
         elif action == 7:
             test = rng.choice(running)
-            events.append(f"retry {test} {text.hex()}")
+            events.append(replay.retry(test, text))
             items[test].attempts.append((items[test].output, text))
             items[test].output = b""
         else:
             test, status = running.pop(rng.randrange(len(running))), rng.choice(STATUSES)
-            events.append(f"{status} {test} {text.hex()}")
+            events.append(replay.end_test(test, status, text))
             items[test].status, items[test].reason = status, text
 
     return events, run
@@ -345,10 +339,10 @@ def with_times(rng, events):
     """Gives most events a time, and begins most attempts."""
     timed = []
     for event in events:
-        kind, name = event.split(" ")[:2]
-        timed += [f"now {rng.choice(['-', *range(-500_001, 3_000_000, 500_000)])}", event]
-        if kind in ("test", "retry") and rng.randrange(4) > 0:
-            timed += [f"now {rng.choice([-1, 0, 499_999])}", f"begin {name}"]
+        timed += [replay.set_time(rng.choice([None, *range(-500_001, 3_000_000, 500_000)])), event]
+        test = replay.test_queued_by(event)
+        if test is not None and rng.randrange(4) > 0:
+            timed += [replay.set_time(rng.choice([-1, 0, 499_999])), replay.begin_attempt(test)]
     return timed
 
 
@@ -360,9 +354,9 @@ def micros(element):
 
 def check_times(events, run, reason, rng):
     """This only compares the reports with each other, and with those of the run without times."""
-    tap, text = reports(with_times(rng, events), run.name, reason)
+    tap, text = replay.reports(with_times(rng, events), run.name, reason)
     untimed = re.sub(r"(?m)^ *# (time|slowest): .*\n", "", tap), re.sub(r' time="[^"]*"', "", text)
-    assert untimed == reports(events, run.name, reason)
+    assert untimed == replay.reports(events, run.name, reason)
 
     xml = ElementTree.fromstring(text.encode())
     for suite in [xml, *xml.iter("testsuite")]:
@@ -403,7 +397,7 @@ def check_hostile_runs():
             rng, is_nested=seed % 4 > 0, has_alike_names=300 <= seed < 400, has_cuts=seed >= 400
         )
         reason = hostile_text(rng) if seed % 3 > 0 else None
-        tap, xml = replay(events, run.name, reason)
+        tap, xml = parsed_reports(events, run.name, reason)
 
         if reason is not None:
             run.status = None
@@ -429,22 +423,26 @@ def check_hostile_runs():
 
 def check_large_run(suite_count=20_000, tests_in_each=10):
     """The first suite never ends, so all of the others are held until the run is cut short."""
-    events = [f"suite s{suite} - 73" for suite in range(suite_count)]
+    events = [replay.start_suite(f"s{suite}", None, b"s") for suite in range(suite_count)]
     for turn in range(tests_in_each):
         for suite in range(suite_count):
             test = f"{suite}/{turn}"
-            events += [f"test {test} s{suite} 74", f"output {test} 6f6b0a", f"passed {test} "]
+            events += [
+                replay.start_test(test, f"s{suite}", b"t"),
+                replay.add_output(test, b"ok\n"),
+                replay.end_test(test, "passed"),
+            ]
 
-    check_counts(*replay(events), Counter(passed=suite_count * tests_in_each))
+    check_counts(*parsed_reports(events), Counter(passed=suite_count * tests_in_each))
 
 
 def check_run_with_one_name():
-    """A search that began at 2 for each test would take hours, and `replay` would time out."""
+    """A search that began at 2 for each test would take hours, and the replay would time out."""
     size, events = 200_000, []
     for test in range(size):
-        events += [f"test {test} - {b'row'.hex()}", f"passed {test} "]
+        events += [replay.start_test(test, None, b"row"), replay.end_test(test, "passed")]
 
-    tap, xml = replay(events, b"nightly")
+    tap, xml = parsed_reports(events, b"nightly")
     check_counts(tap, xml, Counter(passed=size), is_cut_short=False)
     numbered = [f"row ({number})" for number in range(2, size + 1)]
     assert [case.get("name") for case in xml[0]] == ["row"] + numbered
@@ -452,19 +450,22 @@ def check_run_with_one_name():
     assert tap.endswith(f"\n# totals: {totals}\n")
 
 
+def deep_events(depth):
+    """Each suite is inside the one before, and the last has a test."""
+    suites = [replay.start_suite(at, at - 1 if at else None, b"s") for at in range(depth)]
+    return suites + [replay.start_test("t", depth - 1, b"t")]
+
+
 def check_deep_run(depth=2_000):
-    events = [f"suite {level} {level - 1 if level else '-'} 73" for level in range(depth)]
-    check_counts(*replay(events + [f"test t {depth - 1} 74"]), Counter(unfinished=1))
+    check_counts(*parsed_reports(deep_events(depth)), Counter(unfinished=1))
 
 
 def check_deep_cut(depth=2_000):
-    events = [f"suite {level} {level - 1 if level else '-'} 73" for level in range(depth)]
-    tap, xml = replay(events + [f"test t {depth - 1} 74", "cut 0 78"])
+    tap, xml = parsed_reports(deep_events(depth) + [replay.cut_suite(0, b"x")])
     check_counts(tap, xml, Counter(unfinished=1), is_cut_short=False)
     assert tap.count("not ok 1 - s\n") == depth and "Bail out!" not in tap
 
 
-subprocess.run(["stet", "build", "tests/replay.stet", "-o", REPLAY], check=True)
 check_hostile_runs()
 check_large_run()
 check_run_with_one_name()

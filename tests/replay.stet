@@ -1,5 +1,5 @@
-// Feeds a Report from standard input, for test/readers.py. It prints the line report and then the
-// XML. Each line of input is an event, whose words are separated by spaces, with text in hex.
+// Feeds a Report from standard input, for test/support/replay.py. It prints the line report and
+// then the XML. Each line of input is an event, with spaces between its words and text in hex.
 // The one argument is the run's name, and a second is a reason to cut the run short at the end.
 // A `now` line gives the time in microseconds, or `-` for none, of what follows and of the ending.
 import codec
