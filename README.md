@@ -3,7 +3,7 @@ A Stet package that turns interleaved events from parallel tests into a nested r
 
 Add it with `stet add PATH_TO_THIS_FOLDER acme/testreport`, and then:
 
-```stet
+```stet example
 import acme/testreport { Report }
 import io
 import tasks
@@ -30,13 +30,13 @@ fn main() -> u8 {
 
 The example saves a file, so its own project has to allow that. In package.stet, add this line under `limits src/main.stet`, or run `stet needs --fix`:
 
-```limits
+```limits grant
   may edit report.xml
 ```
 
 It prints:
 
-```text
+```text example-lines
 TAP version 13
 # Subtest: math
     ok 1 - divides
@@ -55,7 +55,7 @@ Bail out! interrupted
 ## Printing
 Print the lines as you take them. If workers share a report, **take and print the lines in one `atomic` block,** which is right on any number of cores:
 
-```stet
+```stet printing
 // List the calls that your runner makes. Through a port, you have to give all of their arguments.
 locked port Reporter = Report {
   start_suite,
@@ -82,7 +82,7 @@ demo/main.stet shows parallel workers that share a report, print in this way, gi
 ## Times
 The package reads no clock, so you supply every time. It's a `Duration` since a zero of your own choosing, and may be negative. Here the times come from the monotonic clock, which never goes backward, and the zero is the start of the run:
 
-```stet
+```stet timed-example
 import acme/testreport { Report }
 import tasks
 
@@ -103,7 +103,7 @@ fn main() {
 
 It prints this, with slightly different times on each run. The test that hung has a time, and the one that never ran has none.
 
-```text
+```text timed-lines
 TAP version 13
 ok 1 - adds
 # time: 0.250000s

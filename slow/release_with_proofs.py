@@ -4,7 +4,8 @@ It takes some minutes. Run it from the top of the package, after any change to a
 import sys
 
 sys.path.append("test")
-from importing import EVERY_CALL, EXAMPLE, SHORTEST, release
+from support import readme
+from support.importing import EVERY_CALL, SHORTEST, release
 
 CLAIM = """
 fn doubled(number: u8) -> Int {
@@ -14,7 +15,7 @@ fn doubled(number: u8) -> Int {
 }
 """
 
-for source in [SHORTEST, EXAMPLE, EVERY_CALL]:
+for source in [SHORTEST, readme.block("example"), EVERY_CALL]:
     release(source + CLAIM)
 
 release("must only panic explicitly\n" + SHORTEST)

@@ -3,7 +3,8 @@
 import re
 import subprocess
 
-from importing import EXAMPLE, PRINTED, TIMED_EXAMPLE, TIMED_PRINTED, new_project
+from support import readme
+from support.importing import build, new_project, replaced
 
 TIME = re.compile(r"(\d+\.\d{6})s")
 
@@ -30,16 +31,14 @@ fn main() -> u8 {
 
 
 def run_program(project, source):
-    (project / "src/main.stet").write_text(source)
+    runner = build(project, source)
     (project / "report.xml").write_text("yesterday's results")
-    subprocess.run(["stet", "build", "-o", "tmp/runner"], cwd=project, check=True)
-
-    return subprocess.run([project / "tmp/runner"], cwd=project, capture_output=True, text=True)
+    return subprocess.run(runner, cwd=project, capture_output=True, text=True)
 
 
 def check_program(project, source):
     run = run_program(project, source)
-    assert run.stdout == PRINTED, run.stdout
+    assert run.stdout == readme.block("example-lines"), run.stdout
     assert run.stderr == "", run.stderr
     assert run.returncode == 1
     xml = (project / "report.xml").read_text()
@@ -48,16 +47,17 @@ def check_program(project, source):
 
 def check_timed_program(project):
     """It reads the real clock, and a sleep can end late but never early."""
-    run = run_program(project, TIMED_EXAMPLE)
+    run = run_program(project, readme.block("timed-example"))
+    expected = readme.block("timed-lines")
     assert run.returncode == 0
-    assert TIME.sub("", run.stdout) == TIME.sub("", TIMED_PRINTED), run.stdout
-    for found, shown in zip(TIME.findall(run.stdout), TIME.findall(TIMED_PRINTED), strict=True):
+    assert TIME.sub("", run.stdout) == TIME.sub("", expected), run.stdout
+    for found, shown in zip(TIME.findall(run.stdout), TIME.findall(expected), strict=True):
         assert float(found) >= float(shown), run.stdout
 
 
 with new_project() as project:
-    check_program(project, EXAMPLE)
-    example = EXAMPLE.replace("fn main()", "fn example()")
+    example = readme.block("example")
+    check_program(project, example)
     for main in CANCELED_MAIN, OVERRUN_MAIN:
-        check_program(project, example + main)
+        check_program(project, replaced(example, "fn main()", "fn example()") + main)
     check_timed_program(project)

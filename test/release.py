@@ -4,8 +4,10 @@ import re
 import tempfile
 from pathlib import Path
 
-from importing import EVERY_CALL, EXAMPLE, README, SHORTEST, release, replaced
+from support import readme
+from support.importing import EVERY_CALL, SHORTEST, release, replaced
 
+EXAMPLE = readme.block("example")
 DEMO = Path("demo/main.stet").read_text()
 
 
@@ -17,8 +19,8 @@ def check_release(source, cache):
 
 
 calls = set(re.findall(r"^pub fn Report\.(\w+)", Path("testreport.stet").read_text(), re.M))
-listed = set(re.findall(r"`(\w+)\(", "".join(re.findall(r"^\| `.*? \|", README, re.M))))
-assert calls - {"new"} == listed == set(re.findall(r"\breport\.(\w+)\(", EVERY_CALL))
+made = set(re.findall(r"\breport\.(\w+)\(", EVERY_CALL))
+assert calls - {"new"} == readme.listed_calls() == made
 
 # They can share a cache that starts empty, since none of them puts a claim's proof in it.
 with tempfile.TemporaryDirectory() as cache:

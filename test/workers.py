@@ -2,12 +2,13 @@
 """Has 200 workers on several cores share a report, and print it as README.md advises."""
 import subprocess
 
-from importing import PRINTING_ADVICE, new_project
+from support import readme
+from support.importing import build, new_project
 
 PROGRAM = """import acme/testreport { Report }
 import cores
 
-""" + PRINTING_ADVICE + """
+""" + readme.block("printing") + """
 fn run_worker(suite: Str) {
   Reporter.start_suite(suite, none, none)
   for number in 1..=10 { Reporter.start_test("{suite}/{number}", suite, none) }
@@ -54,9 +55,7 @@ def is_right(printed):
 
 
 with new_project() as project:
-    (project / "src/main.stet").write_text(PROGRAM)
-    subprocess.run(["stet", "build", "-o", "tmp/runner"], cwd=project, check=True)
-    runner = project / "tmp/runner"
+    runner = build(project, PROGRAM)
     runs = [subprocess.check_output(runner, text=True, timeout=30) for _ in range(100)]
     garbled = [printed for printed in runs if not is_right(printed)]
     assert not garbled, f"{len(garbled)} of 100 runs were garbled, such as:\n{garbled[0]}"

@@ -1,15 +1,13 @@
 """What the scripts need to use the package as README.md says, from a project of their own."""
 import os
-import re
 import subprocess
 import tempfile
 from contextlib import contextmanager
 from pathlib import Path
 
+from support import readme
+
 PACKAGE = Path.cwd()
-README = Path("README.md").read_text()
-BLOCKS = re.findall(r"^```\w+\n(.*?)^```", README, re.M | re.S)
-EXAMPLE, GRANT, PRINTED, PRINTING_ADVICE, TIMED_EXAMPLE, TIMED_PRINTED = BLOCKS
 LIMITS = "limits src/main.stet\n"
 
 SHORTEST = """
@@ -62,14 +60,25 @@ def new_project():
         subprocess.run(["stet", "new", project, "tool", "empty"], check=True)
         subprocess.run(["stet", "add", PACKAGE, "acme/testreport"], cwd=project, check=True)
         manifest = project / "package.stet"
-        manifest.write_text(manifest.read_text().replace(LIMITS, LIMITS + GRANT))
+        manifest.write_text(replaced(manifest.read_text(), LIMITS, LIMITS + readme.block("grant")))
         yield project
+
+
+def write_main(project, source):
+    (project / "src/main.stet").write_text(source.lstrip())
+
+
+def build(project, source):
+    """Builds the source as the project's program, and returns that program's path."""
+    write_main(project, source)
+    subprocess.run(["stet", "build", "-o", "tmp/runner"], cwd=project, check=True)
+    return project / "tmp/runner"
 
 
 def release(source, cache=None):
     """Releases a new project, by default with an empty cache, and returns the release's report."""
     with new_project() as project:
-        (project / "src/main.stet").write_text(source.lstrip())
+        write_main(project, source)
         environment = {**os.environ, "STET_CACHE": str(cache or project.parent / "cache")}
         subprocess.run(["stet", "release"], cwd=project, env=environment, check=True)
         return (project / "out/main.report").read_text()
