@@ -18,7 +18,8 @@ def check_large_run(suite_count=20_000, tests_in_each=10):
                 replay.end_test(test, "passed"),
             ]
 
-    check_counts(*parsed_reports(events), Counter(passed=suite_count * tests_in_each))
+    tap, xml = parsed_reports(events)
+    check_counts(tap, xml, Counter(passed=suite_count * tests_in_each), has_cut=True)
 
 
 def check_run_with_one_name():
@@ -28,7 +29,7 @@ def check_run_with_one_name():
         events += [replay.start_test(test, None, b"row"), replay.end_test(test, "passed")]
 
     tap, xml = parsed_reports(events, b"nightly")
-    check_counts(tap, xml, Counter(passed=size), is_cut_short=False)
+    check_counts(tap, xml, Counter(passed=size), has_cut=False)
     numbered = [f"row ({number})" for number in range(2, size + 1)]
     assert [case.get("name") for case in xml[0]] == ["row"] + numbered
     totals = "200000 tests: 200000 passed, 0 failed, 0 skipped, 0 unfinished"
@@ -42,16 +43,17 @@ def deep_events(depth):
 
 
 def check_deep_run(depth=2_000):
-    check_counts(*parsed_reports(deep_events(depth)), Counter(unfinished=1))
+    tap, xml = parsed_reports(deep_events(depth))
+    check_counts(tap, xml, Counter(unfinished=1), has_cut=True)
 
 
-def check_deep_cut(depth=2_000):
+def check_deep_suite_cut(depth=2_000):
     tap, xml = parsed_reports(deep_events(depth) + [replay.cut_suite(0, b"x")])
-    check_counts(tap, xml, Counter(unfinished=1), is_cut_short=False)
+    check_counts(tap, xml, Counter(unfinished=1), has_cut=True)
     assert tap.count("not ok 1 - s\n") == depth and "Bail out!" not in tap
 
 
 check_large_run()
 check_run_with_one_name()
 check_deep_run()
-check_deep_cut()
+check_deep_suite_cut()

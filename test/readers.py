@@ -1,47 +1,38 @@
 #!/usr/bin/env python3
 """Has other people's parsers read the reports of hostile runs."""
 import random
-import shutil
 from collections import Counter
 
-from support.hostile import hostile_run, hostile_text
-from support.model import all_inside, marker_for, needs_marker, settle, shown
+from support import model
+from support.hostile import HostileRun, hostile_text
 from support.tap_checks import check_tap_texts, check_with_perl
 from support.time_checks import check_times
-from support.xml_checks import (
-    case_names, check_case_names, check_counts, check_marker, check_xml_texts, parsed_reports
-)
+from support.xml_checks import check_counts, check_xml, parsed_reports
+
+PLAIN = {}
+ALIKE_NAMES = {"has_alike_names": True}
+SUITE_CUTS = {"has_suite_cuts": True}
+KINDS = 300 * [PLAIN] + 100 * [ALIKE_NAMES] + 80 * [SUITE_CUTS]
 
 
-def check_hostile_runs():
-    for seed in range(480):
-        rng = random.Random(seed)
-        events, run = hostile_run(
-            rng, is_nested=seed % 4 > 0, has_alike_names=300 <= seed < 400, has_cuts=seed >= 400
-        )
-        reason = hostile_text(rng) if seed % 3 > 0 else None
-        tap, xml = parsed_reports(events, run.name, reason)
+def check_run(seed, kind, is_nested, is_run_cut, has_times):
+    rng = random.Random(seed)
+    hostile = HostileRun(rng, is_nested, **kind)
+    run = hostile.tree
+    cut_reason = hostile_text(rng) if is_run_cut else None
+    tap, xml = parsed_reports(hostile.events, run.name, cut_reason)
 
-        if reason is not None:
-            run.status = None
-        settle(run, b"the run ended early" if reason is None else reason)
-        expected = Counter(item.status for item in all_inside(run) if item.members is None)
-        has_cut_suite = any(item.cut_by is not None for item in all_inside(run))
-        is_cut_short = run.status == "unfinished" or has_cut_suite
-        check_counts(tap, xml, expected, is_cut_short)
-        check_tap_texts(tap, run)
-        outermost, *markers = xml
-        assert xml.get("name") == shown(run.name)
-        check_xml_texts(outermost, run)
-        assert len(markers) == needs_marker(is_cut_short, expected)
-        for marker in markers:
-            check_marker(marker, run)
-        marker_names = [(shown(run.name), marker_for(run).name.decode()) for _ in markers]
-        check_case_names(xml, case_names(run, []) + marker_names)
-        if shutil.which("perl"):
-            check_with_perl(tap, run)
-        if seed % 5 == 0:
-            check_times(events, run, reason, rng)
+    model.end_run(run, cut_reason)
+    statuses = Counter(test.status for test in model.tests_inside(run))
+    has_cut = model.is_anything_cut(run)
+    check_counts(tap, xml, statuses, has_cut)
+    check_xml(xml, run, has_marker=model.needs_marker(has_cut, statuses))
+    check_tap_texts(tap, run)
+    check_with_perl(tap, run)
+    if has_times:
+        check_times(hostile.events, run, cut_reason, rng)
 
 
-check_hostile_runs()
+# 3, 4 and 5 have no common factor, so each kind of run meets every mix of these three choices.
+for seed, kind in enumerate(KINDS):
+    check_run(seed, kind, is_nested=seed % 4 > 0, is_run_cut=seed % 3 > 0, has_times=seed % 5 == 0)

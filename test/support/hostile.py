@@ -1,6 +1,6 @@
 """Generates runs whose names, reasons and output try to break the reports."""
-from support import replay
-from support.model import MARKER_NAME, Item, cut_short, is_complete
+from support import model, replay
+from support.model import MARKER_NAME, Item
 
 STATUSES = ["passed", "failed", "skipped", "unfinished"]
 HOSTILE = [
@@ -18,53 +18,103 @@ ALIKE_TESTS = [
 ALIKE_SUITES = ["a", "a.a", "", ".", "\x1b", "\\x1b"]
 INVALID_UTF8 = [b"\xff", b"\x80", b"\xc0\x8a", b"\xe6\x97", b"\xed\xa0\x80"]
 
+# One that's listed twice is twice as likely.
+ACTIONS = [
+    "start suite", "start suite", "close suite", "start test", "start test", "print", "print",
+    "retry", "end test", "end test",
+]
+
 
 def hostile_text(rng):
     return "".join(rng.choices(HOSTILE, k=rng.randrange(6))).encode()
 
 
-def hostile_run(rng, is_nested, has_alike_names, has_cuts):
-    """Returns some events, which may stop anywhere, and the tree that they describe."""
-    run = Item(hostile_text(rng), members=[], status="ended")
-    items, events, suites, running = {None: run}, [], [], []
-    for number in range(rng.randrange(300)):
-        action, parent, text = rng.randrange(10), rng.choice(suites + [None]), hostile_text(rng)
-        if action == 2 and suites and has_cuts and rng.randrange(2) == 0:
-            waiting = [key for key in items if key is not None and items[key].members is not None]
-            suite = rng.choice([key for key in waiting if not is_complete(items[key])])
-            events.append(replay.cut_suite(suite, text))
-            cut_short(items[suite], text)
-            suites = [key for key in suites if items[key].cut_by is None]
-            running = [key for key in running if items[key].cut_by is None]
-        elif action == 2 and suites:
-            suite = suites.pop(rng.randrange(len(suites)))
-            events.append(replay.end_suite(suite))
-            items[suite].status = "ended"
-        elif action < 5 or not running:
-            is_suite = action < 2 and is_nested
-            if has_alike_names:
-                text = rng.choice(ALIKE_SUITES if is_suite else ALIKE_TESTS).encode()
-            start = replay.start_suite if is_suite else replay.start_test
-            events.append(start(number, parent, text))
-            (suites if is_suite else running).append(number)
-            items[number] = Item(text, members=[] if is_suite else None, number=number)
-            items[parent].members.append(items[number])
-        elif action < 7:
-            printer = rng.choice(running + suites)
-            text += rng.choice(INVALID_UTF8 + [rng.randbytes(2)]) + hostile_text(rng)
-            events.append(replay.add_output(printer, text))
-            items[printer].output += text
-        elif action == 7:
-            test = rng.choice(running)
-            events.append(replay.retry(test, text))
-            items[test].attempts.append((items[test].output, text))
-            items[test].output = b""
-        else:
-            test, status = running.pop(rng.randrange(len(running))), rng.choice(STATUSES)
-            events.append(replay.end_test(test, status, text))
-            items[test].status, items[test].reason = status, text
+class HostileRun:
+    """Some `events`, which may stop anywhere, and the `tree` that they describe."""
 
-    return events, run
+    def __init__(self, rng, is_nested, has_alike_names=False, has_suite_cuts=False):
+        self.rng = rng
+        self.is_nested = is_nested
+        self.has_alike_names = has_alike_names
+        self.has_suite_cuts = has_suite_cuts
+        self.events = []
+        self.tree = Item(hostile_text(rng), members=[])
+
+        # An item's number is its id. The last two lists have the ids of those that haven't ended.
+        self.items, self.suites, self.tests = {}, [], []
+        for _ in range(rng.randrange(300)):
+            self.add_event()
+
+    def add_event(self):
+        """An action that has nothing to act on starts a test instead."""
+        action = self.rng.choice(ACTIONS)
+        parent = self.rng.choice(self.suites + [None])
+        text = hostile_text(self.rng)
+        if action == "start suite" and self.is_nested:
+            self.start_suite(parent, text)
+        elif action == "close suite" and self.suites:
+            if self.has_suite_cuts and self.rng.randrange(2) == 0:
+                self.cut_suite(text)
+            else:
+                self.end_suite()
+        elif action == "print" and self.tests:
+            self.add_output(text)
+        elif action == "retry" and self.tests:
+            self.retry(text)
+        elif action == "end test" and self.tests:
+            self.end_test(text)
+        else:
+            self.start_test(parent, text)
+
+    def start_suite(self, parent, text):
+        name = self.rng.choice(ALIKE_SUITES).encode() if self.has_alike_names else text
+        suite = self.add_item(parent, Item(name, members=[]))
+        self.suites.append(suite)
+        self.events.append(replay.start_suite(suite, parent, name))
+
+    def start_test(self, parent, text):
+        name = self.rng.choice(ALIKE_TESTS).encode() if self.has_alike_names else text
+        test = self.add_item(parent, Item(name))
+        self.tests.append(test)
+        self.events.append(replay.start_test(test, parent, name))
+
+    def add_item(self, parent, item):
+        item.number = len(self.events)
+        self.items[item.number] = item
+        (self.tree if parent is None else self.items[parent]).members.append(item)
+        return item.number
+
+    def add_output(self, text):
+        printer = self.rng.choice(self.tests + self.suites)
+        text += self.rng.choice(INVALID_UTF8 + [self.rng.randbytes(2)]) + hostile_text(self.rng)
+        self.items[printer].output += text
+        self.events.append(replay.add_output(printer, text))
+
+    def retry(self, reason):
+        test = self.items[self.rng.choice(self.tests)]
+        test.attempts.append((test.output, reason))
+        test.output = b""
+        self.events.append(replay.retry(test.number, reason))
+
+    def end_test(self, reason):
+        test = self.tests.pop(self.rng.randrange(len(self.tests)))
+        status = self.rng.choice(STATUSES)
+        model.end_test(self.items[test], status, reason)
+        self.events.append(replay.end_test(test, status, reason))
+
+    def end_suite(self):
+        suite = self.suites.pop(self.rng.randrange(len(self.suites)))
+        self.items[suite].has_ended = True
+        self.events.append(replay.end_suite(suite))
+
+    def cut_suite(self, reason):
+        """It may be one that has ended, and is waiting for its members."""
+        suites = [item for item in self.items.values() if item.is_suite]
+        suite = self.rng.choice([item for item in suites if not model.is_complete(item)])
+        model.cut_suite(suite, reason)
+        self.suites = [each for each in self.suites if not self.items[each].has_ended]
+        self.tests = [each for each in self.tests if not self.items[each].has_ended]
+        self.events.append(replay.cut_suite(suite.number, reason))
 
 
 def with_times(rng, events):

@@ -1,6 +1,5 @@
 """Checks the times of a hostile run."""
 import re
-import shutil
 import xml.etree.ElementTree as ElementTree
 from collections import Counter
 
@@ -16,11 +15,11 @@ def micros(element):
     return time and int(time.replace(".", ""))
 
 
-def check_times(events, run, reason, rng):
+def check_times(events, run, cut_reason, rng):
     """This only compares the reports with each other, and with those of the run without times."""
-    tap, text = replay.reports(with_times(rng, events), run.name, reason)
+    tap, text = replay.reports(with_times(rng, events), run.name, cut_reason)
     untimed = re.sub(r"(?m)^ *# (time|slowest): .*\n", "", tap), re.sub(r' time="[^"]*"', "", text)
-    assert untimed == replay.reports(events, run.name, reason)
+    assert untimed == replay.reports(events, run.name, cut_reason)
 
     xml = ElementTree.fromstring(text.encode())
     for suite in [xml, *xml.iter("testsuite")]:
@@ -44,11 +43,10 @@ def check_times(events, run, reason, rng):
         ("    " * (len(names) - 1), names[-1], element.get("time")) for element, _, names in timed
     )
 
-    tests = [each for each in timed if each[1].members is None]
+    tests = [each for each in timed if not each[1].is_suite]
     tests.sort(key=lambda each: (-micros(each[0]), each[1].number))
     ending = [f"1..{len(run.members)}"] + [f"# time: {xml.get('time')}s"] * bool(tests)
     for case, test, names in tests[:5]:
         ending.append(f"# slowest: {case.get('time')}s {test.status}: {' > '.join(names)}")
     assert tap.splitlines()[-len(ending) - 1 : -1] == ending
-    if shutil.which("perl"):
-        check_with_perl(tap, run)
+    check_with_perl(tap, run)

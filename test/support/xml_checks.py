@@ -8,6 +8,7 @@ from support import replay
 from support.model import is_ok, marker_for, needs_marker, shown, shown_lines
 
 XML_STATUS = {"failure": "failed", "skipped": "skipped", "error": "unfinished"}
+COUNTS = {"tests": "tests", "failures": "failed", "errors": "unfinished", "skipped": "skipped"}
 
 
 def parsed_reports(events, name=b"tests", cut_reason=None):
@@ -20,18 +21,18 @@ def xml_status(case):
     return status
 
 
-def check_counts(tap, xml, expected, is_cut_short=True):
+def check_counts(tap, xml, expected, has_cut):
+    """`has_cut` says whether the run or a suite in it was cut short."""
     found = Counter(map(xml_status, xml.iter("testcase")))
-    assert found == expected + Counter(unfinished=int(needs_marker(is_cut_short, expected)))
-    assert not is_cut_short or found["failed"] or found["unfinished"]
+    assert found == expected + Counter(unfinished=int(needs_marker(has_cut, expected)))
+    assert not has_cut or found["failed"] or found["unfinished"]
     assert Counter(map(xml_status, xml[0].iter("testcase"))) == expected
     pairs = {(case.get("classname"), case.get("name")) for case in xml.iter("testcase")}
     assert len(pairs) == found.total()
     for suite in [xml, *xml.iter("testsuite")]:
         own = Counter(map(xml_status, suite.findall("testcase")))
         own["tests"] = len(suite.findall("testcase"))
-        names = {"tests": "tests", "failures": "failed", "errors": "unfinished", "skipped": "skipped"}
-        for name, key in names.items():
+        for name, key in COUNTS.items():
             inner = sum(int(child.get(name)) for child in suite.findall("testsuite"))
             assert int(suite.get(name)) == own[key] + inner
 
@@ -43,7 +44,7 @@ def check_counts(tap, xml, expected, is_cut_short=True):
 
 def case_names(item, path):
     """Each test's classname and own name, in the XML's order."""
-    if item.members is None:
+    if not item.is_suite:
         return [(".".join(path), shown(item.name))]
     return [pair for each in item.members for pair in case_names(each, path + [shown(item.name)])]
 
@@ -63,7 +64,7 @@ def check_case_names(xml, own_pairs):
 
 
 def check_xml_texts(element, item):
-    """The parser has to give back each suite's name, reason and output, and find no other element."""
+    """The parser has to give back each name, reason and output, and find no other element."""
 
     def lines(raw):
         return "\n".join(shown_lines(raw))
@@ -75,7 +76,7 @@ def check_xml_texts(element, item):
         return [("system-out", {}, lines(raw))] if raw and not is_ok(item) else []
 
     expected = []
-    if item.members is not None:
+    if item.is_suite:
         if item.status == "unfinished":
             mark = {"name": "unfinished", "value": shown(item.reason)}
             expected += [("properties", {}, ""), ("property", mark, "")]
@@ -93,8 +94,8 @@ def check_xml_texts(element, item):
     others = [each for child in element if child not in members for each in child.iter()]
     found = [(each.tag, each.attrib, each.text or "") for each in others]
     assert found == expected + output(item.output), (found, expected)
-    assert element.tag == ("testcase" if item.members is None else "testsuite")
-    if item.members is not None:
+    assert element.tag == ("testsuite" if item.is_suite else "testcase")
+    if item.is_suite:
         assert element.get("name") == shown(item.name) and element.get("classname") is None
     for child, member in zip(members, item.members or [], strict=True):
         check_xml_texts(child, member)
@@ -104,3 +105,14 @@ def check_marker(element, run):
     assert element.get("name") == "cut short"
     [only] = element
     check_xml_texts(only, marker_for(run))
+
+
+def check_xml(xml, run, has_marker):
+    outermost, *markers = xml
+    assert xml.get("name") == shown(run.name)
+    check_xml_texts(outermost, run)
+    assert len(markers) == has_marker
+    for marker in markers:
+        check_marker(marker, run)
+    marker_names = [(shown(run.name), marker_for(run).name.decode()) for _ in markers]
+    check_case_names(xml, case_names(run, []) + marker_names)
