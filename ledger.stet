@@ -104,19 +104,14 @@ pub type Ledger {
       node.status != :skipped and (node.status != :failed or node.has_bad_member)
     }
   }
-  // A suite is only unfinished if it was cut short or abandoned.
-  claim every method except [cut_short, cut_one, abandon_incomplete, complete] {
+  // A suite is only unfinished if it or the run was cut short.
+  claim every method except [cut_suite, cut_one, cut_run, complete] {
     adds_no_unfinished_suite(old @nodes, @nodes)
   }
   // Only an attempt's beginning or its end changes a test's time.
-  claim every method except [
-    begin_attempt,
-    end_attempt,
-    end_test,
-    cut_short,
-    cut_one,
-    abandon_incomplete,
-  ] { has_same_times(old @nodes, @nodes, none) }
+  claim every method except [begin_attempt, end_attempt, end_test, cut_suite, cut_one, cut_run] {
+    has_same_times(old @nodes, @nodes, none)
+  }
   // A result is final, so it can be printed at once.
   claim every method { is_continued_by(old @nodes, @nodes) }
   // A suite is complete as soon as it has ended and its members are complete.
@@ -199,18 +194,18 @@ pub fn Ledger.end_suite(edit self, suite: Size) -> List<Size> {
 // Completes a suite and all that's in it, and marks its running tests as unfinished. Returns the
 // nodes that this completes: those in starting order, and then each suite around them that was
 // waiting for nothing else.
-pub fn Ledger.cut_short(edit self, suite: Size, now: Duration?) -> List<Size> {
+pub fn Ledger.cut_suite(edit self, suite: Size, now: Duration?) -> List<Size> {
   require root < suite < @nodes.size
     and @nodes[suite].kind is :suite
     and @nodes[suite].status is none
-  claim is_cut_short(suite, old @nodes, @nodes, now) and lists_completed(result, old @nodes, @nodes)
+  claim is_suite_cut(suite, old @nodes, @nodes, now) and lists_completed(result, old @nodes, @nodes)
 
   inside = @incomplete_within(suite)
   with_running_test = @suites_with_running_tests(suite, inside)
 
   // Going backward completes each suite's members before the suite.
   for position, at in reverse inside {
-    invariant is_cut_at(inside[position..], old @nodes, @nodes, now)
+    invariant is_suite_cut_at(inside[position..], old @nodes, @nodes, now)
     invariant is_continued_by(old @nodes, @nodes)
     invariant lists_completed(inside[position..], old @nodes, @nodes)
     invariant if (old self).has_nothing_due(none) {
@@ -231,32 +226,32 @@ pub fn Ledger.cut_short(edit self, suite: Size, now: Duration?) -> List<Size> {
   }
 
   prove inside[0..] == inside
-  prove is_cut_short(suite, old @nodes, @nodes, now)
+  prove is_suite_cut(suite, old @nodes, @nodes, now)
   inside + @complete_suites_from(@parent_of(suite))
 }
 
 // Marks every test and suite that isn't complete as unfinished. Returns them in starting order.
-pub fn Ledger.abandon_incomplete(edit self, now: Duration?) -> List<Size> {
-  claim is_abandoned_from(1, old @nodes, @nodes) and is_stopped_from(1, old @nodes, @nodes, now)
+pub fn Ledger.cut_run(edit self, now: Duration?) -> List<Size> {
+  claim is_run_cut_from(1, old @nodes, @nodes, now)
   claim if (old self).is_all_complete() { self == old self }
   claim lists_completed(result, old @nodes, @nodes)
 
-  var abandoned = List<Size>()
+  var completed = List<Size>()
 
   // Going backward completes each suite's members before the suite.
   for at in reverse 1..@nodes.size {
-    invariant is_abandoned_from(at, old @nodes, @nodes)
+    invariant is_run_cut_from(at, old @nodes, @nodes, now)
 
     if @nodes[at].status is none {
-      if @nodes[at].kind is :test { @end_attempt(at, now) }
-      _ = @complete(at, :unfinished)
-      abandoned.push(at)
+      @cut_one(at, :unfinished, now)
+      completed.push(at)
     }
   }
 
-  abandoned.reversed()
+  completed.reversed()
 }
 
+// Completes a node for either kind of cut, once its members are complete.
 fn Ledger.cut_one(edit self, at: Size, status: Status, now: Duration?) {
   require root < at < @nodes.size and @nodes[at].status is none
   require @nodes[at].incomplete_members == 0
@@ -442,18 +437,6 @@ pub spec fn has_same_tests(before: [Node], after: [Node], changed: Size?) -> Boo
   }
 }
 
-// From `first` on, whatever had no status is now unfinished. All other statuses are as they were.
-pub spec fn is_abandoned_from(first: Int, before: [Node], after: [Node]) -> Bool {
-  after.size == before.size and every at, node in before {
-    after[at].kind == node.kind
-      and if at >= first and node.status is none {
-        after[at].status == :unfinished
-      } else {
-        after[at].status == node.status
-      }
-  }
-}
-
 // The test has gained the time from its attempt's beginning to `now`, if both are known.
 pub spec fn Node.has_ended_attempt(self, before: Node, now: Duration?) -> Bool {
   @began_at is none
@@ -487,20 +470,22 @@ pub spec fn changes_only_times_of(test: Size?, before: [Node], after: [Node]) ->
   }
 }
 
-// From `first` on, each test that was running ended its attempt at `now`. No other test's did.
-pub spec fn is_stopped_from(first: Int, before: [Node], after: [Node], now: Duration?) -> Bool {
+// From `first` on, whatever had no status is now unfinished, and each such test ended its attempt
+// at `now`. All other statuses, and all other tests' times, are as they were.
+pub spec fn is_run_cut_from(first: Int, before: [Node], after: [Node], now: Duration?) -> Bool {
   after.size == before.size and every at, node in before {
-    node.kind is :suite
-      or if at >= first and node.status is none {
-        after[at].has_ended_attempt(node, now)
+    after[at].kind == node.kind
+      and if at >= first and node.status is none {
+        after[at].status == :unfinished
+          and (node.kind is :suite or after[at].has_ended_attempt(node, now))
       } else {
-        after[at].is_timed_as(node)
+        after[at].status == node.status and (node.kind is :suite or after[at].is_timed_as(node))
       }
   }
 }
 
 // Whatever was left in the suite has been cut short at `now`, and nothing else has.
-pub spec fn is_cut_short(suite: Size, before: [Node], after: [Node], now: Duration?) -> Bool {
+pub spec fn is_suite_cut(suite: Size, before: [Node], after: [Node], now: Duration?) -> Bool {
   after.size == before.size and every at, node in before {
     if is_left_in(before, at, suite) {
       after[at].is_cut_from(node, holds_running_test(before, at), now)
@@ -511,7 +496,7 @@ pub spec fn is_cut_short(suite: Size, before: [Node], after: [Node], now: Durati
 }
 
 // The node is the suite or a test in it, and has just become unfinished.
-pub spec fn marks_cut(at: Size, suite: Size, before: [Node], after: [Node]) -> Bool {
+pub spec fn marks_suite_cut(at: Size, suite: Size, before: [Node], after: [Node]) -> Bool {
   is_left_in(before, at, suite)
     and (at == suite or before[at].kind is :test)
     and at < after.size

@@ -45,13 +45,13 @@ test "a test's time is the sum of its attempts', and reaches its suite when it's
   expect ledger.nodes.all(node => node.time == 7)
 }
 
-test "an abandoned test runs until the end if it had begun, and has no time if it hadn't" {
+test "a test runs until the run's cut if it had begun, and has no time if it hadn't" {
   var ledger = Ledger()
   suite = ledger.start(:suite, root)
   hung = ledger.start(:test, suite)
   queued = ledger.start(:test, suite)
   ledger.begin_attempt(hung, 2us)
-  _ = ledger.abandon_incomplete(60us)
+  _ = ledger.cut_run(60us)
   expect [root, suite, hung].all(node => ledger.nodes[node].time == 58)
   expect ledger.nodes[queued].time is none
 }
@@ -69,7 +69,7 @@ test "cutting a suite short completes what's left in it, and the suites that wai
   _ = ledger.end_test(done, :passed, 3us)
   _ = ledger.end_suite(outer)
   before = ledger.nodes
-  expect ledger.cut_short(suite, 60us) == [suite, inner, hung, queued, outer]
+  expect ledger.cut_suite(suite, 60us) == [suite, inner, hung, queued, outer]
   expect [done, other].all(node => ledger.nodes[node] == before[node])
   expect [hung, queued].all(node => ledger.nodes[node].status == :unfinished)
   expect [outer, suite, inner].all(node => ledger.nodes[node].status == :failed)
@@ -82,7 +82,7 @@ test "a suite that's cut short with no test to blame is unfinished, and fails th
   outer = ledger.start(:suite, root)
   suite = ledger.start(:suite, outer)
   _ = ledger.end_test(ledger.start(:test, suite), :passed, none)
-  expect ledger.cut_short(suite, none) == [suite] and ledger.end_suite(outer) == [outer]
+  expect ledger.cut_suite(suite, none) == [suite] and ledger.end_suite(outer) == [outer]
   expect ledger.nodes[suite].status == :unfinished and ledger.nodes[outer].status == :failed
   expect ledger.nodes[root].totals == Totals { passed: 1 } and ledger.nodes[root].has_bad_member
 }

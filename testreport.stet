@@ -277,7 +277,7 @@ pub fn Report.end_suite(edit self, id: Str) fails Refused {
 // and one in which this ends no test is itself marked as unfinished, with the reason.
 pub fn Report.cut_suite_short(edit self, id: Str, reason: Str) fails Refused {
   claim succeeds == (old self).is_open_suite(id)
-  claim if fails { identical(self, old self) } else { @has_cut_short(id, none, old self) }
+  claim if fails { identical(self, old self) } else { @has_cut_suite(id, none, old self) }
   claim if succeeds { @gives_reason(id, reason, old self) }
 
   @cut_suite_short_at(id, reason, none)
@@ -286,14 +286,14 @@ pub fn Report.cut_suite_short(edit self, id: Str, reason: Str) fails Refused {
 // Does what `cut_suite_short` does, and says when the attempts that are still running in it ended.
 pub fn Report.cut_suite_short_at(edit self, id: Str, reason: Str, now: Duration?) fails Refused {
   claim succeeds == (old self).is_open_suite(id)
-  claim if fails { identical(self, old self) } else { @has_cut_short(id, now, old self) }
+  claim if fails { identical(self, old self) } else { @has_cut_suite(id, now, old self) }
   claim if succeeds { @gives_reason(id, reason, old self) }
 
   suite = @find(id)
   if @run.nodes[suite].kind is :test { fail Refused { id, reason: :not_a_suite } }
   if @run.nodes[suite].status is not none { fail Refused { id, reason: :already_ended } }
 
-  completed = @run.cut_short(suite, now)
+  completed = @run.cut_suite(suite, now)
   for at, node in completed {
     invariant every each in completed[..at] {
       @run.nodes[each].status != :unfinished or @details[each].reason == reason
@@ -303,7 +303,7 @@ pub fn Report.cut_suite_short_at(edit self, id: Str, reason: Str, now: Duration?
   }
 
   // Without these two steps, the search for `gives_reason` is long.
-  proof ledger.cut_leaves_a_mark(suite, old @run.nodes, @run.nodes, now)
+  proof ledger.suite_cut_leaves_a_mark(suite, old @run.nodes, @run.nodes, now)
   prove every at, node in old @run.nodes {
     node.status is not none or @run.nodes[at].status != :unfinished or @details[at].reason == reason
   }
@@ -368,17 +368,17 @@ fn Report.end_run(edit self, status: Status, reason: Str, now: Duration?) -> Sum
   proved require status is :unfinished or (status is :failed) == @run.nodes[root].has_bad_member
 
   if @run_status is none {
-    abandoned = @run.abandon_incomplete(now)
+    completed = @run.cut_run(now)
     @details[root].reason = reason
-    for node in abandoned {
+    for node in completed {
       if @run.nodes[node].kind is :test { @details[node].reason = reason }
     }
 
-    proof order.growth_keeps_tracking(@order, @line_report.seen, old @run, @run, abandoned)
-    write(abandoned, @run, edit @order, edit @line_report, edit @details)
+    proof order.growth_keeps_tracking(@order, @line_report.seen, old @run, @run, completed)
+    write(completed, @run, edit @order, edit @line_report, edit @details)
 
     // The suites only get the reason now, for the XML. In the line report, `Bail out!` gives it.
-    for node in abandoned {
+    for node in completed {
       if @run.nodes[node].kind is :suite { @details[node].reason = reason }
     }
 
@@ -501,25 +501,24 @@ spec fn Report.has_ended_attempt(self, id: Str, now: Duration?, earlier: Report)
 }
 
 // Whatever was left in that suite has been cut short at `now`, and nothing else has.
-spec fn Report.has_cut_short(self, id: Str, now: Duration?, earlier: Report) -> Bool {
+spec fn Report.has_cut_suite(self, id: Str, now: Duration?, earlier: Report) -> Bool {
   @nodes_by_id.get(id) is some(suite)
-    and ledger.is_cut_short(suite, earlier.run.nodes, @run.nodes, now)
+    and ledger.is_suite_cut(suite, earlier.run.nodes, @run.nodes, now)
 }
 
 // That suite or a test in it has just become unfinished for this reason, so the cut can't vanish.
 spec fn Report.gives_reason(self, id: Str, reason: Str, earlier: Report) -> Bool {
   @nodes_by_id.get(id) is some(suite) and any at, about in @details {
-    ledger.marks_cut(at, suite, earlier.run.nodes, @run.nodes) and about.reason == reason
+    ledger.marks_suite_cut(at, suite, earlier.run.nodes, @run.nodes) and about.reason == reason
   }
 }
 
-// Whatever was running is unfinished and stopped at `now`, and the summary has all of the run.
+// Whatever was running is unfinished and ended at `now`, and the summary has all of the run.
 spec fn Report.is_summed_up_in(self, summary: Summary, now: Duration?, earlier: Report) -> Bool {
   @run.is_counted_in(summary.totals)
     and @run_status == summary.status
     and @has_returned_all(earlier.line_report.taken + summary.lines)
-    and ledger.is_abandoned_from(1, earlier.run.nodes, @run.nodes)
-    and ledger.is_stopped_from(1, earlier.run.nodes, @run.nodes, now)
+    and ledger.is_run_cut_from(1, earlier.run.nodes, @run.nodes, now)
 }
 
 spec fn Report.may_finish_with(self, summary: Summary) -> Bool {

@@ -10,7 +10,7 @@ spec fn is_left_under(nodes: [Node], at: Size, suites: [Size]) -> Bool {
 }
 
 // The listed nodes have been cut short at `now`, and no others have.
-spec fn is_cut_at(listed: [Size], before: [Node], after: [Node], now: Duration?) -> Bool {
+spec fn is_suite_cut_at(listed: [Size], before: [Node], after: [Node], now: Duration?) -> Bool {
   after.size == before.size and every at, node in before {
     if listed.count_of(at) > 0 {
       after[at].is_cut_from(node, holds_running_test(before, at), now)
@@ -127,9 +127,9 @@ proof fn cut_members_are_bad(before: Ledger, after: Ledger, suite: Size) {
   if waited_for is some(member) { member_is_counted(after.nodes, suite, member) }
 }
 
-pub proof fn cut_leaves_a_mark(suite: Size, before: [Node], after: [Node], now: Duration?) {
-  require is_cut_short(suite, before, after, now) and is_left_in(before, suite, suite)
-  claim any at in 0..before.size { marks_cut(at, suite, before, after) }
+pub proof fn suite_cut_leaves_a_mark(suite: Size, before: [Node], after: [Node], now: Duration?) {
+  require is_suite_cut(suite, before, after, now) and is_left_in(before, suite, suite)
+  claim any at in 0..before.size { marks_suite_cut(at, suite, before, after) }
 }
 
 // A search that follows the incomplete members of all that it finds misses nothing that's left.
