@@ -28,6 +28,9 @@ pub data Node {
 
   // Whether the caller has ended it. A suite that has ended may still be waiting for its members.
   has_ended: Bool = false,
+
+  // Whether the run's cut completed it, and not an outcome or a suite's cut.
+  is_cut_with_run: Bool = false,
   incomplete_members: Size = 0,
 
   // Whether a complete member failed or is unfinished. The totals don't always show this, since
@@ -243,6 +246,7 @@ pub fn Ledger.cut_run(edit self, now: Duration?) -> List<Size> {
     invariant is_run_cut_from(at, old @nodes, @nodes, now)
 
     if @nodes[at].status is none {
+      @nodes[at].is_cut_with_run = true
       @cut_one(at, :unfinished, now)
       completed.push(at)
     }

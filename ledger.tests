@@ -56,6 +56,15 @@ test "a test runs until the run's cut if it had begun, and has no time if it had
   expect ledger.nodes[queued].time is none
 }
 
+test "the run's cut marks what it completes, and not what a suite's cut did" {
+  var ledger = Ledger()
+  open = ledger.start(:suite, root)
+  dead = ledger.start(:suite, open)
+  _ = ledger.cut_suite(dead, none)
+  expect ledger.cut_run(none) == [open]
+  expect ledger.nodes[open].is_cut_with_run and not ledger.nodes[dead].is_cut_with_run
+}
+
 test "cutting a suite short completes what's left in it, and the suites that waited for it" {
   var ledger = Ledger()
   outer = ledger.start(:suite, root)

@@ -76,9 +76,8 @@ internal fn Writer.write_part(edit self, part: Part, nodes: [Node], all_details:
   about = all_details[part.node]
   match part.step {
     :open_suite => @write_line(suite_header(part.depth, about.name))
-    :test(number) => @write_test(part.depth, number, node.final_status(), node.time, about)
-    :close_suite(closing) =>
-      @write_closing(part.depth, closing, node.final_status(), node.time, node.totals, about)
+    :test(number) => @write_test(part.depth, number, node, about)
+    :close_suite(closing) => @write_closing(part.depth, closing, node, about)
   }
 
   @seen = proof_only(part.added_to(@seen))
@@ -113,52 +112,50 @@ internal fn Writer.write_ending(
   @ending = proof_only(status)
 }
 
-fn Writer.write_test(
-  edit self,
-  depth: Size,
-  number: Size,
-  status: Status,
-  time: Time?,
-  test: Details,
-) {
+fn Writer.write_test(edit self, depth: Size, number: Size, test: Node, about: Details) {
+  proved require test.status is not none
+
   // A test has one result line, which agrees with its status. All of its other lines are comments.
   claim @frame()
-    == (old self).frame() + [result_line(depth, number, status, test)] + time_lines(depth, time)
+    == (old self).frame()
+      + [result_line(depth, number, test.final_status(), about)]
+      + time_lines(depth, test.time)
 
-  @write_line(result_line(depth, number, status, test))
-  @write_time(depth, time)
-  for at, attempt in test.earlier_attempts {
+  status = test.final_status()
+  @write_line(result_line(depth, number, status, about))
+  @write_time(depth, test.time)
+  for at, attempt in about.earlier_attempts {
     @write_comments(depth, "output", attempt.output)
     reason: Str = if attempt.reason.is_empty() { "no reason given" } else { attempt.reason }
     @write_comments(depth, "attempt {at + 1} failed", reason)
   }
 
-  @write_comments(depth, "output", test.output)
-  if not status.is_ok { @write_comments(depth, status.name, test.reason) }
+  @write_comments(depth, "output", about.output)
+  if not status.is_ok { @write_comments(depth, status.name, about.reason) }
 }
 
-fn Writer.write_closing(
-  edit self,
-  depth: Size,
-  closing: Closing,
-  status: Status,
-  time: Time?,
-  counts: Totals,
-  suite: Details,
-) {
-  proved require depth < Size.largest()
+fn Writer.write_closing(edit self, depth: Size, closing: Closing, suite: Node, about: Details) {
+  proved require depth < Size.largest() and suite.status is not none
   claim @frame()
     == (old self).frame()
-      + [plan(depth + 1, closing.member_count), result_line(depth, closing.number, status, suite)]
-      + time_lines(depth, time)
-      + [totals_line(depth, counts)]
+      + [
+        plan(depth + 1, closing.member_count),
+        result_line(depth, closing.number, suite.final_status(), about),
+      ]
+      + time_lines(depth, suite.time)
+      + [totals_line(depth, suite.totals)]
 
   @write_line(plan(depth + 1, closing.member_count))
-  @write_line(result_line(depth, closing.number, status, suite))
-  @write_time(depth, time)
-  @write_comments(depth, "output", suite.output)
-  if status is :unfinished { @write_comments(depth, "unfinished", suite.reason) }
-  @write_line(totals_line(depth, counts))
+  @write_line(result_line(depth, closing.number, suite.final_status(), about))
+  @write_time(depth, suite.time)
+  @write_comments(depth, "output", about.output)
+
+  // If the run's cut closed the suite, `Bail out!` gives the reason instead.
+  if suite.status == :unfinished and not suite.is_cut_with_run {
+    @write_comments(depth, "unfinished", about.reason)
+  }
+
+  @write_line(totals_line(depth, suite.totals))
 }
 
 fn Writer.write_time(edit self, depth: Size, time: Time?) {

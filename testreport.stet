@@ -294,13 +294,7 @@ pub fn Report.cut_suite_short_at(edit self, id: Str, reason: Str, now: Duration?
   if @run.nodes[suite].status is not none { fail Refused { id, reason: :already_ended } }
 
   completed = @run.cut_suite(suite, now)
-  for at, node in completed {
-    invariant every each in completed[..at] {
-      @run.nodes[each].status != :unfinished or @details[each].reason == reason
-    }
-
-    if @run.nodes[node].status == :unfinished { @details[node].reason = reason }
-  }
+  give_reason(reason, completed, @run.nodes, edit @details)
 
   // Without these two steps, the search for `gives_reason` is long.
   proof ledger.suite_cut_leaves_a_mark(suite, old @run.nodes, @run.nodes, now)
@@ -369,19 +363,10 @@ fn Report.end_run(edit self, status: Status, reason: Str, now: Duration?) -> Sum
 
   if @run_status is none {
     completed = @run.cut_run(now)
+    give_reason(reason, completed, @run.nodes, edit @details)
     @details[root].reason = reason
-    for node in completed {
-      if @run.nodes[node].kind is :test { @details[node].reason = reason }
-    }
-
     proof order.growth_keeps_tracking(@order, @line_report.seen, old @run, @run, completed)
     write(completed, @run, edit @order, edit @line_report, edit @details)
-
-    // The suites only get the reason now, for the XML. In the line report, `Bail out!` gives it.
-    for node in completed {
-      if @run.nodes[node].kind is :suite { @details[node].reason = reason }
-    }
-
     proof outline.nothing_is_left(@line_report.seen, @run)
     @line_report.write_ending(@run, @details, @order.top_level_count(), status, reason)
     @run_status = status
@@ -422,6 +407,24 @@ fn Report.find_running(self, id: Str, kind: Kind) -> Size {
 
   if node.has_ended { fail Refused { id, reason: :already_ended } }
   at
+}
+
+// Gives a cut's reason to each node that it left unfinished.
+fn give_reason(reason: Str, completed: [Size], nodes: [Node], edit all_details: List<Details>) {
+  proved require all_details.size == nodes.size and every node in completed { node < nodes.size }
+  claim all_details.size == old all_details.size
+  claim every at, about in old all_details { all_details[at].name == about.name }
+  claim every node in completed {
+    nodes[node].status != :unfinished or all_details[node].reason == reason
+  }
+
+  for at, node in completed {
+    invariant every each in completed[..at] {
+      nodes[each].status != :unfinished or all_details[each].reason == reason
+    }
+
+    if nodes[node].status == :unfinished { all_details[node].reason = reason }
+  }
 }
 
 // Queues the nodes that an event completed, and writes all that the nesting now allows.
