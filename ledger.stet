@@ -4,7 +4,8 @@
 // A node is a test or a suite, and is known by its position in the list. It's *complete* once it
 // has a status, and its totals and time are added to its parent's at that moment, which happens
 // only once.
-part proofs/ledger
+part ledger/cuts, ledger/search
+part proofs/ledger, proofs/cuts, proofs/search
 
 import ./timing { Time }
 import ./totals { Status, Totals }
@@ -192,143 +193,6 @@ pub fn Ledger.end_suite(edit self, suite: Size) -> List<Size> {
 
   @nodes[suite].has_ended = true
   @complete_suites_from(suite)
-}
-
-// Completes a suite and all that's in it, and marks its running tests as unfinished. Returns the
-// nodes that this completes: those in starting order, and then each suite around them that was
-// waiting for nothing else.
-pub fn Ledger.cut_suite(edit self, suite: Size, now: Duration?) -> List<Size> {
-  require root < suite < @nodes.size
-    and @nodes[suite].kind is :suite
-    and @nodes[suite].status is none
-  claim is_suite_cut(suite, old @nodes, @nodes, now) and lists_completed(result, old @nodes, @nodes)
-
-  inside = @incomplete_within(suite)
-  with_running_test = @suites_with_running_tests(suite, inside)
-
-  // Going backward completes each suite's members before the suite.
-  for position, at in reverse inside {
-    invariant is_suite_cut_at(inside[position..], old @nodes, @nodes, now)
-    invariant is_continued_by(old @nodes, @nodes)
-    invariant lists_completed(inside[position..], old @nodes, @nodes)
-    invariant if (old self).has_nothing_due(none) {
-      every each, node in @nodes {
-        inside.count_of(each) > 0 or (old @nodes)[suite].parent == each or not node.is_due()
-      }
-    }
-
-    proof members_come_later(old self, suite, inside, position)
-    prove @nodes[at].status is none
-    prove every node in @nodes { node.parent != at or node.status is not none }
-    prove if with_running_test.has(at) { @nodes[at].has_bad_member } by {
-      cut_members_are_bad(old self, self, at)
-    }
-
-    // A suite that's cut short mustn't pass, and has to give the reason if no test in it will.
-    @cut_one(at, if with_running_test.has(at) { :failed } else { :unfinished }, now)
-  }
-
-  prove inside[0..] == inside
-  prove is_suite_cut(suite, old @nodes, @nodes, now)
-  inside + @complete_suites_from(@parent_of(suite))
-}
-
-// Marks every test and suite that isn't complete as unfinished. Returns them in starting order.
-pub fn Ledger.cut_run(edit self, now: Duration?) -> List<Size> {
-  claim is_run_cut_from(1, old @nodes, @nodes, now)
-  claim if (old self).is_all_complete() { self == old self }
-  claim lists_completed(result, old @nodes, @nodes)
-
-  var completed = List<Size>()
-
-  // Going backward completes each suite's members before the suite.
-  for at in reverse 1..@nodes.size {
-    invariant is_run_cut_from(at, old @nodes, @nodes, now)
-
-    if @nodes[at].status is none {
-      @nodes[at].is_cut_with_run = true
-      @cut_one(at, :unfinished, now)
-      completed.push(at)
-    }
-  }
-
-  completed.reversed()
-}
-
-// Completes a node for either kind of cut, once its members are complete.
-fn Ledger.cut_one(edit self, at: Size, status: Status, now: Duration?) {
-  require root < at < @nodes.size and @nodes[at].status is none
-  require @nodes[at].incomplete_members == 0
-  proved require status is :unfinished or (status is :failed and @nodes[at].has_bad_member)
-  claim @nodes.size == old @nodes.size and @nodes[at].status == status
-  claim if (old @nodes)[at].kind is :test { @nodes[at].has_ended_attempt((old @nodes)[at], now) }
-  claim every other, node in old @nodes {
-    other == at
-      or @nodes[other] == node
-      or ((old @nodes)[at].parent == other
-        and @nodes[other].status is none
-        and @nodes[other].has_ended == node.has_ended)
-  }
-
-  if @nodes[at].kind is :test { @end_attempt(at, now) }
-  _ = @complete(at, status)
-}
-
-// Says which of the suites that are left in `suite` hold a running test, at any depth.
-fn Ledger.suites_with_running_tests(self, suite: Size, inside: [Size]) -> Set<Size> {
-  proved require root < suite and inside.is_sorted()
-  proved require every at: Size { inside.count_of(at) == Int(is_left_in(@nodes, at, suite)) }
-  claim every at in result { is_suite_with_running_test(@nodes, at) }
-  claim every at in inside {
-    @nodes[at].kind is :test or result.has(at) or not holds_running_test(@nodes, at)
-  }
-
-  var found = Set<Size>()
-
-  // Going backward meets each suite's members before the suite.
-  for position, at in reverse inside {
-    invariant every each in found { is_suite_with_running_test(@nodes, each) }
-    invariant is_passed_up(@nodes, inside[position..], found)
-
-    prove is_left_in(@nodes, at, suite) and every later in inside[position + 1..] { at <= later }
-    proof running_test_is_in_parent(self, at)
-    if @nodes[at].kind is :test or found.has(at) { found.add(@parent_of(at)) }
-  }
-
-  proof no_holder_is_missed(self, suite, inside, found)
-  found
-}
-
-// Returns the suite and whatever isn't complete inside it, at any depth, in starting order.
-fn Ledger.incomplete_within(self, suite: Size) -> List<Size> {
-  require suite < @nodes.size and @nodes[suite].status is none
-  claim result.is_sorted()
-  claim every at: Size { result.count_of(at) == Int(is_left_in(@nodes, at, suite)) }
-
-  var found = List<Size>(), pending: List<Size> = [suite]
-  while pending.pop() is some(node) {
-    invariant every at in found { is_left_in(@nodes, at, suite) }
-    invariant every at in pending { is_left_in(@nodes, at, suite) }
-    invariant every at: Size {
-      found.count_of(at) + pending.count_of(at)
-        == Int(at == suite or is_left_under(@nodes, at, found))
-    }
-
-    decreases @nodes.size - found.size
-
-    proof pigeonhole_in_range(found, at => at, 0, @nodes.size)
-    found.push(node)
-    pending.append(@members[node].filter(member => @nodes[member].status is none))
-  }
-
-  prove every at: Size {
-    if is_left_in(@nodes, at, suite) { found.has(at) }
-  } by {
-    all_are_found(self, suite, found, at)
-  }
-
-  found.sort()
-  found
 }
 
 fn Ledger.complete_suites_from(edit self, innermost: Size) -> List<Size> {
@@ -590,91 +454,4 @@ spec fn sum_of_incomplete(nodes: [Node], status: Status) -> Int {
 
 pub spec fn tests_with(nodes: [Node], status: Status) -> Int {
   nodes.count(node => node.kind is :test and node.status == status)
-}
-
-// Once everything is complete, the root's totals are those of the whole run.
-pub proof fn root_counts_every_test(run: Ledger) {
-  require run.is_all_complete()
-  claim run.is_counted_in(run.nodes[root].totals)
-
-  prove every status: Status { sum_of_incomplete(run.nodes[1..], status) == 0 }
-
-  statuses_add_up(run.nodes)
-}
-
-// A node that isn't complete keeps each suite around it from being complete.
-pub proof fn root_waits_for_all(run: Ledger) {
-  claim (run.nodes[root].incomplete_members == 0) == run.is_all_complete()
-
-  // The prover can find this by itself here, but not in an importer.
-  prove every at in 1..run.nodes.size {
-    run.nodes[root].incomplete_members > 0 or run.nodes[at].status is not none
-  } by {
-    root_waits_for(run, at)
-  }
-}
-
-proof fn root_waits_for(run: Ledger, at: Size) {
-  require root < at < run.nodes.size
-  claim run.nodes[root].incomplete_members > 0 or run.nodes[at].status is not none
-  decreases at
-
-  // Each suite on the way up counts the node below it.
-  if run.nodes[at].parent is some(parent) {
-    member_is_counted(run.nodes, parent, at)
-    if parent != root { root_waits_for(run, parent) }
-  }
-}
-
-// A bad result anywhere reaches the root, through each suite around it.
-pub proof fn root_knows_of_bad_results(run: Ledger) {
-  require run.is_all_complete()
-  claim run.nodes[root].has_bad_member
-    == not (run.nodes[root].totals.is_ok() and has_no_unfinished_suite(run.nodes))
-
-  prove every at in 1..run.nodes.size {
-    run.nodes[root].has_bad_member or run.nodes[at].status is some(:passed | :skipped)
-  } by {
-    bad_result_reaches_root(run, at)
-  }
-}
-
-proof fn bad_result_reaches_root(run: Ledger, at: Size) {
-  require run.is_all_complete() and root < at < run.nodes.size
-  claim run.nodes[root].has_bad_member or run.nodes[at].status is some(:passed | :skipped)
-  decreases at
-
-  // Each suite on the way up counts the node below it.
-  if run.nodes[at].parent is some(parent) {
-    member_is_counted(run.nodes, parent, at)
-    if parent != root { bad_result_reaches_root(run, parent) }
-  }
-}
-
-// This takes just the nodes, since a Ledger's many claims would make the search long.
-proof fn member_is_counted(nodes: [Node], suite: Size, member: Size) {
-  require member < nodes.size and nodes[member].parent == suite
-  claim if nodes[member].status is none { incomplete_in(nodes, suite) > 0 }
-  claim if nodes[member].status is some(:failed | :unfinished) { bad_members(nodes, suite) > 0 }
-}
-
-proof fn totals_are_limited(run: Ledger, at: Size) {
-  require at < run.nodes.size and run.nodes[at].status is none
-
-  spec counts = run.nodes[at].totals
-  claim counts.passed <= run.nodes.size and counts.failed <= run.nodes.size
-  claim counts.skipped <= run.nodes.size and counts.unfinished <= run.nodes.size
-
-  prove every status: Status { counts.count(status) <= sum_of_incomplete(run.nodes, status) }
-}
-
-proof fn statuses_add_up(nodes: [Node]) {
-  require every node in nodes { node.kind is :suite or node.status is not none }
-  claim test_count(nodes)
-    == tests_with(nodes, :passed)
-      + tests_with(nodes, :failed)
-      + tests_with(nodes, :skipped)
-      + tests_with(nodes, :unfinished)
-
-  if nodes.size > 0 { statuses_add_up(nodes[..nodes.size - 1]) }
 }

@@ -1,170 +1,89 @@
-// How far the cutting short of a suite has got.
+// Lemmas about how counts and results reach the root.
 part of ledger
 
-// The node isn't complete, and is a member of one of the suites.
-spec fn is_left_under(nodes: [Node], at: Size, suites: [Size]) -> Bool {
-  at < nodes.size
-    and nodes[at].status is none
-    and nodes[at].parent is some(suite)
-    and suites.count_of(suite) > 0
+// Once everything is complete, the root's totals are those of the whole run.
+pub proof fn root_counts_every_test(run: Ledger) {
+  require run.is_all_complete()
+  claim run.is_counted_in(run.nodes[root].totals)
+
+  prove every status: Status { sum_of_incomplete(run.nodes[1..], status) == 0 }
+
+  statuses_add_up(run.nodes)
 }
 
-// The listed nodes have been cut short at `now`, and no others have.
-spec fn is_suite_cut_at(listed: [Size], before: [Node], after: [Node], now: Duration?) -> Bool {
-  after.size == before.size and every at, node in before {
-    if listed.count_of(at) > 0 {
-      after[at].is_cut_from(node, holds_running_test(before, at), now)
-    } else {
-      after[at].is_spared_from(node)
-    }
-  }
-}
+// A node that isn't complete keeps each suite around it from being complete.
+pub proof fn root_waits_for_all(run: Ledger) {
+  claim (run.nodes[root].incomplete_members == 0) == run.is_all_complete()
 
-spec fn is_suite_with_running_test(nodes: [Node], at: Size) -> Bool {
-  at < nodes.size
-    and nodes[at].kind is :suite
-    and nodes[at].incomplete_members > 0
-    and holds_running_test(nodes, at)
-}
-
-// If a listed node is a test or has been found, then the suite that it's in has been found.
-spec fn is_passed_up(nodes: [Node], listed: [Size], found: Set<Size>) -> Bool {
-  every at in listed {
-    at < nodes.size
-      and nodes[at].parent is some(parent)
-      and (found.has(parent) or (nodes[at].kind is :suite and not found.has(at)))
-  }
-}
-
-proof fn running_test_is_in_parent(run: Ledger, node: Size) {
-  require root < node < run.nodes.size and run.nodes[node].status is none
-  claim if run.nodes[node].kind is :test or holds_running_test(run.nodes, node) {
-    run.nodes[node].parent is some(parent) and is_suite_with_running_test(run.nodes, parent)
-  }
-
-  if run.nodes[node].parent is some(parent) {
-    member_is_counted(run.nodes, parent, node)
-    prove is_left_in(run.nodes, node, parent)
-
-    // Whatever is inside the node is inside its suite, which takes an induction.
-    prove every at in 0..run.nodes.size {
-      if is_within(run.nodes, at, node) { is_within(run.nodes, at, parent) }
-    } by {
-      within_is_transitive(run.nodes, at, node, parent)
-    }
-  }
-}
-
-proof fn within_is_transitive(nodes: [Node], at: Size, inner: Size, outer: Size) {
-  claim if is_within(nodes, at, inner) and is_within(nodes, inner, outer) {
-    is_within(nodes, at, outer)
-  }
-
-  decreases at
-
-  if at < nodes.size and nodes[at].parent is some(parent) and parent < at {
-    within_is_transitive(nodes, parent, inner, outer)
-  }
-}
-
-proof fn no_holder_is_missed(run: Ledger, suite: Size, inside: [Size], found: Set<Size>) {
-  require every each: Size {
-    inside.count_of(each) == Int(is_left_in(run.nodes, each, suite))
-  }
-
-  require is_passed_up(run.nodes, inside, found)
-  claim every holder in inside {
-    every at, node in run.nodes {
-      if node.kind is :test and is_left_in(run.nodes, at, holder) {
-        at == holder or found.has(holder)
-      }
-    }
+  // The prover can find this by itself here, but not in an importer.
+  prove every at in 1..run.nodes.size {
+    run.nodes[root].incomplete_members > 0 or run.nodes[at].status is not none
   } by {
-    passing_up_reaches(run, suite, inside, found, holder, at)
+    root_waits_for(run, at)
   }
 }
 
-// What's passed up from each node to its suite gets to every suite around it.
-proof fn passing_up_reaches(
-  run: Ledger,
-  suite: Size,
-  inside: [Size],
-  found: Set<Size>,
-  holder: Size,
-  at: Size,
-) {
-  require every each: Size {
-    inside.count_of(each) == Int(is_left_in(run.nodes, each, suite))
-  }
-
-  require is_passed_up(run.nodes, inside, found) and is_within(run.nodes, holder, suite)
-  claim if is_left_in(run.nodes, at, holder) and (run.nodes[at].kind is :test or found.has(at)) {
-    at == holder or found.has(holder)
-  }
-
+proof fn root_waits_for(run: Ledger, at: Size) {
+  require root < at < run.nodes.size
+  claim run.nodes[root].incomplete_members > 0 or run.nodes[at].status is not none
   decreases at
 
-  if at != holder and is_left_in(run.nodes, at, holder) and run.nodes[at].parent is some(parent) {
-    within_is_transitive(run.nodes, at, holder, suite)
+  // Each suite on the way up counts the node below it.
+  if run.nodes[at].parent is some(parent) {
     member_is_counted(run.nodes, parent, at)
-    passing_up_reaches(run, suite, inside, found, holder, parent)
+    if parent != root { root_waits_for(run, parent) }
   }
 }
 
-// A suite that was waiting for members has a bad one, once each of those has been cut short.
-proof fn cut_members_are_bad(before: Ledger, after: Ledger, suite: Size) {
-  require suite < before.nodes.size == after.nodes.size
-    and before.nodes[suite].incomplete_members > 0
-  require every at, node in before.nodes {
-    if node.parent == suite and node.status is none {
-      after.nodes[at].parent == suite and after.nodes[at].status is some(:failed | :unfinished)
-    }
+// A bad result anywhere reaches the root, through each suite around it.
+pub proof fn root_knows_of_bad_results(run: Ledger) {
+  require run.is_all_complete()
+  claim run.nodes[root].has_bad_member
+    == not (run.nodes[root].totals.is_ok() and has_no_unfinished_suite(run.nodes))
+
+  prove every at in 1..run.nodes.size {
+    run.nodes[root].has_bad_member or run.nodes[at].status is some(:passed | :skipped)
+  } by {
+    bad_result_reaches_root(run, at)
   }
-
-  claim after.nodes[suite].has_bad_member
-
-  spec waited_for = before.nodes.find_where(node => node.parent == suite and node.status is none)
-  if waited_for is some(member) { member_is_counted(after.nodes, suite, member) }
 }
 
-pub proof fn suite_cut_leaves_a_mark(suite: Size, before: [Node], after: [Node], now: Duration?) {
-  require is_suite_cut(suite, before, after, now) and is_left_in(before, suite, suite)
-  claim any at in 0..before.size { marks_suite_cut(at, suite, before, after) }
-}
-
-// A search that follows the incomplete members of all that it finds misses nothing that's left.
-proof fn all_are_found(run: Ledger, suite: Size, found: [Size], at: Size) {
-  require every each: Size {
-    found.count_of(each) == Int(each == suite or is_left_under(run.nodes, each, found))
-  }
-
-  claim if is_left_in(run.nodes, at, suite) { found.count_of(at) == 1 }
+proof fn bad_result_reaches_root(run: Ledger, at: Size) {
+  require run.is_all_complete() and root < at < run.nodes.size
+  claim run.nodes[root].has_bad_member or run.nodes[at].status is some(:passed | :skipped)
   decreases at
 
-  if at < run.nodes.size and run.nodes[at].parent is some(parent) {
-    all_are_found(run, suite, found, parent)
+  // Each suite on the way up counts the node below it.
+  if run.nodes[at].parent is some(parent) {
+    member_is_counted(run.nodes, parent, at)
+    if parent != root { bad_result_reaches_root(run, parent) }
   }
 }
 
-// In a sorted list of what's left in a suite, each node is there once, before all of its members.
-proof fn members_come_later(run: Ledger, suite: Size, inside: [Size], position: Size) {
-  require inside.is_sorted() and position < inside.size
-  require every at: Size { inside.count_of(at) == Int(is_left_in(run.nodes, at, suite)) }
+// This takes just the nodes, since a Ledger's many claims would make the search long.
+proof fn member_is_counted(nodes: [Node], suite: Size, member: Size) {
+  require member < nodes.size and nodes[member].parent == suite
+  claim if nodes[member].status is none { incomplete_in(nodes, suite) > 0 }
+  claim if nodes[member].status is some(:failed | :unfinished) { bad_members(nodes, suite) > 0 }
+}
 
-  spec node = inside[position]
-  spec later = inside[position + 1..]
-  claim is_left_in(run.nodes, node, suite) and later.count_of(node) == 0
-  claim every at: Size {
-    inside[position..].count_of(at) == later.count_of(at) + Int(at == node)
-  }
+proof fn totals_are_limited(run: Ledger, at: Size) {
+  require at < run.nodes.size and run.nodes[at].status is none
 
-  claim every at, member in run.nodes {
-    member.parent != node or member.status is not none or later.count_of(at) > 0
-  }
+  spec counts = run.nodes[at].totals
+  claim counts.passed <= run.nodes.size and counts.failed <= run.nodes.size
+  claim counts.skipped <= run.nodes.size and counts.unfinished <= run.nodes.size
 
-  claim node == suite or (run.nodes[node].parent is some(parent) and inside.count_of(parent) > 0)
+  prove every status: Status { counts.count(status) <= sum_of_incomplete(run.nodes, status) }
+}
 
-  prove inside == inside[..position] + [node] + later
-  prove inside[position..] == [node] + later
-  prove every at in inside[..position] { at <= node }
+proof fn statuses_add_up(nodes: [Node]) {
+  require every node in nodes { node.kind is :suite or node.status is not none }
+  claim test_count(nodes)
+    == tests_with(nodes, :passed)
+      + tests_with(nodes, :failed)
+      + tests_with(nodes, :skipped)
+      + tests_with(nodes, :unfinished)
+
+  if nodes.size > 0 { statuses_add_up(nodes[..nodes.size - 1]) }
 }
