@@ -33,10 +33,7 @@ spec fn Node.is_complete_in(self, suite: Int) -> Bool {
 }
 
 spec fn sum_of_members(nodes: [Node], suite: Int, status: Status) -> Int {
-  nodes.sum(node => {
-    is_counted = node.parent is some(parent) and parent == suite and node.status is not none
-    if is_counted { node.totals.count(status) } else { 0 }
-  })
+  nodes.sum(node => if node.is_complete_in(suite) { node.totals.count(status) } else { 0 })
 }
 
 spec fn time_of_members(nodes: [Node], suite: Int) -> Int {

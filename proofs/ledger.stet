@@ -19,19 +19,7 @@ pub proof fn root_waits_for_all(run: Ledger) {
   prove every at in 1..run.nodes.size {
     run.nodes[root].incomplete_members > 0 or run.nodes[at].status is not none
   } by {
-    root_waits_for(run, at)
-  }
-}
-
-proof fn root_waits_for(run: Ledger, at: Size) {
-  require root < at < run.nodes.size
-  claim run.nodes[root].incomplete_members > 0 or run.nodes[at].status is not none
-  decreases at
-
-  // Each suite on the way up counts the node below it.
-  if run.nodes[at].parent is some(parent) {
-    member_is_counted(run.nodes, parent, at)
-    if parent != root { root_waits_for(run, parent) }
+    node_reaches_root(run, at)
   }
 }
 
@@ -44,19 +32,24 @@ pub proof fn root_knows_of_bad_results(run: Ledger) {
   prove every at in 1..run.nodes.size {
     run.nodes[root].has_bad_member or run.nodes[at].status is some(:passed | :skipped)
   } by {
-    bad_result_reaches_root(run, at)
+    node_reaches_root(run, at)
   }
 }
 
-proof fn bad_result_reaches_root(run: Ledger, at: Size) {
-  require run.is_all_complete() and root < at < run.nodes.size
-  claim run.nodes[root].has_bad_member or run.nodes[at].status is some(:passed | :skipped)
+// The root waits for a node that isn't complete, and in the end knows of one that's bad.
+proof fn node_reaches_root(run: Ledger, at: Size) {
+  require root < at < run.nodes.size
+  claim run.nodes[root].incomplete_members > 0 or run.nodes[at].status is not none
+  claim if run.is_all_complete() {
+    run.nodes[root].has_bad_member or run.nodes[at].status is some(:passed | :skipped)
+  }
+
   decreases at
 
   // Each suite on the way up counts the node below it.
   if run.nodes[at].parent is some(parent) {
     member_is_counted(run.nodes, parent, at)
-    if parent != root { bad_result_reaches_root(run, parent) }
+    if parent != root { node_reaches_root(run, parent) }
   }
 }
 
