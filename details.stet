@@ -1,4 +1,5 @@
 // What the reports say about a test or a suite, apart from its status.
+import ./ledger { Ledger, root }
 
 // An attempt at a test that failed and was followed by another.
 pub data Attempt { output: List<u8>, reason: Text }
@@ -22,4 +23,21 @@ pub fn Details.begin_next_attempt(edit self, reason: Str) {
 pub fn Details.drop_output(edit self) {
   @output = []
   for edit attempt in @earlier_attempts { attempt.output = [] }
+}
+
+// Returns the names of the suites around a test, from the outermost in. The first is the run's.
+internal fn names_around(run: Ledger, all_details: [Details], test: Size) -> List<Str> {
+  proved require root < test < run.nodes.size and all_details.size == run.nodes.size
+  claim not result.is_empty()
+
+  var names = List<Str>(), node = test
+  while node != root {
+    decreases node
+
+    node = run.parent_of(node)
+    names.push(all_details[node].name)
+  }
+
+  names.reverse()
+  names
 }

@@ -138,18 +138,9 @@ fn reserved_names(run: Ledger, all_details: [Details]) -> CaseNames {
 fn own_name(run: Ledger, all_details: [Details], test: Size) -> CaseName {
   proved require root < test < run.nodes.size and all_details.size == run.nodes.size
 
-  var path = List<Str>(), node = test
-  while node != root {
-    decreases node
-
-    node = run.parent_of(node)
-    path.push(all_details[node].name)
-  }
-
-  path.reverse()
   CaseName {
     name: attribute(:name, all_details[test].name),
-    classname: attribute(:classname, path.join(".")),
+    classname: attribute(:classname, details.names_around(run, all_details, test).join(".")),
   }
 }
 

@@ -243,20 +243,13 @@ fn slowest_lines(run: Ledger, all_details: [Details]) -> List<Line> {
   })
 }
 
-// The names of the suites around a test, from the outermost in, and then its own.
+// The names of the suites around a test, without the run's, and then its own.
 fn full_name(run: Ledger, all_details: [Details], test: Size) -> Text {
-  proved require test < run.nodes.size and all_details.size == run.nodes.size
+  proved require root < test < run.nodes.size and all_details.size == run.nodes.size
   claim has_no_controls(result)
 
-  var names = List<Text>(), node = test
-  while node != root {
-    decreases node
-
-    names.push(description(all_details[node].name))
-    node = run.parent_of(node)
-  }
-
-  names.reverse()
+  var names = details.names_around(run, all_details, test)[1..].map(name => description(name))
+  names.push(description(all_details[test].name))
   names.join(" > ")
 }
 
