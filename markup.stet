@@ -140,8 +140,12 @@ fn content(raw: [u8]) -> Text {
 fn without_markup(text: Str) -> Text {
   claim has_no_markup(result)
 
+  // Most text has nothing to escape, and each `replace` would copy it.
+  if text.find_in(special_bytes) is none { return text }
   text.replace("&", "&amp;").replace("<", "&lt;").replace(">", "&gt;").replace("\"", "&quot;")
 }
+
+const special_bytes = ascii_set("&<>\"")
 
 pub spec fn numbered(text: [u8], number: Int) -> [u8] { text + " (" + signed_decimal(number) + ")" }
 
