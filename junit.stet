@@ -289,10 +289,7 @@ fn add_case(
   }
 
   CaseName { name, classname } = names.give(own)
-  match time {
-    some(known) => xml.add_parent(:testcase, [name, classname, time_attribute(known)], children)
-    none => xml.add_parent(:testcase, [name, classname], children)
-  }
+  xml.add_parent(:testcase, with_time([name, classname], time), children)
 }
 
 fn start_suite(edit xml: Document, status: Status, counts: Totals, time: Time?, suite: Details) {
@@ -319,13 +316,20 @@ fn suite_attributes(name: Str, counts: Totals, time: Time?) -> List<Attribute> {
   claim result.has(attribute(:skipped, "{counts.skipped}"))
   claim shows_time(result, time)
 
-  var attributes: List<Attribute> = [
+  attributes: List<Attribute> = [
     attribute(:name, name),
     attribute(:tests, "{counts.tests()}"),
     attribute(:failures, "{counts.failed}"),
     attribute(:errors, "{counts.unfinished}"),
     attribute(:skipped, "{counts.skipped}"),
   ]
+
+  with_time(attributes, time)
+}
+
+// An element's time, if it has one, is its last attribute.
+fn with_time(take attributes: List<Attribute>, time: Time?) -> List<Attribute> {
+  claim result == attributes + time_attributes(time)
 
   if time is some(known) { attributes.push(time_attribute(known)) }
   attributes
