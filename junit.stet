@@ -5,6 +5,7 @@ import ./case_names { CaseName, CaseNames }
 import ./details { Details }
 import ./escape
 import ./ledger { Ledger, Node, root }
+import ./marker { Marker }
 import ./markup { Attribute, Document, Element, Tag, attribute }
 import ./outline { Outline }
 import ./timing { Time }
@@ -12,8 +13,6 @@ import ./totals { Status, Totals }
 
 // A suite whose closing tag is still to come.
 type OpenSuite { node: Size, next_member: Size = 0 }
-
-const marker_counts = Totals { unfinished: 1 }
 
 // Members are written in the order that they started.
 internal fn summary(run: Ledger, all_details: [Details], run_status: Status) -> Text {
@@ -48,8 +47,8 @@ internal fn summary(run: Ledger, all_details: [Details], run_status: Status) -> 
 
   proof ledger.root_counts_every_test(run)
   run_counts = run.nodes[root].totals
-  has_marker = not run_status.is_ok and run_counts.is_ok()
-  all_counts = if has_marker { run_counts.plus(marker_counts) } else { run_counts }
+  needed_marker = marker.for_run(run, all_details, run_status)
+  all_counts = if needed_marker is none { run_counts } else { run_counts.plus(marker.counts) }
   members = run.members
   names = reserved_names(run, all_details)
   var writer =
@@ -99,23 +98,8 @@ internal fn summary(run: Ledger, all_details: [Details], run_status: Status) -> 
 
   proof outline.root_holds_all(writer.seen, run)
   proof every_test_is_written(writer.seen, run)
-  if has_marker {
-    writer.add_marker(run.nodes, all_details, first_cut_short(run, run_status))
-  }
-
+  if needed_marker is some(needed) { writer.add_marker(run.nodes, all_details[root].name, needed) }
   writer.finish(run.nodes)
-}
-
-// Returns what's to blame when a run didn't pass and none of its tests is. That's the run itself if
-// it was cut short, and otherwise the first suite that was.
-fn first_cut_short(run: Ledger, run_status: Status) -> Size {
-  proved require run_status is :unfinished
-    or (run.nodes[root].has_bad_member and run.nodes[root].totals.is_ok())
-  claim result < run.nodes.size
-
-  if run_status is :unfinished { return root }
-  first = run.nodes.find_where(node => node.kind is :suite and node.status == :unfinished)
-  first else panic("only an unfinished suite fails a run whose tests are all ok")
 }
 
 // A test keeps its own name even if it comes after others that need a number. Only a name that
@@ -227,10 +211,10 @@ fn Writer.close_suite(edit self, nodes: [Node], all_details: [Details], suite: S
   @seen = proof_only(@seen.after_closing(suite))
 }
 
-// Most readers only look at test cases, so if the run or a suite was cut short, one has to be bad.
-// Its suite comes after the run's own, whose counts stay exact, and is left for `finish` to close.
-fn Writer.add_marker(edit self, nodes: [Node], all_details: [Details], cause: Size) {
-  proved require @seen.is_whole(nodes) and cause < all_details.size
+// The marker's suite comes after the run's own, whose counts stay exact, and is left for `finish`
+// to close.
+fn Writer.add_marker(edit self, nodes: [Node], run_name: Str, needed: Marker) {
+  proved require @seen.is_whole(nodes)
   claim @seen == old @seen and @cases == old @cases + [:unfinished]
   claim Document.add_parent.calls.size == 1
   claim before Document.add_parent(xml, tag, _, children) {
@@ -246,22 +230,9 @@ fn Writer.add_marker(edit self, nodes: [Node], all_details: [Details], cause: Si
   }
 
   @xml.close()
-  @xml.open(:testsuite, suite_attributes("cut short", marker_counts, none))
-  own = CaseName {
-    name: attribute(
-      :name,
-      if cause == root { "the run was cut short" } else { "a suite was cut short" },
-    ),
-    classname: attribute(:classname, all_details[root].name),
-  }
-
-  add_case(
-    edit @xml,
-    edit @names,
-    own,
-    none,
-    outcome_elements(:unfinished, all_details[cause].reason),
-  )
+  @xml.open(:testsuite, suite_attributes(marker.suite_name, marker.counts, none))
+  own = CaseName { name: attribute(:name, needed.name), classname: attribute(:classname, run_name) }
+  add_case(edit @xml, edit @names, own, none, outcome_elements(:unfinished, needed.reason))
   @cases = proof_only(@cases + [:unfinished])
 }
 
