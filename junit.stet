@@ -11,10 +11,7 @@ import ./outline { Outline }
 import ./timing { Time }
 import ./totals { Status, Totals }
 
-// A suite whose closing tag is still to come.
-type OpenSuite { node: Size, next_member: Size = 0 }
-
-// Members are written in the order that they started.
+// Returns the XML of a run that's over.
 internal fn summary(run: Ledger, all_details: [Details], run_status: Status) -> Text {
   proved require run.is_all_complete() and all_details.size == run.nodes.size
   proved require run_status is not :failed or run.nodes[root].has_bad_member
@@ -46,13 +43,26 @@ internal fn summary(run: Ledger, all_details: [Details], run_status: Status) -> 
   )
 
   proof ledger.root_counts_every_test(run)
-  run_counts = run.nodes[root].totals
   needed_marker = marker.for_run(run, all_details, run_status)
-  all_counts = if needed_marker is none { run_counts } else { run_counts.plus(marker.counts) }
+  var writer = Writer(run, all_details, run_status, has_marker: needed_marker is not none)
+  add_members(edit writer, run, all_details)
+  if needed_marker is some(needed) { writer.add_marker(run.nodes, all_details[root].name, needed) }
+  writer.finish(run.nodes)
+}
+
+// A suite whose closing tag is still to come.
+type OpenSuite { node: Size, next_member: Size = 0 }
+
+// Writes every test and suite of the run. Each suite's members go in the order that they started.
+fn add_members(edit writer: Writer, run: Ledger, all_details: [Details]) {
+  proved require run.is_all_complete() and all_details.size == run.nodes.size
+  proved require writer.seen == Outline {} and writer.cases.is_empty()
+  claim writer.seen.is_whole(run.nodes) and writer.counts == old writer.counts
+  claim every status: Status {
+    writer.cases.count_of(status) == run.nodes[root].totals.count(status)
+  }
+
   members = run.members
-  names = reserved_names(run, all_details)
-  var writer =
-    Writer(all_counts, run_status, run_counts, run.nodes[root].time, all_details[root], names)
   var suite = OpenSuite { node: root }, outer = List<OpenSuite>()
   loop {
     invariant writer.seen.is_nested(run.nodes) and suite.node == writer.seen.innermost()
@@ -63,7 +73,7 @@ internal fn summary(run: Ledger, all_details: [Details], run_status: Status) -> 
         and each.has_the_rest(members, run.nodes, writer.seen)
     }
 
-    invariant writer.counts == all_counts
+    invariant writer.counts == old writer.counts
     invariant every status: Status {
       writer.cases.count_of(status) == tests_written(writer.seen, run.nodes, status)
     }
@@ -98,8 +108,6 @@ internal fn summary(run: Ledger, all_details: [Details], run_status: Status) -> 
 
   proof outline.root_holds_all(writer.seen, run)
   proof every_test_is_written(writer.seen, run)
-  if needed_marker is some(needed) { writer.add_marker(run.nodes, all_details[root].name, needed) }
-  writer.finish(run.nodes)
 }
 
 // A test keeps its own name even if it comes after others that need a number. Only a name that
@@ -144,25 +152,32 @@ type Writer {
   claim every method except [add_test, add_marker] { @cases == old @cases }
 
 // Many readers ignore a test that isn't in a <testsuite>, so the run gets one of its own.
-fn Writer.new(
-  all_counts: Totals,
-  status: Status,
-  run_counts: Totals,
-  time: Time?,
-  run: Details,
-  take names: CaseNames,
-) -> Writer {
-  proved require names.given.is_empty()
-  claim result.counts == all_counts
+fn Writer.new(run: Ledger, all_details: [Details], run_status: Status, has_marker: Bool) -> Writer {
+  proved require run.is_all_complete() and all_details.size == run.nodes.size
+  claim result.counts == all_counts(run, has_marker)
   claim before Document.open(_, tag, attributes) {
-    attributes
-      == suite_attributes(run.name, if tag is :testsuites { all_counts } else { run_counts }, time)
+    attributes == suite_attributes(
+      all_details[root].name,
+      if tag is :testsuites { all_counts(run, has_marker) } else { run.nodes[root].totals },
+      run.nodes[root].time,
+    )
   }
 
+  node = run.nodes[root]
+  about = all_details[root]
+  counts = all_counts(run, has_marker)
   var xml = Document()
-  xml.open(:testsuites, suite_attributes(run.name, all_counts, time))
-  start_suite(edit xml, status, run_counts, time, run)
-  Writer { xml, names, counts: proof_only(all_counts) }
+  xml.open(:testsuites, suite_attributes(about.name, counts, node.time))
+  start_suite(edit xml, run_status, node.totals, node.time, about)
+  Writer { xml, names: reserved_names(run, all_details), counts: proof_only(counts) }
+}
+
+// Only <testsuites> counts the marker.
+fn all_counts(run: Ledger, has_marker: Bool) -> Totals {
+  proved require run.is_all_complete()
+
+  proof ledger.root_counts_every_test(run)
+  if has_marker { run.nodes[root].totals.plus(marker.counts) } else { run.nodes[root].totals }
 }
 
 fn Writer.open_suite(edit self, nodes: [Node], all_details: [Details], suite: Size) {
