@@ -418,11 +418,7 @@ fn give_reason(reason: Str, completed: [Size], nodes: [Node], edit all_details: 
     nodes[node].status != :unfinished or all_details[node].reason == reason
   }
 
-  for at, node in completed {
-    invariant every each in completed[..at] {
-      nodes[each].status != :unfinished or all_details[each].reason == reason
-    }
-
+  for node in completed {
     if nodes[node].status == :unfinished { all_details[node].reason = reason }
   }
 }

@@ -49,11 +49,11 @@ proof fn running_test_is_in_parent(run: Ledger, node: Size) {
     member_is_counted(run.nodes, parent, node)
     prove is_left_in(run.nodes, node, parent)
 
-    // Whatever is inside the node is inside its suite, which takes an induction.
+    // Whatever is inside the node is inside its suite.
     prove every at in 0..run.nodes.size {
       if is_within(run.nodes, at, node) { is_within(run.nodes, at, parent) }
     } by {
-      within_is_transitive(run.nodes, at, node, parent)
+      within_is_transitive(run.nodes, at, node, parent)  // This is the induction that it takes.
     }
   }
 }
