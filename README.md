@@ -1,7 +1,21 @@
 # testreport
-A Stet package that turns interleaved events from parallel tests into a nested report. It streams [TAP](https://testanything.org) with subtests as results become ready, and gives a JUnit XML summary at the end. If the run is cut short, it closes every open suite and marks the tests that never finished. It does no input or output, so it needs no grants.
+This Stet package writes the reports for a test runner. Tests that run in parallel finish in any order, and a run can be stopped halfway. Your runner tells the package what happens as it happens, and gets two reports that are well nested and count each test once:
 
-Add it with `stet add PATH_TO_THIS_FOLDER acme/testreport`, and then:
+- **The line report** is for a terminal or a log, and comes out while the tests run. It's in [TAP](https://testanything.org), a plain text format with an `ok` or `not ok` line for each test, which both people and tools such as Perl's `prove` can read.
+- **The XML** comes at the end. It's JUnit XML, which CI services read to show a page of results.
+
+If the run is cut short, the package closes every open suite and marks the tests that never finished. It does no input or output itself, so it needs no grants.
+
+## A first report
+Make a project, and add the package to it:
+
+```sh
+stet new runner tool empty
+cd runner
+stet add PATH_TO_THIS_FOLDER acme/testreport
+```
+
+Put this in src/main.stet. It reports a run in which one test passes on a retry, and the other is interrupted.
 
 ```stet example
 import acme/testreport { Report }
@@ -28,13 +42,13 @@ fn main() -> u8 {
 }
 ```
 
-The example saves a file, so its own project has to allow that. In package.stet, add this line under `limits src/main.stet`, or run `stet needs --fix`:
+The example saves a file, so its project has to allow that. In package.stet, add this line under `limits src/main.stet`, or run `stet needs --fix`:
 
 ```limits grant
   may edit report.xml
 ```
 
-It prints:
+Build it with `stet build -o tmp/runner`, and run `tmp/runner`. It prints the line report, and exits with 1 because the run didn't pass:
 
 ```text example-lines
 TAP version 13
@@ -50,6 +64,26 @@ not ok 1 - math # unfinished
 Bail out! interrupted
 1..1
 # totals: 2 tests: 1 passed, 0 failed, 0 skipped, 1 unfinished
+```
+
+It also saves this as report.xml:
+
+```xml example-xml
+<?xml version="1.0" encoding="UTF-8"?>
+<testsuites name="nightly" tests="2" failures="0" errors="1" skipped="0">
+  <testsuite name="nightly" tests="2" failures="0" errors="1" skipped="0">
+    <properties><property name="unfinished" value="interrupted"/></properties>
+    <testsuite name="math" tests="2" failures="0" errors="1" skipped="0">
+      <properties><property name="unfinished" value="interrupted"/></properties>
+      <testcase name="adds" classname="nightly.math">
+        <error type="unfinished" message="interrupted">interrupted</error>
+      </testcase>
+      <testcase name="divides" classname="nightly.math">
+        <flakyFailure message="timed out"><stackTrace>timed out</stackTrace></flakyFailure>
+      </testcase>
+    </testsuite>
+  </testsuite>
+</testsuites>
 ```
 
 ## Printing
@@ -78,6 +112,27 @@ Start the workers inside `with Reporter = Report("nightly") { … }`. Without `a
 Print by a call that can't be canceled, such as `Stdout.write` or `Console.print`. The lines are only handed out once, and after a deadline or Ctrl-C, `io.write_stdout` would drop them.
 
 demo/main.stet shows parallel workers that share a report, print in this way, give times and run into a deadline. Build it with `stet build demo/main.stet -o tmp/demo`, and run `tmp/demo`.
+
+## The calls
+| Call | What it does |
+|-|-|
+| `start_suite(id, parent, name)`, `start_test(id, parent, name)` | Starts one inside the suite whose id is `parent`, or at the top if that's left out. You choose the ids, which are unique within a run. The name defaults to the id, and needn't be unique. |
+| `add_output(id, bytes)` | Adds to a test's or a suite's captured output. It can be any bytes, cut anywhere. |
+| `begin_attempt(id, now)` | Says when a test's current attempt begins. Call it again after each retry. It's refused as `:already_begun` if that attempt has begun. |
+| `retry(id, reason)` | Records a failed attempt at a test that will run again. Call it in place of `end_test`. |
+| `end_test(id, outcome)` | Gives the final outcome: `:passed`, `:failed(why)`, `:skipped(why)`, or `:unfinished(why)`, as when its worker died. |
+| `end_suite(id)` | Says that nothing more will start in the suite. It closes once its members have ended too. |
+| `cut_suite_short(id, reason)` | Closes a suite whose worker died, and each suite in it, while the run goes on. Each test in them that hasn't ended is ended as `:unfinished(reason)`. It's accepted until the suite closes, even after `end_suite`. |
+| `take_lines()` | Returns the lines that have become ready since the last call. Print them as [Printing](#printing) shows. |
+| `finish()`, `cut_short(reason)` | Ends the run, and returns the remaining `lines`, the `xml`, the `totals` and the run's `status`. If anything hasn't ended, `finish` cuts the run short too. |
+| `retry_at(id, reason, now)`, `end_test_at(id, outcome, now)`, `cut_suite_short_at(id, reason, now)`, `finish_at(now)`, `cut_short_at(reason, now)` | Each does the same as the call without `_at`, and gives its time. That may be `none`. |
+
+### Everyday advice
+- **Start each test when you queue it.** The report only knows of tests that were started, so only those can be marked as unfinished. Starting a test doesn't begin its time, and a running test holds nothing back.
+- **Take your exit code from `summary.status`.** If a run is cut short between tests, Perl's `prove` exits with 255 but may still print "Result: PASS".
+- **An event that doesn't fit fails with `Refused`,** as a second outcome or an unknown id does. It changes nothing, and the report can carry on.
+- **Totals count tests,** and never suites or attempts. A test that passes on a retry counts as passed. One that fails or is unfinished fails its suites and the run, but doesn't cut the run short.
+- **Some lines come late.** Once the report has entered a suite, results from outside it wait until it closes. It only enters a suite that has something to show.
 
 ## Times
 The package reads no clock, so you supply every time. It's a `Duration` since a zero of your own choosing, and may be negative. Here the times come from the monotonic clock, which never goes backward, and the zero is the start of the run:
@@ -120,83 +175,52 @@ Bail out! deadline
 # totals: 3 tests: 1 passed, 0 failed, 0 skipped, 2 unfinished
 ```
 
-The `# slowest:` lines name up to five tests, each after its suites, as in `network > http > downloads`. In the XML, `<testcase>`, `<testsuite>` and `<testsuites>` get an attribute such as `time="0.250000"`.
+The `# slowest:` lines name up to five tests, each after its suites, as in `network > http > downloads`. A tie goes to the test that was started first. In the XML, `<testcase>`, `<testsuite>` and `<testsuites>` get a last attribute such as `time="0.250000"`.
 
 - **An attempt's time** runs from its beginning to its retry or outcome. If it's still running when its suite is cut short, or at the run's first ending, it ends then. It has no time if it never began, or if its end was given none. If it ends before it began, it takes 0.
 - **A test's time** is the sum of its attempts' times, whatever its outcome. Waiting in a queue or between attempts doesn't count.
 - **A suite's time is the work done in it,** which is the sum of the times of all tests inside it. For parallel tests, that can be more than the time that passed. So can the run's.
 - **Where there's nothing to add up, no time is shown,** which differs from 0. A time that would be over 1,000,000,000 seconds is exactly that.
 
-## The calls
-| Call | What it does |
-|-|-|
-| `start_suite(id, parent, name)`, `start_test(id, parent, name)` | Starts one inside the suite whose id is `parent`, or at the top if that's left out. You choose the ids, which are unique within a run. The name defaults to the id, and needn't be unique. |
-| `add_output(id, bytes)` | Adds to a test's or a suite's captured output. It can be any bytes, cut anywhere. |
-| `begin_attempt(id, now)` | Says when a test's current attempt begins. Call it again after each retry. It's refused as `:already_begun` if that attempt has begun. |
-| `retry(id, reason)` | Records a failed attempt at a test that will run again. Call it in place of `end_test`. |
-| `end_test(id, outcome)` | Gives the final outcome: `:passed`, `:failed(why)`, `:skipped(why)`, or `:unfinished(why)`, as when its worker died. |
-| `end_suite(id)` | Says that nothing more will start in the suite. It closes once its members have ended too. |
-| `cut_suite_short(id, reason)` | Closes a suite whose worker died, and each suite in it, while the run goes on. Each test in them that hasn't ended is ended as `:unfinished(reason)`. It's accepted until the suite closes, even after `end_suite`. |
-| `take_lines()` | Returns the lines that have become ready since the last call. Print them as [Printing](#printing) shows. |
-| `finish()`, `cut_short(reason)` | Ends the run, and returns the remaining `lines`, the `xml`, the `totals` and the run's `status`. If anything hasn't ended, `finish` cuts the run short too. |
-| `retry_at(id, reason, now)`, `end_test_at(id, outcome, now)`, `cut_suite_short_at(id, reason, now)`, `finish_at(now)`, `cut_short_at(reason, now)` | Each does the same as the call without `_at`, and gives its time. That may be `none`. |
+## Rarer cases
+**A suite that was cut short never passes,** even if its worker died in set-up or after its last test. If that cut ended a test in it, at any depth, the test gives the reason, and the suite is a plain `not ok`. Otherwise its line is `not ok 1 - db # unfinished`, with the reason in a comment and in the XML's `unfinished` property, even if one of its tests had already failed. The suites around it fail, and so does the run, with no `Bail out!`.
 
-An event that doesn't fit, such as a second outcome or an unknown id, fails with `Refused`, and the report can carry on.
+**A CI page may show one more test than you ran.** If the run or a suite was cut short, and no test in the whole run failed or was unfinished, the XML would look green. So it gets a *marker*, which is a test case named `the run was cut short` or `a suite was cut short`. The marker has the report's name as its `classname`, an `<error type="unfinished">` with the reason, and no time. It's in a second `<testsuite>`, named `cut short`, after the run's own. The counts on `<testsuites>` include it, but the run's own suite, `summary.totals` and the line report don't.
 
-- **The report only knows of tests that were started.** To have queued tests marked as unfinished too, start them when you queue them. Starting a test doesn't begin its time. A running test holds nothing back.
-- **Take your exit code from `summary.status`.** If a run is cut short between tests, Perl's `prove` exits with 255 but may still print "Result: PASS".
-- **A run that was cut short never looks green in the XML.** If none of its tests failed or was unfinished, the XML gets a marker. That's a second `<testsuite>`, after the run's own, named `cut short`. Its one test case, `the run was cut short`, has the report's name as its `classname` and an `<error type="unfinished">` with the run's reason. **A CI page will then show one more test** than you ran, and so do the counts on `<testsuites>`. The run's own suite, `summary.totals` and the line report don't count it.
-- **A suite that was cut short never passes,** even if its worker died in set-up or after its last test. If the cut ended a test in it, at any depth, that test gives the reason, and the suite is a plain `not ok`. Otherwise its line is `not ok 1 - db # unfinished`, with the reason in a comment and in the XML's `unfinished` property, even if one of its tests had already failed. The suites around it fail, and so does the run, with no `Bail out!`. If no test in the whole run failed or was unfinished, the XML gets the marker too, with the suite's reason, and its test case is named `a suite was cut short`.
-- **No two test cases in the XML have the same `classname` and `name`.** Of tests that would, the first keeps its name, and later ones get a number, as in `adds (2)`. A number is passed over if another test has that name already. The line report has the names as you gave them.
-- **A TAP reader has to know the escape `\#`,** which is TAP 14's way to write a `#` in a name. Perl's parser does. To one that doesn't, a failed test named `x # TODO` looks excused.
-- **What's held back.** Once the report has entered a suite, results from outside it wait until it closes. It only enters a suite that has something to show.
-- **Memory.** Each test's name and outcome are kept for the XML. Its output is dropped once it's printed, unless the test failed or didn't finish. A million tests, nearly all held back, took 1 to 2 s and about 450 MB, or 470 MB with times.
+**Tests with the same name get numbers in the XML.** Of those that would have the same `classname` and `name`, the first keeps its name, and later ones get a number, as in `adds (2)`. The line report has the names as you gave them.
+
+**A TAP reader has to know the escape `\#`,** which is TAP 14's way to write a `#` in a name. Perl's parser does. To one that doesn't, a failed test named `x # TODO` looks excused.
+
+**A large run needs memory,** since each test's name and outcome are kept for the XML. Its output is dropped once it's printed, unless the test failed or didn't finish. A million tests, nearly all held back, took 1 to 2 s and about 460 MB, or 490 MB with times.
+
+**If your program has claims of its own,** Stet proves the package's again, which takes a minute or two the first time. Your own `must not panic` can't rely on the package's proofs, so write `must only panic explicitly`. For the same reason, `stet add` lists some panics, guards and loops that those proofs rule out.
 
 ## What's proved
-These hold for any events, in any order, wherever the run stops. Here a test is *complete* once it has ended, and a suite once it has closed.
+These hold for any events, in any order, wherever the run stops. `stet prove --list-claims` gives the exact claims.
 
-**Counts and statuses**
-- The summary's totals have each test that was started exactly once, under its own outcome, however often it was retried.
-- Each suite's totals are the sum of its members' totals.
-- A test only passes if you end it with `:passed`. Whatever wasn't complete when the run ended is unfinished.
-- A suite only passes if no test or suite in it failed or was unfinished, and only fails if one did. It's only unfinished if it, a suite around it or the run was cut short.
-- The summary's status is `:unfinished` if the run was cut short, or if anything hadn't ended. Otherwise it's `:failed` if a test failed or a test or a suite was unfinished, and `:passed` if not.
-- Cutting a suite short ends each running test in it as unfinished, at any depth, and closes it and each open suite in it. Each of those suites fails if the cut ended a test in it, at any depth, and is otherwise unfinished.
-- That cut always leaves the suite, or a test in it, newly unfinished and holding the cut's reason. That both reports then show the reason is only tested.
-- That cut leaves every other test, and every complete suite, with the same status and time. No other suite closes unless you had already ended it.
-- An event is refused just when it doesn't fit the earlier ones, and then it changes nothing. One that's accepted starts or ends only what it names, or what's inside the suite that it cuts short.
-- No call of a `Report` panics or loops forever, unless memory runs out. (`stet add` still lists some panics, guards and loops, since it doesn't run these proofs. Nor can your own `must not panic` rely on them, so write `must only panic explicitly`.)
-
-**Times**
-- A test starts with no time. Its time only changes when an attempt ends, by a retry, an outcome, its suite being cut short or the run's first ending. If that attempt began and its end has a time, the test gains exactly what passed between them, or 0 if that's negative, up to the limit.
-- Up to the limit, the time of each suite and of the run is exactly the sum of its members' times. It has none just when none of them has one.
-- The slowest are the five tests with the longest times, or as many as have one, longest first. A tie goes to the test that was started first.
-- No event is refused for its time.
-
-**The line report.** These proofs go as far as the text that's returned, which has each line once and in order, however often `take_lines` is called. That the advice under Printing keeps them in order is only tested.
-- By the end, each test and suite has exactly one result line, inside the suite that it was started in, with the right indentation and number. Every `# Subtest:` is closed by a plan, such as `1..3`, that counts its results.
-- A result line begins with `not ok` just when the test or suite failed or didn't finish. Each `# totals:` line has the totals of its suite or of the run. The report has a `Bail out!` line just when the run was cut short.
-- Each test and suite, and the run, has a `# time:` line just when it has a time, and that line shows it in seconds with six decimals. Each of the slowest tests has a `# slowest:` line with its time and status.
-- After each call, a complete result is only held back if the report is partway through a suite that the result isn't in.
-- Apart from those lines and the version line, there are only comments that are labeled as output, an attempt or a reason. No name, message or output can put a line feed, a carriage return or any other ASCII control character but a tab inside a line.
-- No name or skip reason can put a bare `#` on a result line, or hide the line's own `# SKIP` or `# unfinished`.
-
-**The XML.** These proofs stop at the tags and attributes that junit.stet passes to markup.stet, which turns them into text.
-- Each test and suite is written exactly once, inside its own suite, and every element that's opened is closed. Each suite, and the run's own suite, has its totals as its counts. Those on `<testsuites>` count all the test cases, including any marker.
-- Each test and suite, the run's own suite and `<testsuites>` have a `time` attribute just when the line report gives them a time. It's the same time, and is their last attribute. The marker and its suite have none.
-- A run that failed or was cut short has a test case with a `<failure>` or an `<error>`. If none of its tests failed or was unfinished, it has exactly one marker. No other run has a marker.
-- No two test cases, the marker among them, have the same `classname` and `name` once those are escaped.
-- A test has a `<failure>`, a `<skipped>` or an `<error>` just when that's its status. A `<flakyFailure>` is never under a test that failed or didn't finish, and a `<rerunFailure>` is never under one that passed or was skipped.
-- Only markup.stet can write to the document, and it's proved to leave no `<`, `>` or `"` in an attribute's value or an element's text.
+- **Counts.** Each test that was started is counted once, under its own outcome. A suite's totals are the sum of its members'.
+- **Statuses.** A test only passes if you end it with `:passed`, and whatever is left when the run ends is unfinished. A run or a suite that's cut short never passes. One that gets to its end fails just when something in it failed or was unfinished.
+- **A suite's cut** ends each running test in the suite as unfinished, closes each suite in it, and leaves its reason on the suite or a test in it. Every other test, and every closed suite, keeps its status and time.
+- **Refusals.** An event is refused just when it doesn't fit the earlier ones, and then it changes nothing.
+- **Times** add up exactly as [Times](#times) says, and the slowest tests are the right ones.
+- **The line report** has one result line for each test and suite, inside its own suite, with the right number, status, time and totals. It says `Bail out!` just when the run was cut short. A result is only held back while the report is in a suite that the result isn't in. No name, reason or output can put a line feed or a carriage return inside a line, or add or hide a result's directive, such as `# SKIP`.
+- **The XML** has each test and suite once, inside its own suite, with each test's status, each suite's counts and every time. No two test cases have the same `classname` and `name`, and a run that didn't pass has one with a failure or an error. No name, reason or output can put a bare `<`, `>` or `"` in it.
+- **No call of a `Report` panics or loops forever,** unless memory runs out.
 
 ## What's only tested
-- That the report only enters a suite that has something to show, the order of results within a suite, and which reason a refusal gives.
-- That the reports show the right names, reasons, retries and output, and all of them. That includes the names on `# slowest:` lines.
-- That cutting a suite short gives its reason to just what it ends, writes each suite's tests in the order that they started, works through a shared port, and isn't slow in a large run.
-- That times change nothing else in either report, that a `# time:` line comes before a result's other comments, and that a million tests with times don't make a run slow.
-- The XML's text: how its tags and values are spelled, the `unfinished` property, the marker's name and reason, which line of a reason is its `message`, and each `classname`.
-- Which test case keeps its name, which number each of the others gets, and that 200,000 tests with one name don't make a run slow.
-- That a run's memory stays within a few times the size of its reports, for the shapes in tests/memory.tests.
-- The rest of the escaping: Unicode's line breaks, invalid UTF-8, `&` and control characters in the XML, and `#` in `# Subtest:` and `Bail out!` lines.
+- The tests check that both reports show the right names, reasons, retries and output, and all of them. That includes a cut's reason, and the marker's name and reason.
+- They check the order of results and comments, that a suite is only entered when it has something to show, and which reason a refusal gives.
+- The XML's proofs stop at its tags and attributes. How those are spelled is tested, and so are each `classname`, `message` and `unfinished` property, and which test case gets which number.
+- The rest of the escaping is tested: Unicode's line breaks, invalid UTF-8, `&` and control characters in the XML, and `#` in `# Subtest:` and `Bail out!` lines.
+- So are speed and memory, that times change nothing else in either report, and that the advice under [Printing](#printing) keeps the lines in order.
 
-tests/model.tests compares generated runs with a plain model, cuts suites short in them, looks for each cut's reason in both reports, and ends them both by `finish` and by `cut_short`. It also runs them without their times, and compares the reports. test/readers.py reads every name, reason and output of hostile runs back from both reports, and numbers their test cases by a slow, plain version of the rule. It has Python's XML parser read those runs and large and deep ones, and Perl's TAP parser read each suite of the hostile runs, whose lines have to follow TAP's grammar. It gives some of the hostile runs times, and checks those in each report against the other. test/million.py adds up the times of a million tests, and test/many_cuts.py cuts a million short in 100,000 suites. test/workers.py has 200 workers on several cores print as advised above, and demo/main.tests simulates races between the demo's. test/readme.py builds and runs both programs above in a new project, and the first again in a task that has been canceled, and 6 s after a deadline. test/release.py releases programs that import the package, one of which makes every call, each in a new project, and checks that none of them has to prove the package again. A program that has claims of its own does, which takes a minute or two the first time. slow/release_with_proofs.py releases some of those, and is run by hand.
+`stet prove` checks the proofs, and `stet test --scripts` runs the tests:
+
+| Where | What it does |
+|-|-|
+| tests/ | Each topic has a file, and model.tests compares generated runs with a plain model. |
+| test/readers.py | Python's XML parser and Perl's TAP parser read the reports of hostile runs. |
+| test/large_runs.py, million.py, many_cuts.py | They try large and deep runs, of up to a million tests. |
+| test/readme.py, workers.py | They run this page's examples, and its advice on printing. |
+| test/release.py | It releases programs that import the package. |
+| slow/release_with_proofs.py | It releases importers that have claims. Run it by hand after you change a proof. |

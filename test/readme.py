@@ -1,5 +1,5 @@
 #!/usr/bin/env python3
-"""Follows README.md in a new project, and checks that its examples print what the README shows."""
+"""Follows README.md in a new project, and checks that its examples print and save what it shows."""
 import re
 import subprocess
 
@@ -42,7 +42,7 @@ def check_program(project, source):
     assert run.stderr == "", run.stderr
     assert run.returncode == 1
     xml = (project / "report.xml").read_text()
-    assert xml.endswith("</testsuites>\n") and "cut short" not in xml
+    assert xml == readme.block("example-xml"), xml
 
 
 def check_timed_program(project):
