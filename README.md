@@ -204,7 +204,7 @@ These hold for any events, in any order, wherever the run stops. `stet prove --l
 - **Refusals.** An event is refused just when it doesn't fit the earlier ones, and then it changes nothing.
 - **Times** add up exactly as [Times](#times) says, and the slowest tests are the right ones.
 - **The line report** has one result line for each test and suite, inside its own suite, with the right number, status, time and totals. It says `Bail out!` just when the run was cut short. A result is only held back while the report is in a suite that the result isn't in. No name, reason or output can put a line feed or a carriage return inside a line, or add or hide a result's directive, such as `# SKIP`.
-- **The XML** has each test and suite once, inside its own suite, with each test's status, each suite's counts and every time. No two test cases have the same `classname` and `name`, and a run that didn't pass has one with a failure or an error. No name, reason or output can put a bare `<`, `>` or `"` in it.
+- **The XML** has each test and suite once, inside its own suite, with the right status for a test, the right counts for a suite, and the same times as the line report. No two test cases have the same `classname` and `name`, and a run that didn't pass has one with a failure or an error. No name, reason or output can put a bare `<`, `>` or `"` in it.
 - **No call of a `Report` panics or loops forever,** unless memory runs out.
 
 ## What's only tested
